@@ -1,0 +1,116 @@
+// How the timesheet becomes the first four lines of a payslip.
+//
+// A `method` lists the mix-ups to make along the way, so the proper method is the empty list.
+import ./money { Money }
+import ./syllabus { Mixup }
+import ./week { Day, Hours, Shift, Week, clock_time, to_hours }
+import ./working { Multiple, Step }
+
+pub const standard_hours = 8
+pub const aloft_allowance: Money = 14.50
+
+const standard_minutes = standard_hours * 60
+
+// Many employers pay overtime after a 40-hour week, and so trainees expect this one to.
+const customary_week_minutes = 40 * 60
+
+pub fn basic(week: Week, method: [Mixup]) -> List<Step> {
+  weekday_shifts(week).map(shift => {
+    minutes = paid_minutes(shift, method)
+    cap = if minutes > standard_minutes { ", first {standard_hours} h" } else { "" }
+    hours = read_hours(basic_part(minutes), method)
+    Step {
+      label: "{describe(shift, method)}{cap}",
+      sum: :time(hours, rate_on(week, shift.day, method), :plain),
+    }
+  })
+}
+
+pub fn overtime(week: Week, method: [Mixup]) -> List<Step> {
+  if method.has(:overtime_by_week) { return overtime_by_week(week, method) }
+
+  long_shifts = weekday_shifts(week).filter(shift => paid_minutes(shift, method) > standard_minutes)
+  long_shifts.map(shift => {
+    hours = read_hours(overtime_part(paid_minutes(shift, method)), method)
+    Step {
+      label: "{describe(shift, method)}, past {standard_hours} h",
+      sum: :time(hours, rate_on(week, shift.day, method), overtime_multiple(method)),
+    }
+  })
+}
+
+pub fn sunday(week: Week, method: [Mixup]) -> List<Step> {
+  week.shifts.filter(shift => shift.day == :sunday).map(shift => {
+    hours = read_hours(paid_minutes(shift, method), method)
+    Step {
+      label: describe(shift, method),
+      sum: :time(hours, rate_on(week, :sunday, method), sunday_multiple(method)),
+    }
+  })
+}
+
+pub fn allowance(week: Week, method: [Mixup]) -> List<Step> {
+  aloft = week.shifts.filter(shift => shift.is_aloft)
+  if aloft.is_empty() { return [] }
+  if method.has(:allowance_once) {
+    return [Step { label: "Once for the week", sum: :plus(aloft_allowance) }]
+  }
+
+  earning = if method.has(:allowance_every_shift) { week.shifts } else { aloft }
+  earning.map(shift => {
+    place = if shift.is_aloft { "aloft" } else { "on the ground" }
+    Step { label: "{shift.day.short}, {place}", sum: :plus(aloft_allowance) }
+  })
+}
+
+fn basic_part(minutes: Int) -> Int { min(minutes, standard_minutes) }
+
+fn overtime_part(minutes: Int) -> Int { max(minutes - standard_minutes, 0) }
+
+fn overtime_by_week(week: Week, method: [Mixup]) -> List<Step> {
+  minutes = weekday_shifts(week).sum(shift => paid_minutes(shift, method))
+  extra = read_hours(max(minutes - customary_week_minutes, 0), method)
+  [
+    Step {
+      label: "Mon to Sat is {read_hours(minutes, method)} h, past {customary_week_minutes / 60} h",
+      sum: :time(extra, rate_on(week, :saturday, method), overtime_multiple(method)),
+    },
+  ]
+}
+
+fn weekday_shifts(week: Week) -> List<Shift> { week.shifts.filter(shift => shift.day != :sunday) }
+
+fn paid_minutes(shift: Shift, method: [Mixup]) -> Int {
+  if method.has(:breaks_paid) { shift.end - shift.start } else { shift.paid_minutes() }
+}
+
+fn read_hours(minutes: Int, method: [Mixup]) -> Hours {
+  if method.has(:minutes_as_decimals) { return Hours.units(minutes / 60 * 100 + minutes % 60) }
+  to_hours(minutes)
+}
+
+fn rate_on(week: Week, day: Day, method: [Mixup]) -> Money {
+  raise = week.raise else return week.rate
+  if method.has(:raise_all_week) { return raise.rate }
+  if method.has(:raise_ignored) { return week.rate }
+  if method.has(:raise_a_day_late) and day == raise.from { return week.rate }
+  week.rate_on(day)
+}
+
+fn overtime_multiple(method: [Mixup]) -> Multiple {
+  if method.has(:overtime_at_plain_rate) { return :plain }
+  if method.has(:overtime_doubled) { return :double }
+  :time_and_a_half
+}
+
+fn sunday_multiple(method: [Mixup]) -> Multiple {
+  if method.has(:sunday_as_weekday) { return :plain }
+  if method.has(:sunday_as_overtime) { return :time_and_a_half }
+  :double
+}
+
+fn describe(shift: Shift, method: [Mixup]) -> Text {
+  times = "{shift.day.short} {clock_time(shift.start)}–{clock_time(shift.end)}"
+  if shift.meal_break == 0 or method.has(:breaks_paid) { return times }
+  "{times} less {shift.meal_break} min"
+}

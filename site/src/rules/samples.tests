@@ -1,0 +1,27 @@
+// A week that the tests share, whose pay was worked out by hand.
+import ./week { Day, Raise, Shift, Week }
+
+// Times are written as on a 24-hour clock, so 1615 is a quarter past four.
+pub fn shift(day: Day, start: Int, end: Int, meal_break: Int, is_aloft: Bool = false) -> Shift {
+  Shift { day, start: to_minutes(start), end: to_minutes(end), meal_break, is_aloft }
+}
+
+fn to_minutes(time: Int) -> Int { time / 100 * 60 + time % 100 }
+
+// Every rule in the manual makes a difference to this week.
+pub fn busy_week() -> Week {
+  Week {
+    shifts: [
+      shift(:monday, 800, 1615, 30),                   // 7.75 hours
+      shift(:tuesday, 700, 1700, 30, is_aloft: true),  // 9.5 hours
+      shift(:thursday, 800, 1800, 60),                 // 9 hours
+      shift(:friday, 900, 1545, 45),                   // 6 hours
+      shift(:sunday, 900, 1400, 30, is_aloft: true),   // 4.5 hours
+    ],
+    rate: 20.00,
+    raise: Raise { from: :thursday, rate: 22.00 },
+    pension_percent: 5,
+    tax_code: :heron,
+    receipts: 18.60,
+  }
+}
