@@ -1,0 +1,154 @@
+// How earnings become take-home pay, under the invented tax rules of the Isle of Nowhither.
+//
+// Each line is worked out from the amounts that are printed `above` it, right or wrong. That is how
+// one fault flows down a payslip.
+import ./money { Money, percent_of }
+import ./syllabus { Line, Mixup }
+import ./week { Week }
+import ./working { Step, total }
+
+pub const low_band: Money = 400.00
+pub const low_percent = 10
+pub const top_percent = 30
+
+pub fn gross(week: Week, above: [Money], method: [Mixup]) -> List<Step> {
+  claim if method.is_empty() {
+    total(result)
+      == amount_on(above, :basic)
+        + amount_on(above, :overtime)
+        + amount_on(above, :sunday)
+        + amount_on(above, :allowance)
+  }
+
+  var steps: List<Step> = [
+    add(above, :basic),
+    add(above, :overtime),
+    add(above, :sunday),
+    add(above, :allowance),
+  ]
+  if method.has(:expenses_in_gross) { steps.push(receipts(week)) }
+  steps
+}
+
+pub fn pension(week: Week, above: [Money], method: [Mixup]) -> List<Step> {
+  (label, pay) = if method.has(:pension_on_gross) {
+    ("All of gross pay", amount_on(above, :gross))
+  } else if method.has(:pension_on_basic) {
+    ("Basic pay alone", amount_on(above, :basic))
+  } else {
+    ("Gross pay less aloft allowance", amount_on(above, :gross) - amount_on(above, :allowance))
+  }
+
+  [Step { label, sum: :share(week.pension_percent, pay) }]
+}
+
+pub fn taxable(above: [Money], method: [Mixup]) -> List<Step> {
+  claim if method.is_empty() {
+    total(result) == amount_on(above, :gross) - amount_on(above, :pension)
+  }
+
+  var steps: List<Step> = [add(above, :gross)]
+  if not method.has(:pension_taxed) { steps.push(subtract(above, :pension)) }
+  if method.has(:allowance_untaxed) { steps.push(subtract(above, :allowance)) }
+  steps
+}
+
+pub fn tax(week: Week, above: [Money], method: [Mixup]) -> List<Step> {
+  claim if method.is_empty() {
+    total(result).units
+      == tax_in_cents(amount_on(above, :taxable).units, week.tax_code.tax_free.units)
+  }
+
+  tax_free: Money = if method.has(:nothing_tax_free) { 0 } else { week.tax_code.tax_free }
+  var bands = fill_bands(amount_on(above, :taxable), tax_free)
+  if method.has(:top_rate_throughout) and bands.top > 0 {
+    bands = Bands { ..bands, low: 0, top: bands.low + bands.top }
+  } else if method.has(:low_rate_throughout) {
+    bands = Bands { ..bands, low: bands.low + bands.top, top: 0 }
+  }
+
+  [
+    Step { label: "Free tank, code {week.tax_code.title}", sum: :share(0, bands.free) },
+    Step { label: "Low tank", sum: :share(low_percent, bands.low) },
+    Step { label: "Overflow", sum: :share(top_percent, bands.top) },
+  ]
+}
+
+pub fn expenses(week: Week, method: [Mixup]) -> List<Step> {
+  claim if method.is_empty() { total(result) == week.receipts }
+
+  var steps: List<Step> = [receipts(week)]
+  if method.has(:expenses_taxed) {
+    withheld = percent_of(low_percent, week.receipts)
+    steps.push(Step { label: "Tax at {low_percent}%", sum: :minus(withheld) })
+  }
+
+  steps
+}
+
+pub fn take_home(above: [Money], method: [Mixup]) -> List<Step> {
+  claim if method.is_empty() {
+    total(result)
+      == amount_on(above, :taxable) - amount_on(above, :tax) + amount_on(above, :expenses)
+  }
+
+  var steps: List<Step> = [add(above, :taxable), subtract(above, :tax)]
+  if method.has(:pension_taken_twice) { steps.push(subtract(above, :pension)) }
+  if method.has(:expenses_deducted) {
+    steps.push(subtract(above, :expenses))
+  } else if not method.has(:expenses_left_out) {
+    steps.push(add(above, :expenses))
+  }
+
+  steps
+}
+
+// The manual draws these as tanks, each of which spills into the next.
+type Bands { free: Money, low: Money, top: Money }
+
+fn fill_bands(pay: Money, tax_free: Money) -> Bands {
+  claim result.free + result.low + result.top == pay
+
+  free = min(pay, tax_free)
+  low = min(pay - free, low_band)
+  Bands { free, low, top: pay - free - low }
+}
+
+fn amount_on(above: [Money], line: Line) -> Money { above[Int(line)] }
+
+fn add(above: [Money], line: Line) -> Step {
+  Step { label: line.title, sum: :plus(amount_on(above, line)) }
+}
+
+fn subtract(above: [Money], line: Line) -> Step {
+  Step { label: line.title, sum: :minus(amount_on(above, line)) }
+}
+
+fn receipts(week: Week) -> Step { Step { label: "Receipts", sum: :plus(week.receipts) } }
+
+// The manual's tax rule as one formula, with its own copy of the numbers.
+spec fn tax_in_cents(pay: Int, tax_free: Int) -> Int {
+  taxed = max(pay - tax_free, 0)
+  (taxed * 10 + max(taxed - 40_000, 0) * 20 + 50) / 100
+}
+
+// Crossing into a higher band never leaves anyone with less.
+pub proof fn earning_more_never_costs(pay: Size, extra: Size, tax_free: Size) {
+  claim 0 <= tax_in_cents(pay + extra, tax_free) - tax_in_cents(pay, tax_free) <= extra
+}
+
+// When these rules are followed, every cent that is earned or refunded goes to the employee, the
+// pension fund or the tax office.
+pub proof fn no_cent_goes_missing(week: Week, lines: [Money]) {
+  require lines.size == Line.all.size
+  require amount_on(lines, :gross) == total(gross(week, lines, []))
+  require amount_on(lines, :taxable) == total(taxable(lines, []))
+  require amount_on(lines, :expenses) == total(expenses(week, []))
+  require amount_on(lines, :take_home) == total(take_home(lines, []))
+  claim amount_on(lines, :take_home) + amount_on(lines, :pension) + amount_on(lines, :tax)
+    == amount_on(lines, :basic)
+      + amount_on(lines, :overtime)
+      + amount_on(lines, :sunday)
+      + amount_on(lines, :allowance)
+      + week.receipts
+}

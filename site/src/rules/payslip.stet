@@ -1,0 +1,78 @@
+// Runs the payroll for one week, with at most one fault.
+import ./deductions
+import ./earnings
+import ./money { Money }
+import ./syllabus { Line, Mixup }
+import ./week { Week }
+import ./working { Step, total }
+
+pub type Payslip { pub readonly amounts: List<Money> } where amounts.size == Line.all.size
+
+// The fault is made on its own line and on no other. So every other line is just what the manual
+// makes of the lines that are printed above it.
+pub fn Payslip.new(week: Week, fault: Mixup?) -> Payslip {
+  claim every line: Line { fault?.line == line or result.follows_manual(week, line) }
+
+  var amounts = List<Money>()
+  for line in Line.all {
+    amounts.push(total(work_out(week, line, amounts, method_for(line, fault))))
+  }
+
+  Payslip { amounts }
+}
+
+pub fn Payslip.amount(self, line: Line) -> Money { @amounts[Int(line)] }
+
+// What someone who used `method` would write down for a line, taking the lines above it on trust.
+pub fn Payslip.working(self, week: Week, line: Line, method: [Mixup]) -> List<Step> {
+  work_out(week, line, @amounts[..Int(line)], method)
+}
+
+pub fn Payslip.rework(self, week: Week, line: Line, method: [Mixup]) -> Money {
+  total(@working(week, line, method))
+}
+
+fn method_for(line: Line, fault: Mixup?) -> List<Mixup> {
+  if fault is some(mixup) and mixup.line == line { [mixup] } else { [] }
+}
+
+fn work_out(week: Week, line: Line, above: [Money], method: [Mixup]) -> List<Step> {
+  match line {
+    :basic => earnings.basic(week, method)
+    :overtime => earnings.overtime(week, method)
+    :sunday => earnings.sunday(week, method)
+    :allowance => earnings.allowance(week, method)
+    :gross => deductions.gross(week, above, method)
+    :pension => deductions.pension(week, above, method)
+    :taxable => deductions.taxable(above, method)
+    :tax => deductions.tax(week, above, method)
+    :expenses => deductions.expenses(week, method)
+    :take_home => deductions.take_home(above, method)
+  }
+}
+
+pub spec fn Payslip.follows_manual(self, week: Week, line: Line) -> Bool {
+  @amount(line) == @rework(week, line, [])
+}
+
+// If the lines above `line` follow the manual, they match the correct payslip, and the manual turns
+// them into the right amount for `line`. So a trainee can solve a case from the faulty payslip.
+pub proof fn can_be_worked_out(week: Week, printed: Payslip, correct: Payslip, line: Line) {
+  require every other: Line { correct.follows_manual(week, other) }
+  require every above: Line {
+    Int(above) >= Int(line) or printed.follows_manual(week, above)
+  }
+
+  claim printed.amounts[..Int(line)] == correct.amounts[..Int(line)]
+  claim printed.rework(week, line, []) == correct.amount(line)
+  decreases Int(line)
+
+  if Int(line) > 0 {
+    previous = Line.all[Int(line) - 1]
+    can_be_worked_out(week, printed, correct, previous)
+    prove printed.follows_manual(week, previous)
+  }
+
+  prove printed.amounts[..Int(line)] == correct.amounts[..Int(line)]
+  prove correct.follows_manual(week, line)
+}
