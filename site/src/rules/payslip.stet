@@ -18,7 +18,12 @@ pub fn Payslip.new(week: Week, fault: Mixup?) -> Payslip {
     amounts.push(total(work_out(week, line, amounts, method_for(line, fault))))
   }
 
-  Payslip { amounts }
+  payslip = Payslip { amounts }
+  prove every line: Line { fault?.line == line or payslip.follows_manual(week, line) } by {
+    unfold payslip.follows_manual(week, line)
+  }
+
+  payslip
 }
 
 pub fn Payslip.amount(self, line: Line) -> Money { @amounts[Int(line)] }
@@ -52,6 +57,7 @@ fn work_out(week: Week, line: Line, above: [Money], method: [Mixup]) -> List<Ste
 }
 
 pub spec fn Payslip.follows_manual(self, week: Week, line: Line) -> Bool {
+  opaque
   @amount(line) == @rework(week, line, [])
 }
 

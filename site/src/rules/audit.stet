@@ -1,0 +1,71 @@
+// Marks a trainee's answer, by comparing the printed payslip with the correct one.
+import ./money { Money }
+import ./payslip { Payslip, can_be_worked_out }
+import ./reasoning { Reasoning, recognize }
+import ./syllabus { Line, Mixup }
+import ./week { Week }
+
+pub type Answer = no_fault | correction(line: Line, amount: Money)
+
+pub type Verdict =
+  | solved
+  | missed_fault
+  | knock_on  // Her line is out, but only because of a line above it.
+  | sound_line(Reasoning)
+  | wrong_amount(Reasoning)
+
+pub type Audit {
+  pub readonly week: Week,
+  pub readonly printed: Payslip,
+  pub readonly correct: Payslip,
+  pub readonly faulty_line: Line?,
+}
+  claim every line: Line { @correct.follows_manual(@week, line) }
+  // There is at most one original fault: every other line follows the manual.
+  claim every line: Line { @faulty_line == line or @printed.follows_manual(@week, line) }
+  // The faulty line is out, and the manual turns what is printed above it into its right amount.
+  claim if @faulty_line is some(line) {
+    @is_out(line) and @printed.rework(@week, line, []) == @correct.amount(line)
+  }
+  // No line is out unless the fault is on it or above it.
+  claim every line: Line {
+    if @is_out(line) { @faulty_line is some(faulty) and Int(faulty) <= Int(line) }
+  }
+
+pub fn Audit.new(week: Week, fault: Mixup?) -> Audit {
+  printed = Payslip(week, fault)
+  correct = Payslip(week, none)
+  if fault is some(mixup) and printed.amount(mixup.line) != printed.rework(week, mixup.line, []) {
+    proof can_be_worked_out(week, printed, correct, mixup.line)
+    return Audit { week, printed, correct, faulty_line: mixup.line }
+  }
+
+  Audit { week, printed: correct, correct, faulty_line: none }
+}
+
+pub fn Audit.is_out(self, line: Line) -> Bool { @printed.amount(line) != @correct.amount(line) }
+
+// How much the correction adds to a line.
+pub fn Audit.change(self, line: Line) -> Money { @correct.amount(line) - @printed.amount(line) }
+
+pub fn Audit.judge(self, answer: Answer) -> Verdict {
+  // Whether she is right depends only on what she can see: the week, the manual and the payslip.
+  claim (result == :solved) == match answer {
+    :no_fault => every line: Line { @printed.follows_manual(@week, line) }
+    :correction(line, amount) =>
+      not @printed.follows_manual(@week, line) and amount == @printed.rework(@week, line, [])
+  }
+
+  claim (result == :knock_on)
+    == (answer is :correction(line, _) and @is_out(line) and @printed.follows_manual(@week, line))
+
+  match answer {
+    :no_fault => if @faulty_line is none { :solved } else { :missed_fault }
+    :correction(line, amount) if @faulty_line == line => {
+      if amount == @printed.rework(@week, line, []) { return :solved }
+      :wrong_amount(recognize(@week, @printed, line, amount))
+    }
+    :correction(line, _) if @is_out(line) => :knock_on
+    :correction(line, amount) => :sound_line(recognize(@week, @printed, line, amount))
+  }
+}
