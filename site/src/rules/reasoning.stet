@@ -33,7 +33,10 @@ pub fn recognize(week: Week, printed: Payslip, line: Line, typed: Money) -> Reas
 pub fn is_unambiguous(week: Week, printed: Payslip, line: Line) -> Bool {
   right = printed.rework(week, line, [])
   var taken: List<Money> = [right]
-  if printed.amount(line) != right { taken.push((right - printed.amount(line)).abs()) }
+
+  // The printed amount is never taken as an answer, so the correction's size may be the same as it.
+  difference = (right - printed.amount(line)).abs()
+  if difference != 0 and difference != printed.amount(line) { taken.push(difference) }
 
   for mixup in mixups_that_matter(week, printed, line) {
     amount = printed.rework(week, line, [mixup])

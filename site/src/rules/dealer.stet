@@ -1,0 +1,115 @@
+// Invents fresh cases. Weeks are drawn at random, and one is only dealt if it passes `is_fair`.
+import random { Rng }
+import ./audit { Audit }
+import ./money { Money }
+import ./reasoning { is_unambiguous }
+import ./staff { Employee }
+import ./syllabus { Line, Mixup, Skill }
+import ./week { Day, Raise, Shift, Week }
+
+// How often a skill that the trainee has met turns up in a case that is about another.
+const side_issue_chance = 0.35
+
+// Deals a week that hinges on one mix-up. It may also call on the skills that she has `met`.
+pub fn deal_week(edit rng: Rng, employee: Employee, hinge: Mixup, met: [Skill]) -> Week {
+  loop {
+    week = draw_week(edit rng, employee, choose_topics(edit rng, hinge.skill, met))
+    if is_fair(week, hinge) { return week }
+  }
+}
+
+// In a fair week, every wrong reading of the rule in question shows in the money, and a wrong
+// amount points to just one of them. That has to hold whether or not the fault is planted, so that
+// the week itself says nothing about which it is.
+fn is_fair(week: Week, hinge: Mixup) -> Bool {
+  audit = Audit(week, hinge)
+  shows_every_reading = hinge.skill.mixups().all(
+    mixup => audit.correct.rework(week, mixup.line, [mixup]) != audit.correct.amount(mixup.line)
+  )
+
+  shows_every_reading
+    and Line.all.all(
+      line => is_unambiguous(week, audit.correct, line)
+        and is_unambiguous(week, audit.printed, line)
+    )
+}
+
+fn choose_topics(edit rng: Rng, skill: Skill, met: [Skill]) -> List<Skill> {
+  var topics: List<Skill> = [skill]
+
+  // These rules are about which earnings count, so the week needs several kinds.
+  if skill is :pension | :taxable { topics.push(:allowance) }
+  if skill == :pension { topics.push(pick(edit rng, [Skill.sundays, Skill.overtime])) }
+
+  for other in met {
+    if rng.chance(side_issue_chance) { topics.push(other) }
+  }
+
+  topics
+}
+
+fn draw_week(edit rng: Rng, employee: Employee, topics: [Skill]) -> Week {
+  shifts = draw_shifts(edit rng, topics)
+  var raise: Raise? = none
+  if topics.has(:raises) {
+    from = shifts[rng.between(1, 2)].day
+    raise = Raise { from, rate: employee.rate + Money.units(40 * rng.between(2, 6)) }
+  }
+
+  Week {
+    shifts,
+    rate: employee.rate,
+    raise,
+    pension_percent: employee.pension_percent,
+    tax_code: employee.tax_code,
+    receipts: if topics.has(:expenses) { Money.units(5 * rng.between(170, 960)) } else { 0 },
+  }
+}
+
+fn draw_shifts(edit rng: Rng, topics: [Skill]) -> List<Shift> {
+  days = rng.sample(Day.all[..Int(Day.sunday)], weekday_count(topics)).sorted_by(day => Int(day))
+  long_count = if topics.has(:overtime) { rng.between(1, 2) } else { 0 }
+  long_days = rng.sample(days, long_count)
+  aloft_count = if topics.has(:allowance) { rng.between(2, 3) } else { 0 }
+  aloft_days = rng.sample(days, aloft_count)
+
+  var shifts = List<Shift>()
+  for day in days {
+    minutes = if long_days.has(day) {
+      30 * rng.between(18, 22)
+    } else {
+      draw_usual_minutes(edit rng, topics)
+    }
+
+    shifts.push(draw_shift(edit rng, day, minutes, aloft_days.has(day)))
+  }
+
+  if topics.has(:sundays) {
+    minutes = 30 * rng.between(8, 13)
+    shifts.push(draw_shift(edit rng, :sunday, minutes, false))
+  }
+
+  shifts
+}
+
+// A week is no longer than its topics need, since every shift is another sum to do.
+fn weekday_count(topics: [Skill]) -> Size {
+  if topics.has(:overtime) or topics.has(:bands) { return 5 }
+  if topics.has(:raises) or topics.has(:allowance) { 4 } else { 3 }
+}
+
+fn draw_usual_minutes(edit rng: Rng, topics: [Skill]) -> Int {
+  if topics.has(:hours) { 15 * rng.between(22, 31) } else { 60 * pick(edit rng, [6, 7, 8, 8, 8]) }
+}
+
+fn draw_shift(edit rng: Rng, day: Day, paid_minutes: Int, is_aloft: Bool) -> Shift {
+  start = 30 * rng.between(13, 18)
+  meal_break = pick(edit rng, [30, 60])
+  Shift { day, start, end: start + paid_minutes + meal_break, meal_break, is_aloft }
+}
+
+pub fn pick<T: Copy>(edit rng: Rng, choices: [T]) -> T {
+  require not choices.is_empty()
+
+  choices[rng.below(choices.size)]
+}

@@ -1,0 +1,39 @@
+import random
+import ./pencil { by_pencil }
+
+fn dealt(seed: Int, employee: Employee, hinge: Mixup, met: [Skill]) -> Week {
+  var rng = random.new(seed)
+  deal_week(edit rng, employee, hinge, met)
+}
+
+test "every mix-up can be dealt for every employee, and is recognized when it is made" {
+  set_time_limit(120s)
+  for employee in Employee.all {
+    for seed, hinge in Mixup.all {
+      week = dealt(seed, employee, hinge, [])
+      faulty = Audit(week, hinge)
+      expect faulty.faulty_line == hinge.line
+
+      same_mistake = faulty.printed.amount(hinge.line)
+      expect Audit(week, none).judge(:correction(hinge.line, same_mistake))
+        == :sound_line(:mixed_up([hinge]))
+    }
+  }
+}
+
+test "a dealt week is paid as a clerk with a pencil would pay it" (
+  seed: Int,
+  employee: Employee,
+  hinge: Mixup,
+) {
+  set_time_limit(120s)
+  audit = Audit(dealt(seed, employee, hinge, Skill.all), hinge)
+  expect audit.correct.amounts == by_pencil(audit.week)
+  expect audit.printed.amounts.all(amount => amount >= 0)
+  expect audit.is_out(:take_home)
+}
+
+test "weeks that hinge on the same mix-up are all different" {
+  weeks = List.filled_by(30, seed => dealt(seed, :odile, :raise_all_week, []))
+  expect weeks.all(week => weeks.count(other => other == week) == 1)
+}
