@@ -1,0 +1,70 @@
+// What the trainee has shown that she can do, and what she still has to be asked again.
+import ./syllabus { Mixup, Skill }
+
+// A skill is mastered by two unaided cases with no mistake in that skill between them. Calling a
+// payslip correct could be a lucky guess, so at least one of the two has to be a repair.
+pub table Standing | marks: Int {
+  unproven         | 0
+  passed_one       | 1
+  repaired_one     | 1
+  mastered         | 2
+}
+
+table advance(standing: Standing, was_repair: Bool) -> Standing {
+  :unproven                | true  => :repaired_one
+  :unproven or :passed_one | false => :passed_one
+  _                        | _     => :mastered
+}
+
+// `follow_ups` has the mix-ups that she has made and not yet put right, with the newest last.
+pub type Progress {
+  standings: Map<Skill, Standing> = Map(),
+  pub readonly follow_ups: List<Mixup> = [],
+}
+  // She has no marks in a skill while a mistake in it is still open.
+  claim every mixup in @follow_ups { @standing(mixup.skill) == :unproven }
+
+pub fn Progress.new() -> Progress { Progress {} }
+
+pub fn Progress.standing(self, skill: Skill) -> Standing { @standings.get(skill) else :unproven }
+
+pub fn Progress.mastered_count(self) -> Int {
+  Skill.all.count(skill => @standing(skill) == :mastered)
+}
+
+pub fn Progress.is_complete(self) -> Bool { @mastered_count() == Skill.all.size }
+
+pub fn Progress.note_unaided(edit self, hinge: Mixup, was_repair: Bool) {
+  claim every mixup: Mixup {
+    @follow_ups.has(mixup) == (mixup != hinge and (old @follow_ups).has(mixup))
+  }
+
+  claim every skill: Skill {
+    skill == hinge.skill or @standing(skill) == (old self).standing(skill)
+  }
+
+  claim 0 <= @standing(hinge.skill).marks - (old self).standing(hinge.skill).marks <= 1
+
+  @follow_ups.retain(mixup => mixup != hinge)
+  if @follow_ups.all(mixup => mixup.skill != hinge.skill) {
+    @standings[hinge.skill] = advance(@standing(hinge.skill), was_repair)
+  }
+}
+
+pub fn Progress.note_mistake(edit self, mistake: Mixup) {
+  claim @follow_ups.last() == mistake
+  claim @is_no_further_than(old self)
+
+  @standings[mistake.skill] = :unproven
+  @follow_ups.retain(mixup => mixup != mistake)
+  @follow_ups.push(mistake)
+}
+
+pub spec fn Progress.is_no_further_than(self, before: Progress) -> Bool {
+  (every skill: Skill {
+    @standing(skill) == before.standing(skill) or @standing(skill) == :unproven
+  })
+    and (every mixup: Mixup {
+      if before.follow_ups.has(mixup) { @follow_ups.has(mixup) }
+    })
+}
