@@ -1,4 +1,7 @@
 // A week that the tests share, whose pay was worked out by hand.
+import ./case { Case }
+import ./pacing { Plan }
+import ./syllabus { Mixup }
 import ./week { Day, Raise, Shift, Week }
 
 // Times are written as on a 24-hour clock, so 1615 is a quarter past four.
@@ -23,5 +26,13 @@ pub fn busy_week() -> Week {
     pension_percent: 5,
     tax_code: :heron,
     receipts: 18.60,
+  }
+}
+
+pub fn busy_case(hinge: Mixup, is_faulty: Bool = true) -> Case {
+  Case {
+    plan: Plan { hinge, purpose: :introduction, is_faulty },
+    employee: :odile,
+    week: busy_week(),
   }
 }

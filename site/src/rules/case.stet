@@ -1,0 +1,51 @@
+// One complaint to settle.
+import random
+import ./audit { Answer, Audit, Verdict }
+import ./dealer { deal_week, pick }
+import ./pacing { Plan, opening_plan, plan_next }
+import ./progress { Progress }
+import ./staff { Employee }
+import ./syllabus { Mixup, Skill }
+import ./week { Week }
+
+pub data Case { plan: Plan, employee: Employee, week: Week }
+
+pub fn Case.opening(seed: Int) -> Case {
+  var rng = random.new(seed)
+  Case {
+    plan: opening_plan,
+    employee: :odile,
+    week: deal_week(edit rng, :odile, opening_plan.hinge, []),
+  }
+}
+
+pub fn Case.next(self, seed: Int, progress: Progress, past: [Plan]) -> Case {
+  claim if progress.follow_ups.last() is some(mistake) { result.plan.hinge == mistake }
+
+  var rng = random.new(seed)
+  plan = plan_next(edit rng, progress, past)
+
+  // Everyone has a rate of their own, so the last case's numbers are no help with this one.
+  employee = pick(edit rng, Employee.all.filter(other => other != @employee))
+  met = Skill.all.filter(skill => past.any(earlier => earlier.hinge.skill == skill))
+  Case { plan, employee, week: deal_week(edit rng, employee, plan.hinge, met) }
+}
+
+pub fn Case.audit(self) -> Audit {
+  Audit(@week, if @plan.is_faulty { @plan.hinge } else { none })
+}
+
+// Returns the mix-ups that an answer shows she needs more practice with.
+pub fn Case.mistakes_in(self, answer: Answer, verdict: Verdict) -> List<Mixup> {
+  claim if verdict is :solved | :knock_on { result.is_empty() }
+
+  match verdict {
+    :solved | :knock_on => []
+    :missed_fault => [@plan.hinge]
+    :sound_line(reasoning) | :wrong_amount(reasoning) => match reasoning {
+      :mixed_up(method) => method
+      :unknown if answer is :correction(line, _) and line == @plan.hinge.line => [@plan.hinge]
+      :unknown | :typed_the_difference | :rounded_wrongly => []
+    }
+  }
+}

@@ -1,0 +1,118 @@
+// The whole course: the case on the desk, the work done on it so far, and the record of the others.
+import ./audit { Answer, Verdict }
+import ./case { Case }
+import ./pacing { Plan }
+import ./progress { Progress }
+import ./staff { Employee }
+import ./syllabus { Mixup }
+
+pub const hint_count = 3
+
+// Being told that a line is a knock-on is help, as a hint is, and not a mistake.
+pub type Ending = unaided | helped | retried
+
+pub data Entry { plan: Plan, employee: Employee, ending: Ending, mistakes: List<Mixup> }
+
+pub data Work {
+  hints_taken: Size = 0,
+  wrong_answers: List<Answer> = [],
+  mistakes: List<Mixup> = [],
+  is_closed: Bool = false,
+} where hints_taken <= hint_count
+
+pub fn Work.is_unaided(self) -> Bool { @hints_taken == 0 and @wrong_answers.is_empty() }
+
+pub type Drill {
+  pub readonly case: Case,
+  pub readonly work: Work,
+  pub readonly progress: Progress,
+  pub readonly log: List<Entry>,
+}
+
+pub fn Drill.new(take case: Case) -> Drill {
+  Drill { case, work: Work {}, progress: Progress(), log: [] }
+}
+
+pub fn Drill.case_number(self) -> Int {
+  if @work.is_closed { @log.size } else { @log.size + 1 }
+}
+
+pub fn Drill.take_hint(edit self) {
+  claim @work.is_closed or @work.hints_taken > 0
+  claim identical(@progress, old @progress)
+
+  if not @work.is_closed and @work.hints_taken < hint_count { @work.hints_taken += 1 }
+}
+
+pub fn Drill.answer(edit self, answer: Answer) -> Verdict {
+  // Only a right first answer with no hints earns a mark or clears a follow-up, and only once.
+  claim if result != :solved
+      or old @work.hints_taken > 0
+      or old @work.wrong_answers.size > 0
+      or old @work.is_closed {
+    @progress.is_no_further_than(old @progress)
+  }
+
+  claim @work.hints_taken == old @work.hints_taken
+  claim @work.is_closed or @work.wrong_answers.size > 0
+
+  // A line that is out only because of the fault is never held against her.
+  claim if result == :knock_on {
+    @work.mistakes == old @work.mistakes and identical(@progress, old @progress)
+  }
+
+  verdict = @case.audit().judge(answer)
+  if @work.is_closed { return verdict }
+
+  if verdict == :solved {
+    @close()
+  } else {
+    @work.wrong_answers.push(answer)
+    fresh = @case.mistakes_in(answer, verdict).filter(mistake => not @work.mistakes.has(mistake))
+    @work.mistakes.extend(fresh)
+  }
+
+  verdict
+}
+
+// A case can't be skipped, so there is no dodging a follow-up or shedding a hint.
+pub fn Drill.move_on(edit self, seed: Int) {
+  claim if not old @work.is_closed { identical(self, old self) }
+  claim if old @work.is_closed and @progress.follow_ups.last() is some(mistake) {
+    @case.plan.hinge == mistake
+  }
+
+  claim identical(@progress, old @progress)
+
+  if not @work.is_closed { return }
+  @case = @case.next(seed, @progress, @log.map(entry => entry.plan))
+  @work = Work {}
+}
+
+// Progress only changes here. If it changed at a wrong answer, it would show where the fault is.
+fn Drill.close(edit self) {
+  if @work.is_unaided() {
+    @progress.note_unaided(@case.plan.hinge, @case.plan.is_faulty)
+  } else {
+    @progress.note_mistakes(@work.mistakes)
+  }
+
+  @log.push(Entry {
+    plan: @case.plan,
+    employee: @case.employee,
+    ending: @ending(),
+    mistakes: @work.mistakes,
+  })
+
+  @work.is_closed = true
+}
+
+pub fn Drill.ending(self) -> Ending {
+  if @work.is_unaided() { return :unaided }
+  audit = @case.audit()
+  if @work.wrong_answers.all(answer => audit.judge(answer) == :knock_on) {
+    :helped
+  } else {
+    :retried
+  }
+}

@@ -1,0 +1,93 @@
+import ./samples { busy_case }
+import ./syllabus { Line, Skill }
+
+fn short_sunday() -> Drill { Drill(busy_case(:sunday_as_overtime)) }
+
+fn solve(edit drill: Drill) {
+  audit = drill.case.audit()
+  answer: Answer = if audit.faulty_line is some(line) {
+    :correction(line, audit.correct.amount(line))
+  } else {
+    :no_fault
+  }
+
+  expect drill.answer(answer) == :solved
+}
+
+test "an unaided answer earns one mark, however often it is sent" {
+  var drill = short_sunday()
+  solve(edit drill)
+  solve(edit drill)
+  expect drill.progress.standing(:sundays).marks == 1
+  expect drill.log.map(entry => entry.ending) == [:unaided]
+}
+
+test "an answer after a hint earns nothing" {
+  var drill = short_sunday()
+  drill.take_hint()
+  solve(edit drill)
+  expect drill.progress == Progress() and drill.ending() == :helped
+}
+
+test "picking a knock-on line is help, and not a mistake" {
+  var drill = short_sunday()
+  expect drill.answer(:correction(:pension, 31.15)) == :knock_on
+  solve(edit drill)
+  expect drill.progress == Progress() and drill.ending() == :helped
+}
+
+test "passing a faulty payslip, or an odd amount on its faulty line, is followed up" {
+  var drill = short_sunday()
+  _ = drill.answer(each(Answer.no_fault, Answer.correction(:sunday, 1.23)))
+  solve(edit drill)
+  expect drill.progress.follow_ups == [:sunday_as_overtime] and drill.ending() == :retried
+}
+
+test "her own mix-up comes back on fresh weeks until she handles it unaided" {
+  var drill = short_sunday()
+  _ = drill.answer(:correction(:basic, 654.50))
+  for seed in 0..4 {
+    drill.take_hint()
+    solve(edit drill)
+    last = drill.case
+    drill.move_on(seed)
+    expect drill.case.plan.hinge == :raise_all_week and drill.case.week != last.week
+  }
+
+  solve(edit drill)
+  drill.move_on(4)
+  expect drill.case.plan.hinge.skill != :raises
+}
+
+type Move = hint | pass | guess(Line, Mixup) | solve | move_on(Int)
+
+test "whatever she has done, she has no more marks than unaided cases, and can still finish" (
+  seed: Int,
+  moves: List<Move>,
+) {
+  set_time_limit(120s)
+  var drill = Drill(Case.opening(seed))
+  for move in moves {
+    match move {
+      :hint => drill.take_hint()
+      :pass => _ = drill.answer(:no_fault)
+      :guess(line, mixup) => {
+        amount = drill.case.audit().printed.rework(drill.case.week, line, [mixup])
+        _ = drill.answer(:correction(line, amount))
+      }
+      :solve => solve(edit drill)
+      :move_on(next_seed) => drill.move_on(next_seed)
+    }
+
+    marks = Skill.all.sum(skill => drill.progress.standing(skill).marks)
+    expect marks <= drill.log.count(entry => entry.ending == :unaided)
+  }
+
+  for next_seed in 0..=Mixup.all.size + 2 * Skill.all.size {
+    if drill.progress.is_complete() { break }
+    solve(edit drill)
+    drill.move_on(next_seed)
+  }
+
+  expect drill.progress.is_complete()
+}
