@@ -1,4 +1,5 @@
 // Marks a trainee's answer, by comparing the printed payslip with the correct one.
+import json { Json }
 import ./money { Money }
 import ./payslip { Payslip, can_be_worked_out }
 import ./reasoning { Reasoning, recognize }
@@ -6,6 +7,8 @@ import ./syllabus { Line, Mixup }
 import ./week { Week }
 
 pub type Answer = no_fault | correction(line: Line, amount: Money)
+
+Answer is Json
 
 pub type Verdict =
   | solved

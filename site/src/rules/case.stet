@@ -1,4 +1,5 @@
 // One complaint to settle.
+import json { Json }
 import random
 import ./audit { Answer, Audit, Verdict }
 import ./dealer { deal_week, pick }
@@ -9,6 +10,8 @@ import ./syllabus { Mixup, Skill }
 import ./week { Week }
 
 pub data Case { plan: Plan, employee: Employee, week: Week }
+
+Case is Json
 
 pub fn Case.opening(seed: Int) -> Case {
   var rng = random.new(seed)

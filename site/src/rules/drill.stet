@@ -1,4 +1,5 @@
 // The whole course: the case on the desk, the work done on it so far, and the record of the others.
+import json { Json }
 import ./audit { Answer, Verdict }
 import ./case { Case }
 import ./pacing { Plan }
@@ -28,6 +29,11 @@ pub type Drill {
   pub readonly progress: Progress,
   pub readonly log: List<Entry>,
 }
+
+Ending is Json
+Entry is Json
+Work is Json
+pub Drill is Json
 
 pub fn Drill.new(take case: Case) -> Drill {
   Drill { case, work: Work {}, progress: Progress(), log: [] }

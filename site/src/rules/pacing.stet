@@ -1,4 +1,5 @@
 // Chooses what the next case is about.
+import json { Json }
 import random { Rng }
 import ./dealer { pick }
 import ./progress { Progress }
@@ -14,6 +15,9 @@ pub type Purpose = introduction | follow_up | spot_check
 
 // `hinge` is the mix-up that would give a wrong answer. A faulty payslip has made it.
 pub data Plan { hinge: Mixup, purpose: Purpose, is_faulty: Bool }
+
+Purpose is Json
+Plan is Json
 
 pub const opening_plan = Plan {
   hinge: :sunday_as_overtime,

@@ -1,4 +1,5 @@
 // What the trainee has shown that she can do, and what she still has to be asked again.
+import json { Json }
 import ./syllabus { Mixup, Skill }
 
 // A skill is mastered by two unaided cases with no mistake in that skill between them. Calling a
@@ -23,6 +24,9 @@ pub type Progress {
 }
   // She has no marks in a skill while a mistake in it is still open.
   claim every mixup in @follow_ups { @standing(mixup.skill) == :unproven }
+
+Standing is Json
+pub Progress is Json
 
 pub fn Progress.new() -> Progress { Progress {} }
 

@@ -1,4 +1,5 @@
 // The people who work at Hob & Finch Airship Works.
+import json { Json }
 import ./week { Percent, Rate, TaxCode }
 
 pub table Employee | full_name: Str | job: Str | rate: Rate | pension_percent: Percent
@@ -14,5 +15,7 @@ pub table Employee | full_name: Str | job: Str | rate: Rate | pension_percent: P
   hattie | "Hattie Nakamura" | "Instrument maker"  | 22.40 | 7 | :heron
   emil   | "Emil Rosewater"  | "Gondola joiner"    | 21.60 | 4 | :albatross
 }
+
+Employee is Json
 
 pub fn Employee.first_name(self) -> Text { @full_name.cut(' ').0 }

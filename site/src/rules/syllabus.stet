@@ -1,5 +1,6 @@
 // What the drill teaches: the lines of a payslip, the skills that it takes to check them, and the
 // mix-ups that people make.
+import json { Json }
 
 // The lines are in the order that they are printed, and each depends only on those above it.
 pub table Line | title: Str {
@@ -56,6 +57,10 @@ pub table Mixup          | skill: Skill | line: Line {
   expenses_deducted      | :expenses    | :take_home
   expenses_left_out      | :expenses    | :take_home
 }
+
+Line is Json
+Skill is Json
+Mixup is Json
 
 pub fn Line.number(self) -> Int { Int(self) + 1 }
 

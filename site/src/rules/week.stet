@@ -1,4 +1,5 @@
 // The facts that a week's pay is worked out from. The page shows every one of them.
+import json { Json }
 import ./money { Money }
 
 pub table Day | short: Str | title: Str {
@@ -40,6 +41,12 @@ pub data Week {
   tax_code: TaxCode,
   receipts: Money,
 }
+
+Day is Json
+TaxCode is Json
+Shift is Json
+Raise is Json
+Week is Json
 
 pub fn Shift.paid_minutes(self) -> Int { @end - @start - @meal_break }
 
