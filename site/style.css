@@ -32,6 +32,7 @@ h1,
 h2,
 h3 {
   margin: 0;
+  font-family: var(--font-heading);
   font-weight: 700;
   letter-spacing: 0.04em;
   text-transform: uppercase;

@@ -1,3 +1,12 @@
+.office {
+  display: flex;
+}
+
+.desk {
+  flex: 1;
+  min-width: 0;
+}
+
 .masthead {
   display: flex;
   flex-wrap: wrap;

@@ -1,17 +1,21 @@
 import ./desk
 import ./views/message { Message }
 import ./views/payslip { OpenPayslip }
+import ./views/shelf { Shelf }
 import ./views/timesheet { Timesheet }
 
 view Page() {
   <div class="office">
-    <header class="masthead">
-      <hgroup>
-        <h1>"Find the Payslip Fault"</h1>
-        <p>"Hob & Finch Airship Works, payroll office"</p>
-      </hgroup>
-    </header>
-    <main><Workbench key={desk.drill.case_number()}/></main>
+    <div class="desk">
+      <header class="masthead">
+        <hgroup>
+          <h1>"Find the Payslip Fault"</h1>
+          <p>"Hob & Finch Airship Works, payroll office"</p>
+        </hgroup>
+      </header>
+      <main><Workbench key={desk.drill.case_number()}/></main>
+    </div>
+    <Shelf open_at={none}/>
   </div>
 }
 
