@@ -40,7 +40,7 @@ main {
   padding: 1.1rem var(--gutter) 3rem;
 }
 
-.workbench {
+.pile {
   display: grid;
   grid-template-columns: minmax(0, 1fr);
   gap: 1.1rem;

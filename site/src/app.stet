@@ -1,4 +1,5 @@
 import ./desk
+import ./views/adding_machine { AddingMachine }
 import ./views/message { Message }
 import ./views/payslip { OpenPayslip }
 import ./views/shelf { Shelf }
@@ -20,10 +21,13 @@ view Page() {
 }
 
 view Workbench() {
-  <div class="workbench">
+  <div class="pile">
     <Message drill={desk.drill}/>
     <div class="papers">
-      <Timesheet week={desk.drill.case.week}/>
+      <div class="pile">
+        <Timesheet week={desk.drill.case.week}/>
+        <AddingMachine/>
+      </div>
       <OpenPayslip/>
     </div>
   </div>

@@ -1,0 +1,24 @@
+import test_tabs { BrowserTab, css, open_tab, role }
+
+with test_tabs
+
+fn work_out(tab: BrowserTab, sum: Str) {
+  tab.type("Sum to work out", sum)
+  tab.press("enter")
+}
+
+test "the tape keeps each sum, and an operator carries on from the last" {
+  tab = open_tab("/")
+  work_out(tab, "(8 + 7.5) x 18.40")
+  work_out(tab, "x 5%")
+  expect tab.texts(css(".tape p")) == ["(8 + 7.5) x 18.40 = 285.2", "285.2 x 5% = 14.26"]
+  expect tab.value("Sum to work out") == ""
+}
+
+test "a sum that can't be read stays in the field to be mended" {
+  tab = open_tab("/")
+  work_out(tab, "16:15 - 8")
+  expect tab.has_text(role(:alert), "Jammed") and tab.value("Sum to work out") == "16:15 - 8"
+  work_out(tab, "16.25 - 8")
+  expect tab.count(css(".jam")) == 0 and tab.texts(css(".tape b")) == ["8.25"]
+}
