@@ -1,7 +1,7 @@
 import ./desk
 import ./views/adding_machine { AddingMachine }
 import ./views/message { Message }
-import ./views/payslip { OpenPayslip }
+import ./views/payslip { PayslipPaper }
 import ./views/shelf { Shelf }
 import ./views/timesheet { Timesheet }
 
@@ -16,7 +16,7 @@ view Page() {
       </header>
       <main><Workbench key={desk.drill.case_number()}/></main>
     </div>
-    <Shelf open_at={none}/>
+    <Shelf open_at={desk.picked}/>
   </div>
 }
 
@@ -28,7 +28,7 @@ view Workbench() {
         <Timesheet week={desk.drill.case.week}/>
         <AddingMachine/>
       </div>
-      <OpenPayslip/>
+      <PayslipPaper/>
     </div>
   </div>
 }

@@ -1,13 +1,67 @@
 // The page's state. The drill is saved after every move, so a reload can't wipe a hint or a
 // mistake.
 import storage
+import ./rules/arithmetic { evaluate_money }
+import ./rules/audit { Answer }
 import ./rules/case { Case }
 import ./rules/drill { Drill }
+import ./rules/syllabus { Line }
 
 // Everyone starts with the same case.
 const opening_seed = 3
 
-live saved = storage.slot("drill", Drill(Case.opening(opening_seed)))
+live saved =
+  storage.slot("drill", Drill(Case.opening(opening_seed)), on.outside_change: clear_draft())
 
 pub live drill = @saved.value
 pub live audit = @drill.case.audit()
+
+// These three are the correction that she is writing.
+pub var picked: Line? = none
+pub var typed = ""
+pub var problem = ""
+
+pub fn pick(line: Line) {
+  if @picked != line { clear_draft() }
+  @picked = line
+  Window.focus("amount")
+}
+
+pub fn type_amount(text: Str) {
+  @typed = text
+  @problem = ""
+}
+
+// A correction that can't be read, or that changes nothing, isn't an answer and costs her nothing.
+pub fn send_correction() {
+  line = @picked else return
+  match evaluate_money(@typed) {
+    none => @problem = "Type an amount such as 123.45, or a sum such as 6.5 x 19."
+    some(amount) if amount < 0 => @problem = "Every line is written without a minus sign."
+    some(amount) if amount == @audit.printed.amount(line) =>
+      @problem = "That’s what it says already. If you agree with it, check another line."
+    some(amount) => send(:correction(line, amount))
+  }
+}
+
+pub fn pass_payslip() {
+  clear_draft()
+  send(:no_fault)
+}
+
+pub fn next_case() {
+  seed = Random.below(1 << 30)
+  @saved.change(it => it.move_on(seed))
+  clear_draft()
+  Window.focus("message")
+  Window.scroll("html", 0, 0)
+}
+
+fn send(answer: Answer) {
+  if @saved.change(it => it.answer(answer)) == :solved { Window.focus("outcome") }
+}
+
+fn clear_draft() {
+  @picked = none
+  type_amount("")
+}

@@ -3,7 +3,7 @@ import json
 import test_tabs { BrowserTab, css, open_tab }
 import ./rules/drill { Drill }
 import ./rules/samples { busy_case }
-import ./rules/syllabus { Mixup }
+import ./rules/syllabus { Line, Mixup }
 
 pub fn open_drill(drill: Drill) -> BrowserTab {
   tab = open_tab("/")
@@ -16,3 +16,12 @@ pub fn open_drill(drill: Drill) -> BrowserTab {
 pub fn open_case(hinge: Mixup, is_faulty: Bool = true) -> BrowserTab {
   open_drill(Drill(busy_case(hinge, is_faulty: is_faulty)))
 }
+
+pub fn correct(tab: BrowserTab, line: Line, amount: Str) {
+  tab.click(css("button.line-{line.name}"))
+  tab.type("{line.title} should be", amount)
+  tab.click("Fix it")
+}
+
+// Returns the text of everything that matches, joined by " | ".
+pub fn shown(tab: BrowserTab, selector: Str) -> Text { tab.texts(css(selector)).join(" | ") }

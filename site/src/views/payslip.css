@@ -44,7 +44,7 @@
 }
 
 .valve {
-  z-index: 1;
+  z-index: 2;
   display: grid;
   flex: none;
   place-items: center;
@@ -54,4 +54,115 @@
   border-radius: 50%;
   background: var(--paper);
   font: 700 0.8rem/1 var(--font-heading);
+}
+
+button.line {
+  width: 100%;
+  border-radius: 0;
+  cursor: pointer;
+}
+
+button.line:hover {
+  background: color-mix(in srgb, var(--marker) 45%, transparent);
+}
+
+button.line[aria-pressed="true"] {
+  background: var(--marker);
+}
+
+[aria-pressed="true"] .valve {
+  border-color: #111;
+  background: var(--yellow);
+  color: #111;
+}
+
+/* Each rule below gives a line's final look, and its animation starts once the flow has reached it. */
+.downstream {
+  --ink: var(--flow);
+}
+
+.source {
+  --ink: var(--fault);
+}
+
+.downstream:not(.line-take_home)::after {
+  content: "";
+  position: absolute;
+  z-index: 1;
+  inset: 50% auto -50% calc(1.75rem - 2px);
+  width: 4px;
+  background: var(--flow);
+  transform-origin: top;
+  animation: pour 260ms linear var(--reached) backwards;
+}
+
+.changed {
+  background: color-mix(in srgb, var(--ink) 8%, transparent);
+  animation: flash 0.9s var(--reached) backwards;
+}
+
+.changed .valve {
+  border-color: var(--ink);
+  background: var(--ink);
+  color: var(--paper);
+  animation: open-valve 0.3s var(--reached) backwards;
+}
+
+.change {
+  display: grid;
+  color: var(--ink);
+  font-size: 0.78rem;
+  line-height: 1.1;
+  text-align: end;
+  animation: appear 0.4s var(--reached) backwards;
+}
+
+.change small {
+  color: inherit;
+  font: 700 0.68rem/1.1 var(--font-heading);
+  letter-spacing: 0.05em;
+  text-transform: uppercase;
+  white-space: nowrap;
+}
+
+del {
+  min-width: 7ch;
+  color: var(--muted-foreground);
+  font-size: 0.85rem;
+  text-align: end;
+  animation: step-aside 0.4s var(--reached) backwards;
+}
+
+.changed .amount {
+  min-width: 7ch;
+  color: var(--ink);
+  font-weight: 700;
+  text-align: end;
+  animation: appear 0.4s calc(var(--reached) + 0.15s) backwards;
+}
+
+:is(del, .amount) {
+  flex: none;
+}
+
+@keyframes pour {
+  from { scale: 1 0 }
+}
+
+@keyframes flash {
+  from { background: transparent }
+  25% { background: color-mix(in srgb, var(--ink) 28%, transparent) }
+}
+
+@keyframes open-valve {
+  from { border-color: var(--input); background: var(--paper); color: var(--foreground) }
+  60% { scale: 1.25 }
+}
+
+@keyframes step-aside {
+  from { translate: 4.8rem; color: var(--foreground); text-decoration-color: transparent }
+}
+
+@keyframes appear {
+  from { opacity: 0; translate: 0 -0.5rem }
 }

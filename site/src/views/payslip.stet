@@ -1,17 +1,60 @@
-// The payslip under inspection.
+// The payslip: first as lines to pick from, and then with the correction flowing down it.
+import ./answer_form { AnswerForm }
+import ./outcome { Outcome }
 import ../desk
-import ../rules/money { dollars }
+import ../rules/audit { Audit }
+import ../rules/money { dollars, signed_dollars }
 import ../rules/syllabus { Line }
 
-pub view OpenPayslip() {
+// The correction takes this long to run from one line to the next.
+const flow_ms_per_line = 260
+
+pub view PayslipPaper() {
   <section class="paper payslip" aria-label="Payslip">
-    <header><h2>"Payslip"</h2></header>
-    for line in Line.all {
-      <div class="line line-{line.name}">
-        <span class="valve">"{line.number()}"</span>
-        <span class="title">{line.title}</span>
-        <span class="figure amount">{dollars(desk.audit.printed.amount(line))}</span>
-      </div>
+    <header><h2>"Payslip"</h2><small>"One fault at most, and maybe none"</small></header>
+    if desk.drill.work.is_closed {
+      for line in Line.all { <SettledLine audit={desk.audit} line={line}/> }
+      <Outcome drill={desk.drill} audit={desk.audit} on.next={desk.next_case()}/>
+    } else {
+      for line in Line.all { <OpenLine line={line}/> }
+      <AnswerForm/>
     }
   </section>
+}
+
+view OpenLine(line: Line) {
+  <button
+    class="plain line line-{line.name}"
+    aria-pressed={desk.picked == line}
+    on.click={desk.pick(line)}
+  >
+    <span class="valve">"{line.number()}"</span>
+    <span class="title">{line.title}</span>
+    <span class="figure amount">{dollars(desk.audit.printed.amount(line))}</span>
+  </button>
+}
+
+view SettledLine(audit: Audit, line: Line) {
+  distance = audit.faulty_line.map(faulty => Int(line) - Int(faulty)) else -1
+
+  <div
+    class="line line-{line.name}"
+    class.downstream={distance >= 0}
+    class.source={distance == 0}
+    class.changed={audit.is_out(line)}
+    style.--reached="{distance * flow_ms_per_line}ms"
+  >
+    <span class="valve">"{line.number()}"</span>
+    <span class="title">{line.title}</span>
+    if audit.is_out(line) {
+      <span class="change">
+        <small>
+          if distance == 0 { "fault " } else { "knock-on " }
+        </small>
+        <span class="figure">{signed_dollars(audit.change(line))}</span>
+      </span>
+      <del class="figure">{dollars(audit.printed.amount(line))}</del>
+    }
+    <span class="figure amount">{dollars(audit.correct.amount(line))}</span>
+  </div>
 }

@@ -1,0 +1,46 @@
+// Where she corrects the line that she picked, or passes the payslip.
+import icons { Icon }
+import ../desk
+import ../rules/arithmetic { evaluate_money }
+import ../rules/money { dollars }
+import ../rules/syllabus { Line }
+
+pub view AnswerForm() {
+  <div class="answer">
+    if desk.picked is some(line) {
+      <Correction line={line}/>
+    } else {
+      <p class="prompt">
+        <Icon name={icons.arrow_up}/>
+        <span>
+          <strong>"Pick the first line that went wrong. "</strong>
+          "Check from the top, against the timesheet and the manual."
+        </span>
+      </p>
+    }
+    <div class="other-moves">
+      <button on.click={desk.pass_payslip()}>
+        <Icon name={icons.check}/>"This payslip is correct"
+      </button>
+    </div>
+  </div>
+}
+
+view Correction(line: Line) {
+  <form on.submit={desk.send_correction()}>
+    <label for="amount">"{line.title} should be"</label>
+    <output class="figure" for="amount">
+      if evaluate_money(desk.typed) is some(amount) { {dollars(amount)} }
+    </output>
+    <input
+      id="amount"
+      class="figure"
+      placeholder="An amount, or a sum"
+      autocomplete="off"
+      value={desk.typed}
+      on.input={desk.type_amount(value)}
+    />
+    <button class="primary"><Icon name={icons.wrench}/>"Fix it"</button>
+    if not desk.problem.is_empty() { <p class="problem" role="alert">{desk.problem}</p> }
+  </form>
+}

@@ -1,0 +1,82 @@
+import test_tabs { css, open_tab }
+import ../helpers { correct, open_case, shown }
+
+with test_tabs
+
+test "a correction flows through pension, tax and take-home pay" {
+  tab = open_case(:sunday_as_overtime)
+  correct(tab, :sunday, "4.5 x 22 x 2")
+  expect tab.texts(css(".payslip .amount")).join(" ")
+    == "$623.00 $78.00 $198.00 $29.00 $928.00 $44.95 $883.05 $139.92 $18.60 $761.73"
+  expect shown(tab, ".payslip del") == "$148.50 | $878.50 | $42.48 | $836.02 | $125.81 | $728.81"
+  expect tab.texts(css(".change")) == [
+    "fault +$49.50", "knock-on +$49.50", "knock-on +$2.47", "knock-on +$47.03", "knock-on +$14.11",
+    "knock-on +$32.92",
+  ]
+  expect shown(tab, ".settlement, .stamp") == "Odile is owed $32.92. | Repaired"
+  expect shown(tab, ".credit") == "Unaided! Sunday work: 1 mark of 2."
+}
+
+test "an overpayment is called one" {
+  tab = open_case(:low_rate_throughout)
+  correct(tab, :tax, "$139.92")
+  expect shown(tab, ".change") == "fault +$66.61 | knock-on −$66.61"
+  expect shown(tab, ".settlement") == "Odile was overpaid by $66.61."
+}
+
+test "a correct payslip is passed, even with a correction half written" {
+  tab = open_case(:sunday_as_overtime, is_faulty: false)
+  tab.click(css(".line-tax"))
+  tab.type("Tax should be", "12")
+  tab.click("This payslip is correct")
+  expect shown(tab, ".change, .settlement, .stamp") == "Odile was paid correctly. | No fault"
+}
+
+test "picking a line opens its rule, and drops the amount that was typed for another" {
+  tab = open_case(:sunday_as_overtime)
+  tab.click(css(".line-pension"))
+  expect tab.is_focused("Pension should be")
+  tab.type("Pension should be", "849.50 x 5%")
+  expect shown(tab, "output") == "$42.48"
+  expect shown(tab, ".rule[aria-current] strong") == "Pension."
+  tab.click(css(".line-tax"))
+  expect tab.value("Tax should be") == ""
+}
+
+test "an amount that is blank, unreadable, negative or unchanged costs nothing" {
+  tab = open_case(:sunday_as_overtime)
+  for (amount, problem) in [
+    ("", "Type an amount"), ("198,00", "Type an amount"), ("-198", "minus sign"),
+    ("148.5", "says already"),
+  ] {
+    correct(tab, :sunday, amount)
+    expect tab.has_text(css(".problem"), problem)
+  }
+
+  correct(tab, :sunday, "198")
+  expect tab.has_text(css(".credit"), "Unaided!")
+}
+
+test "the next case starts on a clean desk, and survives a reload" {
+  tab = open_case(:sunday_as_overtime)
+  tab.type("Sum to work out", "1 + 1")
+  correct(tab, :sunday, "198")
+  tab.click("Next case")
+  expect shown(tab, ".case-number") == "Case 2" and tab.value("Sum to work out") == ""
+  expect tab.count(css(".prompt")) == 1
+
+  before = tab.screen()
+  tab.reload()
+  expect tab.screen() == before
+}
+
+test "a draft isn't carried into a case that another tab has opened" {
+  first = open_case(:sunday_as_overtime)
+  first.click(css(".line-tax"))
+  first.type("Tax should be", "12")
+
+  second = open_tab("/")
+  correct(second, :sunday, "198")
+  second.click("Next case")
+  expect shown(first, ".case-number") == "Case 2" and first.count(css(".prompt")) == 1
+}
