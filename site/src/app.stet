@@ -1,6 +1,7 @@
 import ./desk
 import ./views/adding_machine { AddingMachine }
 import ./views/message { Message }
+import ./views/notes { Notes }
 import ./views/payslip { PayslipPaper }
 import ./views/shelf { Shelf }
 import ./views/timesheet { Timesheet }
@@ -30,5 +31,6 @@ view Workbench() {
       </div>
       <PayslipPaper/>
     </div>
+    <Notes drill={desk.drill} audit={desk.audit}/>
   </div>
 }

@@ -58,7 +58,12 @@ pub fn next_case() {
 }
 
 fn send(answer: Answer) {
-  if @saved.change(it => it.answer(answer)) == :solved { Window.focus("outcome") }
+  if @saved.change(it => it.answer(answer)) == :solved {
+    Window.focus("outcome")
+    Window.scroll_into_view("payslip")
+  } else {
+    Window.scroll_into_view("feedback")
+  }
 }
 
 fn clear_draft() {

@@ -1,3 +1,7 @@
+.payslip {
+  scroll-margin: 1rem;
+}
+
 .line {
   position: relative;
   display: flex;

@@ -10,7 +10,7 @@ import ../rules/syllabus { Line }
 const flow_ms_per_line = 260
 
 pub view PayslipPaper() {
-  <section class="paper payslip" aria-label="Payslip">
+  <section class="paper payslip" id="payslip" aria-label="Payslip">
     <header><h2>"Payslip"</h2><small>"One fault at most, and maybe none"</small></header>
     if desk.drill.work.is_closed {
       for line in Line.all { <SettledLine audit={desk.audit} line={line}/> }

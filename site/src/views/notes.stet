@@ -1,0 +1,85 @@
+// The notes under the papers: what went wrong with an answer, or with the payslip.
+import ./workings { Comparison }
+import ../rules/audit { Answer, Audit }
+import ../rules/drill { Drill }
+import ../rules/money { Money, dollars }
+import ../rules/reasoning { Reasoning }
+import ../rules/syllabus { Line }
+import ../words/lessons { what_was_done }
+
+pub view Notes(drill: Drill, audit: Audit) {
+  if drill.work.is_closed {
+    <Debrief drill={drill} audit={audit}/>
+  } else if drill.work.wrong_answers.last() is some(answer) {
+    <section class="paper note" id="feedback" role="alert" key={drill.work.wrong_answers.size}>
+      <Feedback audit={audit} answer={answer}/>
+    </section>
+  }
+}
+
+view Feedback(audit: Audit, answer: Answer) {
+  match (answer, audit.judge(answer)) {
+    (:correction(line, _), :knock_on) => {
+      <h2>"That’s a symptom. Look further up"</h2>
+      <p>
+        "{line.title} is out, but it follows properly from the lines above it, so it isn’t a fault of its own. "
+        "This pointer counts as a hint, and not as a mistake."
+      </p>
+    }
+    (:correction(line, amount), :sound_line(reasoning)) => {
+      <h2>"{line.title} is right as printed"</h2>
+      <Diagnosis audit={audit} line={line} amount={amount} reasoning={reasoning}/>
+      <p class="muted">"Now check the other lines, or pass the payslip."</p>
+    }
+    (:correction(line, amount), :wrong_amount(reasoning)) => {
+      <h2>"Right line, wrong amount"</h2>
+      <Diagnosis audit={audit} line={line} amount={amount} reasoning={reasoning}/>
+      <p class="muted">"Now type the right amount, to finish the repair."</p>
+    }
+    else => {
+      <h2>"This payslip does have a fault"</h2>
+      <p>"Work each line out for yourself, from the top, and stop at the first that disagrees."</p>
+    }
+  }
+}
+
+view Diagnosis(audit: Audit, line: Line, amount: Money, reasoning: Reasoning) {
+  <p class="diagnosis">{explain(line, amount, reasoning)}</p>
+  if reasoning is :mixed_up(method) {
+    <Comparison audit={audit} line={line} method={method} title="Your method"/>
+  }
+}
+
+fn explain(line: Line, amount: Money, reasoning: Reasoning) -> Text {
+  typed = dollars(amount)
+  match reasoning {
+    :mixed_up(method) =>
+      "It looks as if you {method.map(what_was_done).join(", and ")}. That gives exactly {typed}."
+    :typed_the_difference => "{typed} is how far out it is. Type what the whole line should be."
+    :rounded_wrongly => "{typed} is very close to the right amount. Rule C says how to round."
+    :unknown => "No common mix-up gives {typed}. Go over your sums with rule {line.number()}."
+  }
+}
+
+view Debrief(drill: Drill, audit: Audit) {
+  hinge = drill.case.plan.hinge
+
+  <section class="paper note" aria-label="Debrief">
+    if audit.faulty_line is none {
+      <h2>"The trap in this one"</h2>
+      <p class="diagnosis">
+        "This payslip would look wrong to a clerk who {what_was_done(hinge)}."
+      </p>
+      <Comparison audit={audit} line={hinge.line} method={[hinge]} title="The tempting method"/>
+    } else {
+      title = if drill.work.wrong_answers.has(:no_fault) {
+        "The method that you passed"
+      } else {
+        "The payslip’s method"
+      }
+      <h2>"What went wrong"</h2>
+      <p class="diagnosis">"The payslip {what_was_done(hinge)}."</p>
+      <Comparison audit={audit} line={hinge.line} method={[hinge]} title={title}/>
+    }
+  </section>
+}

@@ -1,0 +1,75 @@
+import test_tabs { css }
+import ../helpers { correct, open_case, shown }
+
+with test_tabs
+
+test "her method is shown beside the proper one, and then followed up" {
+  tab = open_case(:raise_ignored)
+  correct(tab, :basic, "654.50")
+  expect shown(tab, ".note h2") == "Right line, wrong amount"
+  expect shown(tab, ".diagnosis")
+    == "It looks as if you applied the raise to the whole week. That gives exactly $654.50."
+  expect tab.texts(css(".wrong .differs")) == [
+    "Mon 08:00–16:15 less 30 min 7.75 h × $22.00 = $170.50",
+    "Tue 07:00–17:00 less 30 min, first 8 h 8.00 h × $22.00 = $176.00",
+  ]
+  expect tab.texts(css(".proper li")) == [
+    "Mon 08:00–16:15 less 30 min 7.75 h × $20.00 = $155.00",
+    "Tue 07:00–17:00 less 30 min, first 8 h 8.00 h × $20.00 = $160.00",
+    "Thu 08:00–18:00 less 60 min, first 8 h 8.00 h × $22.00 = $176.00",
+    "Fri 09:00–15:45 less 45 min 6.00 h × $22.00 = $132.00",
+  ]
+  expect shown(tab, ".total") == "Basic pay $654.50 | Basic pay $623.00"
+
+  correct(tab, :basic, "623")
+  expect shown(tab, ".credit")
+    == "Solved after a wrong answer, so it earns no mark. Next is a fresh case on “Midweek raises”."
+  tab.click("Next case")
+  expect tab.is_visible("Follow-up: Midweek raises") and tab.count(css(".note")) == 0
+}
+
+test "two mix-ups at once each get their lesson" {
+  tab = open_case(:sunday_as_weekday)
+  correct(tab, :sunday, "5 x 22 x 1.5")
+  expect shown(tab, ".wrong li") == "Sun 09:00–14:00 5.00 h × $22.00 × 1.5 = $165.00"
+  expect shown(tab, ".proper li") == "Sun 09:00–14:00 less 30 min 4.50 h × $22.00 × 2 = $198.00"
+  expect tab.count(css(".lesson")) == 2
+}
+
+test "a correction to a line that was right is explained too" {
+  tab = open_case(:top_rate_throughout, is_faulty: false)
+  correct(tab, :tax, "219.92")
+  expect shown(tab, ".note h2") == "Tax is right as printed"
+  expect tab.texts(css(".proper li")) == [
+    "Free tank, code Heron 0% of $150.00 = $0.00",
+    "Low tank 10% of $400.00 = $40.00",
+    "Overflow 30% of $333.05 = $99.92",
+  ]
+}
+
+test "a knock-on line sends her further up, and isn't followed up as a mistake" {
+  tab = open_case(:sunday_as_overtime)
+  correct(tab, :take_home, "761.73")
+  expect shown(tab, ".note h2") == "That’s a symptom. Look further up"
+  correct(tab, :sunday, "198")
+  expect shown(tab, ".credit") == "Solved with help, so it earns no mark and costs none."
+}
+
+test "passing a faulty payslip doesn't give the fault away, and a reload doesn't undo it" {
+  tab = open_case(:pension_taken_twice)
+  tab.click("This payslip is correct")
+  tab.reload()
+  expect shown(tab, ".note h2, .total") == "This payslip does have a fault"
+
+  correct(tab, :take_home, "761.73")
+  expect shown(tab, ".wrong h3, .differs") == "The method that you passed | Pension −$44.95"
+  expect tab.has_text(css(".credit"), "earns no mark")
+}
+
+test "an amount that no mix-up explains isn't given a made-up method" {
+  tab = open_case(:sunday_as_overtime)
+  for (amount, words) in [("49.50", "how far out"), ("198.01", "how to round"), ("7", "rule 3")] {
+    correct(tab, :sunday, amount)
+    expect tab.has_text(css(".diagnosis"), words) and tab.count(css(".comparison")) == 0
+  }
+}

@@ -1,0 +1,57 @@
+// How each mix-up is explained.
+import ../rules/syllabus { Mixup }
+
+// These follow a subject, such as "You" or "The payslip".
+pub table what_was_done(mixup: Mixup) -> Str {
+  :sunday_as_overtime     => "paid Sunday at time and a half"
+  :sunday_as_weekday      => "paid Sunday like any other day"
+  :breaks_paid            => "counted break time as paid time"
+  :minutes_as_decimals    => "read minutes as hundredths of an hour"
+  :raise_all_week         => "applied the raise to the whole week"
+  :raise_ignored          => "kept to the old rate after the raise"
+  :raise_a_day_late       => "started the raise a day late"
+  :overtime_by_week       => "counted overtime only past 40 hours in the week"
+  :overtime_at_plain_rate => "paid overtime at the plain rate"
+  :overtime_doubled       => "paid overtime at double time"
+  :allowance_once         => "paid the aloft allowance once for the week"
+  :allowance_every_shift  => "paid the aloft allowance for shifts on the ground"
+  :pension_on_gross       => "took pension from the aloft allowance too"
+  :pension_on_basic       => "took pension from basic pay alone"
+  :pension_taxed          => "left the pension in taxable pay"
+  :allowance_untaxed      => "treated the aloft allowance as free of tax"
+  :pension_taken_twice    => "took the pension off a second time"
+  :top_rate_throughout    => "charged the top rate on all the taxed pay"
+  :low_rate_throughout    => "charged the low rate on the overflow too"
+  :nothing_tax_free       => "taxed the pay from its very first dollar"
+  :expenses_in_gross      => "counted the refund as part of gross pay"
+  :expenses_taxed         => "took tax out of the refund"
+  :expenses_deducted      => "subtracted the refund instead of adding it"
+  :expenses_left_out      => "left the refund out of take-home pay"
+}
+
+pub table lesson(mixup: Mixup) -> Str {
+  :sunday_as_overtime     => "Sunday isn’t overtime. It has its own rate, which is double."
+  :sunday_as_weekday      => "Sunday is double time from its first hour."
+  :breaks_paid            => "Breaks are unpaid, so take them off before you count the hours."
+  :minutes_as_decimals    => "An hour has 60 minutes, so 7 h 30 min is 7.50 hours and not 7.30."
+  :raise_all_week         => "A raise never reaches back. The days before it keep the old rate."
+  :raise_ignored          => "A raise doesn’t wait for next week. It starts on the day that is named."
+  :raise_a_day_late       => "The day that is named is already at the new rate."
+  :overtime_by_week       => "Overtime goes by the day here. A short day never cancels a long one."
+  :overtime_at_plain_rate => "Each hour of overtime earns half as much again."
+  :overtime_doubled       => "Overtime is time and a half. Only Sunday is double."
+  :allowance_once         => "The allowance goes by the shift, so each shift aloft earns it again."
+  :allowance_every_shift  => "Only the shifts that are marked Aloft earn the allowance."
+  :pension_on_gross       => "The allowance is the one part of gross pay that the pension leaves out."
+  :pension_on_basic       => "Overtime and Sunday pay count toward the pension, just as basic pay does."
+  :pension_taxed          => "The pension comes off first, so nobody is taxed on what they save."
+  :allowance_untaxed      => "The allowance escapes the pension, but it doesn’t escape tax."
+  :pension_taken_twice    => "Taxable pay has already had the pension taken off."
+  :top_rate_throughout    => "Only the overflow pays the top rate. The low tank keeps its own."
+  :low_rate_throughout    => "The low tank holds only so much. What spills over pays the top rate."
+  :nothing_tax_free       => "The free tank fills first, and the tax code says how big it is."
+  :expenses_in_gross      => "A refund isn’t earnings. It joins at the end, after pension and tax."
+  :expenses_taxed         => "A refund is the employee’s own money coming back, so it isn’t taxed."
+  :expenses_deducted      => "Expenses are owed to the employee, so they add to take-home pay."
+  :expenses_left_out      => "A refund isn’t in gross pay, so it has to be added at the end."
+}
