@@ -68,6 +68,24 @@ p {
   font-size: 1.1rem;
 }
 
+.note {
+  display: grid;
+  gap: 0.6rem;
+  padding: 0.85rem 1rem 1rem;
+  outline: none;
+  scroll-margin: 1rem;
+  animation: arrive 0.35s ease-out;
+}
+
+.note h2 {
+  font-size: 1.2rem;
+  line-height: 1.1;
+}
+
+.note ol {
+  margin: 0;
+}
+
 @keyframes arrive {
   from {
     opacity: 0;

@@ -49,6 +49,12 @@ pub fn pass_payslip() {
   send(:no_fault)
 }
 
+pub fn take_hint() {
+  @saved.change(it => it.take_hint())
+  Window.focus("hints")
+  Window.scroll_into_view("hints")
+}
+
 pub fn next_case() {
   seed = Random.below(1 << 30)
   @saved.change(it => it.move_on(seed))

@@ -2,6 +2,7 @@
 import icons { Icon }
 import ../desk
 import ../rules/arithmetic { evaluate_money }
+import ../rules/drill { Work, hint_count }
 import ../rules/money { dollars }
 import ../rules/syllabus { Line }
 
@@ -22,8 +23,18 @@ pub view AnswerForm() {
       <button on.click={desk.pass_payslip()}>
         <Icon name={icons.check}/>"This payslip is correct"
       </button>
+      <HintButton work={desk.drill.work}/>
     </div>
   </div>
+}
+
+view HintButton(work: Work) {
+  left = hint_count - work.hints_taken
+
+  <button class="ghost hint" disabled={left == 0} on.click={desk.take_hint()}>
+    <Icon name={icons.lightbulb}/>
+    if work.is_unaided() { "Hint (no mark)" } else { "Hint ({left} left)" }
+  </button>
 }
 
 view Correction(line: Line) {

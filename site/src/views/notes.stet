@@ -1,4 +1,5 @@
 // The notes under the papers: what went wrong with an answer, or with the payslip.
+import ./hints { Hints }
 import ./workings { Comparison }
 import ../rules/audit { Answer, Audit }
 import ../rules/drill { Drill }
@@ -8,12 +9,19 @@ import ../rules/syllabus { Line }
 import ../words/lessons { what_was_done }
 
 pub view Notes(drill: Drill, audit: Audit) {
-  if drill.work.is_closed {
+  work = drill.work
+
+  if work.is_closed {
     <Debrief drill={drill} audit={audit}/>
-  } else if drill.work.wrong_answers.last() is some(answer) {
-    <section class="paper note" id="feedback" role="alert" key={drill.work.wrong_answers.size}>
-      <Feedback audit={audit} answer={answer}/>
-    </section>
+  } else {
+    if work.wrong_answers.last() is some(answer) {
+      <section class="paper note" id="feedback" role="alert" key={work.wrong_answers.size}>
+        <Feedback audit={audit} answer={answer}/>
+      </section>
+    }
+    if work.hints_taken > 0 {
+      <Hints audit={audit} hinge={drill.case.plan.hinge} taken={work.hints_taken}/>
+    }
   }
 }
 

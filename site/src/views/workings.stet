@@ -19,6 +19,12 @@ pub view Comparison(audit: Audit, line: Line, method: [Mixup], title: Str) {
   }
 }
 
+pub view ProperWorking(audit: Audit, line: Line) {
+  steps = audit.printed.working(audit.week, line, [])
+
+  <Working class="proper" title="The manual’s method" line={line} steps={steps} against={steps}/>
+}
+
 // A step is marked if the working that it is set `against` doesn't have it.
 view Working(title: Str, line: Line, steps: [Step], against: [Step], ...section) {
   <section ...>
