@@ -47,6 +47,12 @@ p {
   white-space: nowrap;
 }
 
+.pile {
+  display: grid;
+  grid-template-columns: minmax(0, 1fr);
+  gap: 1.1rem;
+}
+
 .paper {
   --background: var(--paper);
   --card: var(--paper);

@@ -2,7 +2,7 @@
 import json
 import test_tabs { BrowserTab, css, open_tab }
 import ./rules/drill { Drill }
-import ./rules/samples { busy_case }
+import ./rules/samples { busy_case, solve }
 import ./rules/syllabus { Line, Mixup }
 
 pub fn open_drill(drill: Drill) -> BrowserTab {
@@ -25,3 +25,14 @@ pub fn correct(tab: BrowserTab, line: Line, amount: Str) {
 
 // Returns the text of everything that matches, joined by " | ".
 pub fn shown(tab: BrowserTab, selector: Str) -> Text { tab.texts(css(selector)).join(" | ") }
+
+// Returns the drill of a trainee who has solved `count` cases unaided, and has the next one open.
+pub fn after_solving(count: Int) -> Drill {
+  var drill = Drill(busy_case(:sunday_as_overtime))
+  for seed in 0..count {
+    solve(edit drill)
+    drill.move_on(seed)
+  }
+
+  drill
+}

@@ -1,18 +1,7 @@
-import ./samples { busy_case }
+import ./samples { busy_case, solve }
 import ./syllabus { Line, Skill }
 
 fn short_sunday() -> Drill { Drill(busy_case(:sunday_as_overtime)) }
-
-fn solve(edit drill: Drill) {
-  audit = drill.case.audit()
-  answer: Answer = if audit.faulty_line is some(line) {
-    :correction(line, audit.correct.amount(line))
-  } else {
-    :no_fault
-  }
-
-  expect drill.answer(answer) == :solved
-}
 
 test "an unaided answer earns one mark, however often it is sent" {
   var drill = short_sunday()

@@ -1,5 +1,7 @@
-// A week that the tests share, whose pay was worked out by hand.
+// What the tests of the rules share, chiefly a week whose pay was worked out by hand.
+import ./audit { Answer }
 import ./case { Case }
+import ./drill { Drill }
 import ./pacing { Plan }
 import ./syllabus { Mixup }
 import ./week { Day, Raise, Shift, Week }
@@ -35,4 +37,15 @@ pub fn busy_case(hinge: Mixup, is_faulty: Bool = true) -> Case {
     employee: :odile,
     week: busy_week(),
   }
+}
+
+pub fn solve(edit drill: Drill) {
+  audit = drill.case.audit()
+  answer: Answer = if audit.faulty_line is some(line) {
+    :correction(line, audit.correct.amount(line))
+  } else {
+    :no_fault
+  }
+
+  expect drill.answer(answer) == :solved
 }

@@ -50,6 +50,8 @@ fn unaided_credit(drill: Drill) -> Text {
   match drill.progress.standing(skill) {
     :unproven => "Unaided! That mix-up is put right."
     :passed_one | :repaired_one => "Unaided! {skill.title}: 1 mark of 2."
+    :mastered if drill.progress.is_complete() =>
+      "Unaided! Every skill is mastered. Look in the hangar."
     :mastered => "Unaided! {skill.title}: mastered."
   }
 }

@@ -1,0 +1,53 @@
+import test_tabs { css }
+import ../helpers { after_solving, correct, open_case, open_drill, shown }
+
+with test_tabs
+
+test "a mark shows on its skill's card and on its part of the airship" {
+  tab = open_case(:low_rate_throughout)
+  correct(tab, :tax, "139.92")
+  tab.click("Hangar")
+  expect shown(tab, ".skills li:has(.earned) :is(strong, small)") == "Tax bands | One case to go"
+  expect tab.count(css(".earned")) == 1
+  expect tab.count(css(".ship .engine.marks-1")) == 1 and tab.count(css(".ship .marks-0")) == 8
+  expect shown(tab, ".tally p") == "0 of 9 mastered"
+}
+
+test "a mix-up is listed under its own skill, and not the case's" {
+  tab = open_case(:sunday_as_overtime)
+  correct(tab, :sunday, "220")
+  correct(tab, :sunday, "198")
+  tab.click("Hangar")
+  expect tab.texts(css(".skills small"))[..3]
+    == ["No marks yet", "1 mix-up to put right", "No marks yet"]
+}
+
+test "a visit to the hangar leaves the desk as it was" {
+  tab = open_case(:sunday_as_overtime)
+  tab.type("Sum to work out", "4.5 x")
+  tab.click(css(".line-sunday"))
+  tab.type("Sunday pay should be", "19")
+  tab.click("Hangar")
+  expect not tab.is_visible("Fix it")
+  tab.click("Desk")
+  expect tab.value("Sum to work out") == "4.5 x" and tab.value("Sunday pay should be") == "19"
+}
+
+test "the airship flies once the last skill is mastered" {
+  drill = after_solving(17)
+  tab = open_drill(drill)
+  expect shown(tab, ".tally p") == "8 of 9 mastered" and not tab.is_visible("See it fly")
+
+  audit = drill.case.audit()
+  match audit.faulty_line {
+    some(line) => correct(tab, line, audit.correct.amount(line).text())
+    none => tab.click("This payslip is correct")
+  }
+
+  tab.click("See it fly")
+  expect tab.is_visible("Certified airworthy") and tab.count(css(".ship .marks-2")) == 9
+
+  tab.click("Desk")
+  tab.click("Next case")
+  expect shown(tab, ".case-number") == "Case 19"
+}
