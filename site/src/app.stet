@@ -14,6 +14,11 @@ type Room = desk | hangar
 
 var room = Room.desk
 
+fn start_over() {
+  desk.start_over()
+  @room = :desk
+}
+
 view Page() {
   <div class="office">
     <div class="room">
@@ -22,7 +27,9 @@ view Page() {
         <tabs.Panel id="rooms">
           // The desk is only hidden, so that the adding machine keeps its tape.
           <div hidden={@room != :desk}><Workbench key={desk.drill.case_number()}/></div>
-          if @room == :hangar { <Hangar drill={desk.drill}/> }
+          if @room == :hangar {
+            <Hangar drill={desk.drill} on.start_over={start_over()}/>
+          }
         </tabs.Panel>
       </main>
     </div>

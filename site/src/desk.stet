@@ -56,8 +56,20 @@ pub fn take_hint() {
 }
 
 pub fn next_case() {
-  seed = Random.below(1 << 30)
+  seed = fresh_seed()
   @saved.change(it => it.move_on(seed))
+  begin_case()
+}
+
+// The opening case gets new numbers, since she has already seen the answer to the usual one.
+pub fn start_over() {
+  @saved.set(Drill(Case.opening(fresh_seed())))
+  begin_case()
+}
+
+fn fresh_seed() -> Int { Random.below(1 << 30) }
+
+fn begin_case() {
   clear_draft()
   Window.focus("message")
   Window.scroll("html", 0, 0)

@@ -1,15 +1,17 @@
 // Her training record.
 import ./airship { Airship }
+import ./logbook { Logbook }
 import ../rules/drill { Drill }
 import ../rules/progress { Progress }
 import ../rules/syllabus { Skill }
 
-pub view Hangar(drill: Drill) {
+pub view Hangar(drill: Drill, on.start_over) {
   <div class="pile">
     <Blueprint progress={drill.progress}/>
     <ol class="skills" aria-label="Skills">
       for skill in Skill.all { <SkillCard skill={skill} progress={drill.progress}/> }
     </ol>
+    <Logbook log={drill.log} on.start_over={on.start_over()}/>
   </div>
 }
 
