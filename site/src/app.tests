@@ -1,5 +1,5 @@
 import test_tabs { css, open_tab }
-import ./helpers { open_case }
+import ./helpers { correct, open_case, shown }
 
 with test_tabs
 
@@ -25,4 +25,25 @@ test "the payslip shows the fault and its knock-on effects" {
   tab = open_case(:sunday_as_overtime)
   expect tab.texts(css(".payslip .amount")).join(" ")
     == "$623.00 $78.00 $148.50 $29.00 $878.50 $42.48 $836.02 $125.81 $18.60 $728.81"
+}
+
+test "a save that can't be read gives a fresh start" {
+  tab = open_tab("/")
+  tab.store(:local, "drill", `{"case": 7}`)
+  tab.reload()
+  correct(tab, :sunday, "5.5 x 18.40 x 2")
+  expect shown(tab, ".settlement") == "Odile is owed $41.39."
+}
+
+test "the drill goes on, hints and all, when nothing can be saved" {
+  tab = open_case(:sunday_as_overtime)
+  tab.set_storage_full(true)
+  tab.click(css(".hint"))
+  correct(tab, :sunday, "198")
+  expect tab.has_text(css(".credit"), "Solved with help")
+}
+
+test "random clicking and typing breaks nothing" {
+  set_time_limit(120s)
+  open_tab("/").run_random_steps(60)
 }

@@ -80,3 +80,13 @@ test "a draft isn't carried into a case that another tab has opened" {
   second.click("Next case")
   expect shown(first, ".case-number") == "Case 2" and first.count(css(".prompt")) == 1
 }
+
+test "a double click on Next case doesn't press the hint button that takes its place" {
+  tab = open_tab("/")
+  tab.resize(1900, 1200)
+  correct(tab, :sunday, "202.40")
+  next_button = tab.bounding_box("Next case")
+  tab.double_click("Next case")
+  expect tab.bounding_box(css(".hint")).overlaps(next_button)
+  expect shown(tab, ".case-number, .hint") == "Case 2 | Hint (no mark)"
+}
