@@ -21,11 +21,21 @@
   --marker: light-dark(#fdf0b4, #4a4015);
   --fault: light-dark(#b82a1c, #ff8f80);
   --flow: light-dark(#1f5c99, #86bcf5);
+
+  --background: var(--paper);
+  --card: var(--paper);
+  --popover: var(--paper);
+  --secondary: light-dark(#ebe5d5, #2f3845);
 }
 
 html,
 body {
   background: var(--desk);
+}
+
+/* On a narrow screen, the manual's bar covers the bottom of the window. */
+html:has(.pull) {
+  scroll-padding-bottom: 2.75rem;
 }
 
 h1,
@@ -54,8 +64,6 @@ p {
 }
 
 .paper {
-  --background: var(--paper);
-  --card: var(--paper);
   background: var(--paper);
   box-shadow: 0 0 0 1px var(--rule), 0 6px 14px -8px #0005;
 }

@@ -82,7 +82,7 @@ hgroup p {
 main {
   max-width: 72rem;
   margin-inline: auto;
-  padding: 1.1rem var(--gutter) 3rem;
+  padding: 1.1rem var(--gutter) 4rem;
 }
 
 .launch {

@@ -1,4 +1,4 @@
-import test_tabs { css, open_tab }
+import test_tabs { css, open_tab, wait }
 import ./helpers { correct, open_case, shown }
 
 with test_tabs
@@ -46,4 +46,16 @@ test "the drill goes on, hints and all, when nothing can be saved" {
 test "random clicking and typing breaks nothing" {
   set_time_limit(120s)
   open_tab("/").run_random_steps(60)
+}
+
+test "each stage of a case fits a small phone" {
+  tab = open_case(:overtime_doubled)
+  tab.resize(360, 740)
+  correct(tab, :overtime, "52")
+  expect not tab.overflows_horizontally(css("html"))
+  correct(tab, :overtime, "78")
+  wait(4s)
+  expect not tab.overflows_horizontally(css("html"))
+  tab.click("Hangar")
+  expect not tab.overflows_horizontally(css("html"))
 }

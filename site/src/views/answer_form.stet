@@ -33,7 +33,7 @@ view HintButton(work: Work) {
 
   <button class="ghost hint" disabled={left == 0} on.click={desk.take_hint()}>
     <Icon name={icons.lightbulb}/>
-    if work.is_unaided() { "Hint (no mark)" } else { "Hint ({left} left)" }
+    if work.is_unaided() { "Hint (no credit)" } else { "Hint ({left} left)" }
   </button>
 }
 

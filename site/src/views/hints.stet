@@ -20,5 +20,6 @@ pub view Hints(audit: Audit, hinge: Mixup, taken: Int) {
       }
     </ol>
     if taken >= 3 { <ProperWorking audit={audit} line={line}/> }
+    <p class="muted">"A case that is solved with hints doesn’t count toward mastery."</p>
   </section>
 }

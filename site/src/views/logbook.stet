@@ -46,14 +46,16 @@ pub view Logbook(log: List<Entry>, on.start_over) {
         "Start over"
       </button>
     </header>
-    <data_table.Table
-      table={@table}
-      label="Closed cases"
-      empty="Each case that you close will be listed here."
-    />
-    if not log.is_empty() {
-      <data_table.Footer table={@table} style.padding="0.5rem 1rem"/>
-    }
+    <div class="entries">
+      <data_table.Table
+        table={@table}
+        label="Closed cases"
+        empty="Each case that you close will be listed here."
+      />
+      if not log.is_empty() {
+        <data_table.Footer table={@table}/>
+      }
+    </div>
     <dialog.ConfirmDialog/>
   </section>
 }

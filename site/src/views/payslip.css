@@ -133,6 +133,7 @@ del {
   min-width: 7ch;
   color: var(--muted-foreground);
   font-size: 0.85rem;
+  font-weight: 400;
   text-align: end;
   animation: step-aside 0.4s var(--reached) backwards;
 }
@@ -147,6 +148,17 @@ del {
 
 :is(del, .amount) {
   flex: none;
+}
+
+@media (width < 26rem) {
+  .changed {
+    column-gap: 0.35rem;
+  }
+
+  .changed .title {
+    padding-inline-start: 0.25rem;
+    line-height: 1.1;
+  }
 }
 
 @keyframes pour {

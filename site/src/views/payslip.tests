@@ -88,5 +88,5 @@ test "a double click on Next case doesn't press the hint button that takes its p
   next_button = tab.bounding_box("Next case")
   tab.double_click("Next case")
   expect tab.bounding_box(css(".hint")).overlaps(next_button)
-  expect shown(tab, ".case-number, .hint") == "Case 2 | Hint (no mark)"
+  expect shown(tab, ".case-number, .hint") == "Case 2 | Hint (no credit)"
 }

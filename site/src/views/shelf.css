@@ -8,19 +8,26 @@ aside {
   box-shadow: -6px 0 14px -8px #0007;
 }
 
+/* A bar along the bottom can't hide part of a row, as a floating button would. */
 .pull {
   position: fixed;
   z-index: 5;
-  inset: auto 0.75rem 0.75rem auto;
-  border: 2px solid #111;
+  inset: auto 0 0;
+  width: 100%;
+  height: 2.75rem;
+  border: 0;
+  border-top: 2px solid #111;
+  border-radius: 0;
   background: var(--yellow);
-  box-shadow: 0 3px 8px #0005;
   color: #111;
-  font-weight: 700;
+  font: 700 1.05rem var(--font-heading);
+  letter-spacing: 0.05em;
+  text-transform: uppercase;
 }
 
 .drawer {
   display: block;
-  padding: 0 0 3.5rem;
+  padding: 0 0 2.75rem;
   background: var(--paper);
+  scroll-padding-bottom: 2.75rem;
 }

@@ -29,8 +29,16 @@ dd {
   rotate: -0.6deg;
 }
 
+.aloft {
+  color: var(--flow);
+}
+
 .timesheet :global(:is(th, td)) {
   height: 2.05rem;
   padding-block: 0;
   padding-inline: 1rem 0;
+}
+
+.timesheet :global(:is(th, td):not(:first-child)) {
+  padding-inline-start: 0.5rem;
 }

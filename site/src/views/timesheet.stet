@@ -47,7 +47,7 @@ view Shifts(shifts: List<Shift>) {
       match field {
         "day" => <strong>{row.day}</strong>
         "is_aloft" => if row.is_aloft {
-          <span class="badge primary">"Aloft"</span>
+          <strong class="aloft">"Aloft"</strong>
         } else {
           <span class="muted">"Ground"</span>
         }

@@ -15,6 +15,7 @@
 section {
   display: flex;
   flex-direction: column;
+  max-width: 36rem;
   border: 1px solid var(--ink);
 }
 
