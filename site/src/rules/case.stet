@@ -2,7 +2,7 @@
 import json { Json }
 import random
 import ./audit { Answer, Audit, Verdict }
-import ./dealer { deal_week, pick }
+import ./dealer { deal_week }
 import ./pacing { Plan, opening_plan, plan_next }
 import ./progress { Progress }
 import ./staff { Employee }
@@ -28,8 +28,9 @@ pub fn Case.next(self, seed: Int, progress: Progress, past: [Plan]) -> Case {
   var rng = random.new(seed)
   plan = plan_next(edit rng, progress, past)
 
-  // Everyone has a rate of their own, so the last case's numbers are no help with this one.
-  employee = pick(edit rng, Employee.all.filter(other => other != @employee))
+  // Short steps round the staff list keep anyone from writing again soon. Everyone has a rate of
+  // their own, so the numbers from the last few cases are no help with this one.
+  employee = Employee.all[(Int(@employee) + rng.between(1, 3)) % Employee.all.size]
   met = Skill.all.filter(skill => past.any(earlier => earlier.hinge.skill == skill))
   Case { plan, employee, week: deal_week(edit rng, employee, plan.hinge, met) }
 }

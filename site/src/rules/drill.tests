@@ -48,6 +48,18 @@ test "her own mix-up comes back on fresh weeks until she handles it unaided" {
   expect drill.case.plan.hinge.skill != :raises
 }
 
+test "nobody writes twice in four cases" (seeds: [Int; 3]) {
+  var drill = short_sunday()
+  var senders = Set.of([drill.case.employee])
+  for seed in seeds {
+    solve(edit drill)
+    drill.move_on(seed)
+    _ = senders.add(drill.case.employee)
+  }
+
+  expect senders.size == 4
+}
+
 type Move = hint | pass | guess(Line, Mixup) | solve | move_on(Int)
 
 test "whatever she has done, she has no more marks than unaided cases, and can still finish" (
