@@ -25,7 +25,7 @@
   --background: var(--paper);
   --card: var(--paper);
   --popover: var(--paper);
-  --secondary: light-dark(#ebe5d5, #2f3845);
+  --secondary: light-dark(#f0ebdd, #272f3a);
 }
 
 html,

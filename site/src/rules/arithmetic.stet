@@ -13,7 +13,8 @@ type Unreadable {}
 
 // Returns none if the text isn't a sum, divides by zero or comes to billions.
 pub fn evaluate(text: Str) -> Number? {
-  var reader = Reader { text: text.replace("×", "*").replace("÷", "/").replace("−", "-") }
+  plain = text.replace("×", "*").replace("÷", "/").replace("−", "-")
+  var reader = Reader { text: plain }
   value = reader.sum() catch _ { return none }
   if not reader.is_at_end() { return none }
   value.round(trusted_places, :half_up)
@@ -21,7 +22,7 @@ pub fn evaluate(text: Str) -> Number? {
 
 pub fn evaluate_money(text: Str) -> Money? { Money.from_decimal(try evaluate(text), :half_up) }
 
-type Reader { text: Text, at: Size = 0 }
+type Reader { text: Str, at: Size = 0 }
 
 fn Reader.sum(edit self) -> Number fails Unreadable | TooDeep {
   max_depth 50

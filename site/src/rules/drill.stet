@@ -29,6 +29,7 @@ pub type Drill {
   pub readonly progress: Progress,
   pub readonly log: List<Entry>,
 }
+  claim if @work.wrong_answers.is_empty() { @work.mistakes.is_empty() }
 
 Ending is Json
 Entry is Json
@@ -61,6 +62,23 @@ pub fn Drill.answer(edit self, answer: Answer) -> Verdict {
 
   claim @work.hints_taken == old @work.hints_taken
   claim @work.is_closed or @work.wrong_answers.size > 0
+
+  // A recognized mix-up is remembered, and becomes a follow-up when the case closes.
+  spec was_open = not old @work.is_closed
+  claim if was_open
+      and result is :wrong_amount(:mixed_up(method)) | :sound_line(:mixed_up(method)) {
+    every mixup in method { @work.mistakes.has(mixup) }
+  }
+
+  claim every mixup in old @work.mistakes {
+    @work.mistakes.has(mixup)
+      and if was_open and @work.is_closed { @progress.follow_ups.has(mixup) }
+  }
+
+  // Handling the case unaided ends its follow-ups.
+  claim if was_open and result == :solved and @work.is_unaided() {
+    not @progress.follow_ups.has(@case.plan.hinge)
+  }
 
   // A line that is out only because of the fault is never held against her.
   claim if result == :knock_on {

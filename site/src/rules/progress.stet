@@ -22,8 +22,9 @@ pub type Progress {
   standings: Map<Skill, Standing> = Map(),
   pub readonly follow_ups: List<Mixup> = [],
 }
-  // She has no marks in a skill while a mistake in it is still open.
-  claim every mixup in @follow_ups { @standing(mixup.skill) == :unproven }
+  // She has no marks in a skill while a mistake in it is still open. This doesn't call `standing`,
+  // since the prover would then not see that a save is tested against it as it is read.
+  claim every mixup in @follow_ups { (@standings.get(mixup.skill) else :unproven) == :unproven }
 
 Standing is Json
 pub Progress is Json
@@ -76,11 +77,13 @@ pub fn Progress.note_mistake(edit self, mistake: Mixup) {
   @follow_ups.push(mistake)
 }
 
+// She has gained no mark, and been let off no follow-up.
 pub spec fn Progress.is_no_further_than(self, before: Progress) -> Bool {
-  (every skill: Skill {
+  gained_nothing = every skill: Skill {
     @standing(skill) == before.standing(skill) or @standing(skill) == :unproven
-  })
-    and (every mixup: Mixup {
-      if before.follow_ups.has(mixup) { @follow_ups.has(mixup) }
-    })
+  }
+
+  gained_nothing and every mixup: Mixup {
+    if before.follow_ups.has(mixup) { @follow_ups.has(mixup) }
+  }
 }

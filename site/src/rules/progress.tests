@@ -34,3 +34,9 @@ test "marks begin again only once every mistake in the skill is put right" {
   progress.note_unaided(:raise_all_week, true)
   expect progress.standing(:raises) == :repaired_one and progress.follow_ups.is_empty()
 }
+
+test "a save that has marks beside an open mistake is refused" {
+  saved = `{"standings": [["sundays", "mastered"]], "follow_ups": ["MIXUP"]}`
+  expect json.try_decode<Progress>(saved.replace("MIXUP", "breaks_paid")) is not none
+  expect json.try_decode<Progress>(saved.replace("MIXUP", "sunday_as_weekday")) is none
+}
