@@ -76,7 +76,6 @@ pub proof fn can_be_worked_out(week: Week, printed: Payslip, correct: Payslip, l
   if Int(line) > 0 {
     previous = Line.all[Int(line) - 1]
     can_be_worked_out(week, printed, correct, previous)
-    prove printed.follows_manual(week, previous)
   }
 
   prove printed.amounts[..Int(line)] == correct.amounts[..Int(line)]

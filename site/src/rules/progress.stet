@@ -60,12 +60,7 @@ pub fn Progress.note_mistakes(edit self, mistakes: [Mixup]) {
   claim every mistake in mistakes { @follow_ups.has(mistake) }
   claim @is_no_further_than(old self)
 
-  for at, mistake in mistakes {
-    invariant every earlier in mistakes[..at] { @follow_ups.has(earlier) }
-    invariant @is_no_further_than(old self)
-
-    @note_mistake(mistake)
-  }
+  for mistake in mistakes { @note_mistake(mistake) }
 }
 
 pub fn Progress.note_mistake(edit self, mistake: Mixup) {
