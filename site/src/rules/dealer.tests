@@ -1,5 +1,6 @@
 import random
 import ./pencil { by_pencil }
+import ./reasoning { recognize }
 
 fn dealt(seed: Int, employee: Employee, hinge: Mixup, met: [Skill]) -> Week {
   var rng = random.new(seed)
@@ -36,4 +37,22 @@ test "a dealt week is paid as a clerk with a pencil would pay it" (
 test "weeks that hinge on the same mix-up are all different" {
   weeks = List.filled_by(30, seed => dealt(seed, :odile, :raise_all_week, []))
   expect weeks.all(week => weeks.count(other => other == week) == 1)
+}
+
+test "in a dealt week, any mix-up on any line is recognized as itself" (
+  seed: Int,
+  employee: Employee,
+  hinge: Mixup,
+  is_faulty: Bool,
+) {
+  set_time_limit(120s)
+  week = dealt(seed, employee, hinge, Skill.all)
+  printed = Audit(week, if is_faulty { hinge } else { none }).printed
+  for line in Line.all {
+    for mixup in Mixup.all {
+      typed = printed.rework(week, line, [mixup])
+      if typed == printed.rework(week, line, []) { continue }
+      expect recognize(week, printed, line, typed) == :mixed_up([mixup])
+    }
+  }
 }

@@ -90,3 +90,11 @@ test "a double click on Next case doesn't press the hint button that takes its p
   expect tab.bounding_box(css(".hint")).overlaps(next_button)
   expect shown(tab, ".case-number, .hint") == "Case 2 | Hint (no credit)"
 }
+
+test "the correction reaches each line later than the one above" {
+  tab = open_case(:sunday_as_overtime)
+  correct(tab, :sunday, "198")
+  for (line, delay) in [("sunday", " 0ms"), ("pension", " 780ms"), ("take_home", " 1820ms")] {
+    expect (tab.attribute(css(".line-{line}"), "style") else "").contains(delay)
+  }
+}

@@ -9,3 +9,11 @@ test "a complaint leans the way that the mix-up would move the money" {
   expect complaint(busy_case(:raise_ignored)).contains("expecting more")
   expect complaint(busy_case(:raise_all_week)).contains("this much already")
 }
+
+test "a spot check's complaint doesn't say which rule is in question" {
+  var raise = busy_case(:raise_ignored), tax = busy_case(:nothing_tax_free)
+  expect complaint(raise) != complaint(tax)
+  raise.plan.purpose = :spot_check
+  tax.plan.purpose = :spot_check
+  expect complaint(raise) == complaint(tax)
+}
