@@ -20,16 +20,26 @@
 }
 
 .sky {
+  position: relative;
+  background: linear-gradient(#9fd0f5, #fdebc8);
+  color: var(--navy);
+  isolation: isolate;
+}
+
+/* The clouds repeat every 800 pixels, so sliding them that far loops without a jump. */
+.sky::before {
+  content: "";
+  position: absolute;
+  z-index: -1;
+  inset: 0 -800px 0 0;
   background:
     radial-gradient(70px 16px at 110px 290px, #fff 97%, #0000),
     radial-gradient(36px 22px at 100px 276px, #fff 97%, #0000),
     radial-gradient(90px 18px at 470px 350px, #fff 97%, #0000),
     radial-gradient(44px 28px at 490px 332px, #fff 97%, #0000),
     radial-gradient(60px 13px at 720px 140px, #fff 97%, #0000),
-    radial-gradient(30px 19px at 710px 128px, #fff 97%, #0000),
-    linear-gradient(#9fd0f5, #fdebc8);
+    radial-gradient(30px 19px at 710px 128px, #fff 97%, #0000);
   background-size: 800px 100%;
-  color: var(--navy);
   animation: drift 24s linear infinite;
 }
 
@@ -79,5 +89,5 @@ li div {
 }
 
 @keyframes drift {
-  to { background-position-x: -800px }
+  to { translate: -800px }
 }
