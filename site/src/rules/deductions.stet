@@ -89,11 +89,14 @@ pub fn expenses(week: Week, method: [Mixup]) -> List<Step> {
 pub fn take_home(above: [Money], method: [Mixup]) -> List<Step> {
   claim if method.is_empty() {
     total(result)
-      == amount_on(above, :taxable) - amount_on(above, :tax) + amount_on(above, :expenses)
+      == amount_on(above, :gross)
+        - amount_on(above, :pension)
+        - amount_on(above, :tax)
+        + amount_on(above, :expenses)
   }
 
-  var steps: List<Step> = [add(above, :taxable), subtract(above, :tax)]
-  if method.has(:pension_taken_twice) { steps.push(subtract(above, :pension)) }
+  start: Line = if method.has(:pension_taken_twice) { :taxable } else { :gross }
+  var steps: List<Step> = [add(above, start), subtract(above, :pension), subtract(above, :tax)]
   if method.has(:expenses_deducted) {
     steps.push(subtract(above, :expenses))
   } else if not method.has(:expenses_left_out) {

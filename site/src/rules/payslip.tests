@@ -27,6 +27,11 @@ test "each mix-up below the earnings gives the amount that it would on paper" {
   expect faulty_line(:expenses_left_out) == 743.13
 }
 
+test "a wrong taxable pay reaches take-home pay only through the tax" {
+  expect Payslip(busy_week(), :pension_taxed).amount(:take_home) == 748.25
+  expect Payslip(busy_week(), :allowance_untaxed).amount(:take_home) == 770.43
+}
+
 test "a short week stays in the free tank or the low one" {
   morning = Week { ..busy_week(), shifts: [shift(:monday, 800, 1200, 0)] }
   expect Payslip(morning, none).amount(:tax) == 0

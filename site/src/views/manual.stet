@@ -60,7 +60,7 @@ view LineRule(line: Line) {
     :taxable => "Gross pay less the pension."
     :tax => <TaxRule/>
     :expenses => "Receipts are refunded in full."
-    :take_home => "Taxable pay, less tax, plus expenses."
+    :take_home => "Gross pay, less pension and tax, plus expenses."
   }
 }
 

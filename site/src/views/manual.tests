@@ -12,6 +12,7 @@ test "the manual states each rule with the numbers that it takes" {
   expect tab.has_text(css("#rule-allowance"), "$14.50 for each shift worked aloft")
   expect tab.has_text(css("#rule-pension"), "on gross pay less the aloft allowance")
   expect tab.has_text(css("#rule-tax"), "The next $400.00 is taxed at 10%, and any more at 30%.")
+  expect tab.has_text(css("#rule-take_home"), "Gross pay, less pension and tax, plus expenses.")
   expect tab.texts(css(".codes dt")) == ["Wren", "Heron", "Albatross"]
   expect tab.texts(css(".codes dd")) == ["$100.00", "$150.00", "$220.00"]
 }

@@ -62,7 +62,8 @@ test "passing a faulty payslip doesn't give the fault away, and a reload doesn't
   expect shown(tab, ".note h2, .total") == "This payslip does have a fault"
 
   correct(tab, :take_home, "761.73")
-  expect shown(tab, ".wrong h3, .differs") == "The method that you passed | Pension −$44.95"
+  expect shown(tab, ".wrong h3, .differs")
+    == "The method that you passed | Taxable pay $883.05 | Gross pay $928.00"
   expect tab.has_text(css(".credit"), "earns no mark")
 }
 

@@ -46,7 +46,7 @@ pub table lesson(mixup: Mixup) -> Str {
   :pension_on_basic       => "Overtime and Sunday pay count toward the pension, just as basic pay does."
   :pension_taxed          => "The pension comes off first, so nobody is taxed on what they save."
   :allowance_untaxed      => "The allowance escapes the pension, but it doesn’t escape tax."
-  :pension_taken_twice    => "Taxable pay has already had the pension taken off."
+  :pension_taken_twice    => "Start from gross pay. Taxable pay has already lost the pension."
   :top_rate_throughout    => "Only the overflow pays the top rate. The low tank keeps its own."
   :low_rate_throughout    => "The low tank holds only so much. What spills over pays the top rate."
   :nothing_tax_free       => "The free tank fills first, and the tax code says how big it is."
