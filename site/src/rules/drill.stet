@@ -75,6 +75,19 @@ pub fn Drill.answer(edit self, answer: Answer) -> Verdict {
       and if was_open and @work.is_closed { @progress.follow_ups.has(mixup) }
   }
 
+  // Help costs nothing. Unless she made a mix-up, closing the case leaves her progress as it was.
+  claim if not @work.is_unaided() and @work.mistakes.is_empty() {
+    identical(@progress, old @progress)
+  }
+
+  claim if was_open and @work.is_closed and not @work.is_unaided() {
+    @progress.is_set_back_by(old @work.mistakes, old @progress)
+  }
+
+  // Progress only changes as a case closes, and the right answer is never itself a mistake.
+  claim if not was_open or not @work.is_closed { identical(@progress, old @progress) }
+  claim if result == :solved { @work == Work { ..old @work, is_closed: true } }
+
   // Handling the case unaided ends its follow-ups.
   claim if was_open and result == :solved and @work.is_unaided() {
     not @progress.follow_ups.has(@case.plan.hinge)

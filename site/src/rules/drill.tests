@@ -25,6 +25,41 @@ test "picking a knock-on line is help, and not a mistake" {
   expect drill.progress == Progress() and drill.ending() == :helped
 }
 
+// She has a mark in this case's skill, a skill mastered and a follow-up open.
+fn short_sunday_with_marks() -> Drill {
+  var progress = Progress()
+  for hinge in [Mixup.sunday_as_weekday, :breaks_paid, :breaks_paid, :raise_ignored] {
+    progress.note_unaided(hinge, true)
+  }
+
+  progress.note_mistake(:allowance_once)
+  Drill { ..short_sunday(), progress }
+}
+
+test "a hint, a knock-on or a slip of the pen costs none of the marks that she has" {
+  var drill = short_sunday_with_marks()
+  match each("hint", "knock-on", "rounding", "difference", "another line") {
+    "hint" => drill.take_hint()
+    "knock-on" => expect drill.answer(:correction(:pension, 31.15)) == :knock_on
+    "rounding" => _ = drill.answer(:correction(:sunday, 198.01))
+    "difference" => _ = drill.answer(:correction(:sunday, 49.50))
+    else => _ = drill.answer(:correction(:basic, 1.23))
+  }
+
+  solve(edit drill)
+  expect drill.progress == short_sunday_with_marks().progress
+}
+
+test "a mix-up costs its own skill's marks, and not the case's, once the case closes" {
+  var drill = short_sunday_with_marks()
+  _ = drill.answer(:correction(:sunday, 220.00))
+  expect drill.progress == short_sunday_with_marks().progress
+
+  solve(edit drill)
+  expect Skill.all[..3].map(skill => drill.progress.standing(skill).marks) == [1, 0, 1]
+  expect drill.progress.follow_ups == [:allowance_once, :breaks_paid]
+}
+
 test "passing a faulty payslip, or an odd amount on its faulty line, is followed up" {
   var drill = short_sunday()
   _ = drill.answer(each(Answer.no_fault, Answer.correction(:sunday, 1.23)))

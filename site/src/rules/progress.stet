@@ -48,7 +48,19 @@ pub fn Progress.note_unaided(edit self, hinge: Mixup, was_repair: Bool) {
     skill == hinge.skill or @standing(skill) == (old self).standing(skill)
   }
 
-  claim 0 <= @standing(hinge.skill).marks - (old self).standing(hinge.skill).marks <= 1
+  spec before = (old self).standing(hinge.skill)
+  claim 0 <= @standing(hinge.skill).marks - before.marks <= 1
+
+  // It earns a mark, unless the skill has a mistake still open, needs no more or needs a repair.
+  claim (@standing(hinge.skill).marks > before.marks)
+    == (@follow_ups.all(mixup => mixup.skill != hinge.skill)
+      and before != :mastered
+      and (was_repair or before != :passed_one))
+
+  // Only a repair is remembered as one, so passing payslips can never master a skill.
+  claim if @follow_ups.all(mixup => mixup.skill != hinge.skill) {
+    has_repair(@standing(hinge.skill)) == (was_repair or has_repair(before))
+  }
 
   @follow_ups.retain(mixup => mixup != hinge)
   if @follow_ups.all(mixup => mixup.skill != hinge.skill) {
@@ -59,6 +71,12 @@ pub fn Progress.note_unaided(edit self, hinge: Mixup, was_repair: Bool) {
 pub fn Progress.note_mistakes(edit self, mistakes: [Mixup]) {
   claim every mistake in mistakes { @follow_ups.has(mistake) }
   claim @is_no_further_than(old self)
+  claim @is_set_back_by(mistakes, old self)
+  claim if mistakes.is_empty() {
+    identical(self, old self)
+  } else {
+    @follow_ups.last() == mistakes.last()
+  }
 
   for mistake in mistakes { @note_mistake(mistake) }
 }
@@ -66,6 +84,7 @@ pub fn Progress.note_mistakes(edit self, mistakes: [Mixup]) {
 pub fn Progress.note_mistake(edit self, mistake: Mixup) {
   claim @follow_ups.last() == mistake
   claim @is_no_further_than(old self)
+  claim @is_set_back_by([mistake], old self)
 
   @standings[mistake.skill] = :unproven
   @follow_ups.retain(mixup => mixup != mistake)
@@ -82,3 +101,21 @@ pub spec fn Progress.is_no_further_than(self, before: Progress) -> Bool {
     if before.follow_ups.has(mixup) { @follow_ups.has(mixup) }
   }
 }
+
+// Each mistake has cost its own skill's marks and set a follow-up, and she has lost nothing else.
+pub spec fn Progress.is_set_back_by(self, mistakes: [Mixup], before: Progress) -> Bool {
+  lost_those_marks = every skill: Skill {
+    @standing(skill)
+      == if mistakes.any(mistake => mistake.skill == skill) {
+        :unproven
+      } else {
+        before.standing(skill)
+      }
+  }
+
+  lost_those_marks and every mixup: Mixup {
+    @follow_ups.has(mixup) == (mistakes.has(mixup) or before.follow_ups.has(mixup))
+  }
+}
+
+pub spec fn has_repair(standing: Standing) -> Bool { standing is :repaired_one | :mastered }
