@@ -10,8 +10,10 @@ test "the drill opens with a complaint about Sunday" {
 
 test "every fact that the pay depends on is on screen" {
   tab = open_case(:sunday_as_overtime)
+  expect shown(tab, ".terms dt") == "Hourly rate | Pension rate | Tax code | Receipts"
   expect tab.texts(css(".terms dd")) == ["$20.00", "5%", "Heron", "$18.60"]
   expect tab.texts(css(".memo")) == ["Raised to $22.00 an hour from Thursday."]
+  expect shown(tab, ".timesheet th") == "Day | In | Out | Break | Where"
   expect tab.texts(css(".timesheet td")).chunks(5).map(row => row.join(" ")) == [
     "Mon 08:00 16:15 30 min Ground",
     "Tue 07:00 17:00 30 min Aloft",

@@ -2,19 +2,38 @@ import test_tabs { css, open_tab }
 
 with test_tabs
 
-// These are the words that rules/pencil.tests was written from.
-test "the manual states each rule with the numbers that it takes" {
-  tab = open_tab("/")
-  expect tab.texts(css(".dials span")) == ["15 min 0.25 h", "30 min 0.50 h", "45 min 0.75 h"]
-  expect tab.has_text(css("#rule-basic"), "The first 8 paid hours of each day, Monday to Saturday")
-  expect tab.has_text(css("#rule-overtime"), "past 8 in any one day, Monday to Saturday, at 1.5 ×")
-  expect tab.has_text(css("#rule-sunday"), "Every paid hour on a Sunday, at 2 ×")
-  expect tab.has_text(css("#rule-allowance"), "$14.50 for each shift worked aloft")
-  expect tab.has_text(css("#rule-pension"), "on gross pay less the aloft allowance")
-  expect tab.has_text(css("#rule-tax"), "The next $400.00 is taxed at 10%, and any more at 30%.")
-  expect tab.has_text(css("#rule-take_home"), "Gross pay, less pension and tax, plus expenses.")
-  expect tab.texts(css(".codes dt")) == ["Wren", "Heron", "Albatross"]
-  expect tab.texts(css(".codes dd")) == ["$100.00", "$150.00", "$220.00"]
+// These are the words that rules/pencil.tests was written from. If you change what one of them
+// means, the pencil has to change with it, and then the payroll.
+const rules: List<Text> = [
+  "A Paid hours. In to Out, less the break. 15 min 0.25 h 30 min 0.50 h 45 min 0.75 h",
+  "B Raises. The new rate covers the day that is named and every day after it. "
+    + "Earlier days keep the old rate. The week runs Monday to Sunday.",
+  "C Tolerance. Round each line to the nearest cent before you use it again. Half a cent goes up.",
+  "1 Basic pay. The first 8 paid hours of each day, Monday to Saturday, at that day’s rate.",
+  "2 Overtime. Paid hours past 8 in any one day, Monday to Saturday, at 1.5 × that day’s rate.",
+  "3 Sunday pay. Every paid hour on a Sunday, at 2 × that day’s rate.",
+  "4 Aloft allowance. $14.50 for each shift worked aloft.",
+  "5 Gross pay. Lines 1 to 4, added up.",
+  "6 Pension. The employee’s pension rate, on gross pay less the aloft allowance.",
+  "7 Taxable pay. Gross pay less the pension.",
+  "8 Tax. On the imaginary Isle of Nowhither, taxable pay is free up to the amount for the tax code. "
+    + "The next $400.00 is taxed at 10%, and any more at 30%. "
+    + "Wren $100.00 Heron $150.00 Albatross $220.00 "
+    + "Free tank 0%, by code Low tank 10% of $400.00 Overflow 30% of rest "
+    + "Each tank fills before the next gets a cent.",
+  "9 Expenses. Receipts are refunded in full.",
+  "10 Take-home pay. Gross pay, less pension and tax, plus expenses.",
+]
+
+test "the manual has just these rules, word for word" {
+  expect open_tab("/").texts(css(".rule")) == rules
+}
+
+test "the manual says that its taxes are fiction" {
+  expect open_tab("/").texts(css(".manual footer")) == [
+    "Fiction. Hob & Finch, the Isle of Nowhither and its taxes are invented. "
+      + "Never pay a real person with this manual.",
+  ]
 }
 
 test "on a phone the manual is in a drawer" {
@@ -23,6 +42,7 @@ test "on a phone the manual is in a drawer" {
   expect not tab.is_visible("Clerk’s Workshop Manual")
   tab.click("Manual")
   expect tab.is_visible("Clerk’s Workshop Manual")
+  expect tab.texts(css(".rule")) == rules
   tab.click("Close")
   expect not tab.is_visible("Clerk’s Workshop Manual")
 }
