@@ -28,7 +28,7 @@ pub type Audit {
   claim every line: Line { @faulty_line == line or @printed.follows_manual(@week, line) }
   // The faulty line is out, and the manual turns what is printed above it into its right amount.
   claim if @faulty_line is some(line) {
-    @is_out(line) and @printed.rework(@week, line, []) == @correct.amount(line)
+    @is_out(line) and @printed.due(@week, line) == @correct.amount(line).units
   }
   // No line is out unless the fault is on it or above it.
   claim every line: Line {
@@ -56,7 +56,7 @@ pub fn Audit.judge(self, answer: Answer) -> Verdict {
   claim (result == :solved) == match answer {
     :no_fault => every line: Line { @printed.follows_manual(@week, line) }
     :correction(line, amount) =>
-      not @printed.follows_manual(@week, line) and amount == @printed.rework(@week, line, [])
+      not @printed.follows_manual(@week, line) and amount.units == @printed.due(@week, line)
   }
 
   claim (result == :knock_on)

@@ -3,22 +3,17 @@
 // Each line is worked out from the amounts that are printed `above` it, right or wrong. That is how
 // one fault flows down a payslip.
 import ./money { Money, percent_of }
+import ./rulebook
 import ./syllabus { Line, Mixup }
 import ./week { Week }
-import ./working { Step, total }
+import ./working { Step, total, total_cents }
 
 pub const low_band: Money = 400.00
 pub const low_percent = 10
 pub const top_percent = 30
 
 pub fn gross(week: Week, above: [Money], method: [Mixup]) -> List<Step> {
-  claim if method.is_empty() {
-    total(result)
-      == amount_on(above, :basic)
-        + amount_on(above, :overtime)
-        + amount_on(above, :sunday)
-        + amount_on(above, :allowance)
-  }
+  claim if method.is_empty() { total_cents(result) == rulebook.gross(above) }
 
   var steps: List<Step> = [
     add(above, :basic),
@@ -31,6 +26,8 @@ pub fn gross(week: Week, above: [Money], method: [Mixup]) -> List<Step> {
 }
 
 pub fn pension(week: Week, above: [Money], method: [Mixup]) -> List<Step> {
+  claim if method.is_empty() { total_cents(result) == rulebook.pension(week, above) }
+
   (label, pay) = if method.has(:pension_on_gross) {
     ("All of gross pay", amount_on(above, :gross))
   } else if method.has(:pension_on_basic) {
@@ -43,9 +40,7 @@ pub fn pension(week: Week, above: [Money], method: [Mixup]) -> List<Step> {
 }
 
 pub fn taxable(above: [Money], method: [Mixup]) -> List<Step> {
-  claim if method.is_empty() {
-    total(result) == amount_on(above, :gross) - amount_on(above, :pension)
-  }
+  claim if method.is_empty() { total_cents(result) == rulebook.taxable(above) }
 
   var steps: List<Step> = [add(above, :gross)]
   if not method.has(:pension_taxed) { steps.push(subtract(above, :pension)) }
@@ -54,10 +49,7 @@ pub fn taxable(above: [Money], method: [Mixup]) -> List<Step> {
 }
 
 pub fn tax(week: Week, above: [Money], method: [Mixup]) -> List<Step> {
-  claim if method.is_empty() {
-    total(result).units
-      == tax_in_cents(amount_on(above, :taxable).units, week.tax_code.tax_free.units)
-  }
+  claim if method.is_empty() { total_cents(result) == rulebook.tax(week, above) }
 
   tax_free: Money = if method.has(:nothing_tax_free) { 0 } else { week.tax_code.tax_free }
   var bands = fill_bands(amount_on(above, :taxable), tax_free)
@@ -75,7 +67,7 @@ pub fn tax(week: Week, above: [Money], method: [Mixup]) -> List<Step> {
 }
 
 pub fn expenses(week: Week, method: [Mixup]) -> List<Step> {
-  claim if method.is_empty() { total(result) == week.receipts }
+  claim if method.is_empty() { total_cents(result) == week.receipts.units }
 
   var steps: List<Step> = [receipts(week)]
   if method.has(:expenses_taxed) {
@@ -87,13 +79,7 @@ pub fn expenses(week: Week, method: [Mixup]) -> List<Step> {
 }
 
 pub fn take_home(above: [Money], method: [Mixup]) -> List<Step> {
-  claim if method.is_empty() {
-    total(result)
-      == amount_on(above, :gross)
-        - amount_on(above, :pension)
-        - amount_on(above, :tax)
-        + amount_on(above, :expenses)
-  }
+  claim if method.is_empty() { total_cents(result) == rulebook.take_home(above) }
 
   start: Line = if method.has(:pension_taken_twice) { :taxable } else { :gross }
   var steps: List<Step> = [add(above, start), subtract(above, :pension), subtract(above, :tax)]
@@ -128,17 +114,6 @@ fn subtract(above: [Money], line: Line) -> Step {
 }
 
 fn receipts(week: Week) -> Step { Step { label: "Receipts", sum: :plus(week.receipts) } }
-
-// The manual's tax rule as one formula, with its own copy of the numbers.
-spec fn tax_in_cents(pay: Int, tax_free: Int) -> Int {
-  taxed = max(pay - tax_free, 0)
-  (taxed * 10 + max(taxed - 40_000, 0) * 20 + 50) / 100
-}
-
-// Crossing into a higher band never leaves anyone with less.
-pub proof fn earning_more_never_costs(pay: Size, extra: Size, tax_free: Size) {
-  claim 0 <= tax_in_cents(pay + extra, tax_free) - tax_in_cents(pay, tax_free) <= extra
-}
 
 // When these rules are followed, every cent that is earned or refunded goes to the employee, the
 // pension fund or the tax office.

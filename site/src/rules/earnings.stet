@@ -2,9 +2,10 @@
 //
 // A `method` lists the mix-ups to make along the way, so the proper method is the empty list.
 import ./money { Money }
+import ./rulebook
 import ./syllabus { Mixup }
 import ./week { Day, Hours, Shift, Week, clock_time, to_hours }
-import ./working { Multiple, Step }
+import ./working { Multiple, Step, Sum, total_cents }
 
 pub const standard_hours = 8
 pub const aloft_allowance: Money = 14.50
@@ -15,41 +16,48 @@ const standard_minutes = standard_hours * 60
 const customary_week_minutes = 40 * 60
 
 pub fn basic(week: Week, method: [Mixup]) -> List<Step> {
+  claim if method.is_empty() { total_cents(result) == rulebook.basic(week) }
+
   weekday_shifts(week).map(shift => {
     minutes = paid_minutes(shift, method)
     cap = if minutes > standard_minutes { ", first {standard_hours} h" } else { "" }
-    hours = read_hours(basic_part(minutes), method)
     Step {
       label: "{describe(shift, method)}{cap}",
-      sum: :time(hours, rate_on(week, shift.day, method), :plain),
+      sum: pay(week, shift.day, basic_part(minutes), :plain, method),
     }
   })
 }
 
 pub fn overtime(week: Week, method: [Mixup]) -> List<Step> {
+  claim if method.is_empty() { total_cents(result) == rulebook.overtime(week) }
+
   if method.has(:overtime_by_week) { return overtime_by_week(week, method) }
 
   long_shifts = weekday_shifts(week).filter(shift => paid_minutes(shift, method) > standard_minutes)
   long_shifts.map(shift => {
-    hours = read_hours(overtime_part(paid_minutes(shift, method)), method)
+    minutes = overtime_part(paid_minutes(shift, method))
     Step {
       label: "{describe(shift, method)}, past {standard_hours} h",
-      sum: :time(hours, rate_on(week, shift.day, method), overtime_multiple(method)),
+      sum: pay(week, shift.day, minutes, overtime_multiple(method), method),
     }
   })
 }
 
 pub fn sunday(week: Week, method: [Mixup]) -> List<Step> {
+  claim if method.is_empty() { total_cents(result) == rulebook.sunday(week) }
+
   week.shifts.filter(shift => shift.day == :sunday).map(shift => {
-    hours = read_hours(paid_minutes(shift, method), method)
+    minutes = paid_minutes(shift, method)
     Step {
       label: describe(shift, method),
-      sum: :time(hours, rate_on(week, :sunday, method), sunday_multiple(method)),
+      sum: pay(week, :sunday, minutes, sunday_multiple(method), method),
     }
   })
 }
 
 pub fn allowance(week: Week, method: [Mixup]) -> List<Step> {
+  claim if method.is_empty() { total_cents(result) == rulebook.allowance(week) }
+
   aloft = week.shifts.filter(shift => shift.is_aloft)
   if aloft.is_empty() { return [] }
   if method.has(:allowance_once) {
@@ -63,17 +71,25 @@ pub fn allowance(week: Week, method: [Mixup]) -> List<Step> {
   })
 }
 
+fn pay(week: Week, day: Day, minutes: Int, multiple: Multiple, method: [Mixup]) -> Sum {
+  claim if method.is_empty() and minutes % 15 == 0 {
+    result.cents() == rulebook.pay(week, day, minutes, multiple.percent)
+  }
+
+  :time(read_hours(minutes, method), rate_on(week, day, method), multiple)
+}
+
 fn basic_part(minutes: Int) -> Int { min(minutes, standard_minutes) }
 
 fn overtime_part(minutes: Int) -> Int { max(minutes - standard_minutes, 0) }
 
 fn overtime_by_week(week: Week, method: [Mixup]) -> List<Step> {
   minutes = weekday_shifts(week).sum(shift => paid_minutes(shift, method))
-  extra = read_hours(max(minutes - customary_week_minutes, 0), method)
+  extra = max(minutes - customary_week_minutes, 0)
   [
     Step {
       label: "Mon to Sat is {read_hours(minutes, method)} h, past {customary_week_minutes / 60} h",
-      sum: :time(extra, rate_on(week, :saturday, method), overtime_multiple(method)),
+      sum: pay(week, :saturday, extra, overtime_multiple(method), method),
     },
   ]
 }

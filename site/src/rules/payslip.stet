@@ -2,9 +2,10 @@
 import ./deductions
 import ./earnings
 import ./money { Money }
+import ./rulebook
 import ./syllabus { Line, Mixup }
 import ./week { Week }
-import ./working { Step, total }
+import ./working { Step, total, total_cents }
 
 pub type Payslip { pub readonly amounts: List<Money> } where amounts.size == Line.all.size
 
@@ -34,6 +35,8 @@ pub fn Payslip.working(self, week: Week, line: Line, method: [Mixup]) -> List<St
 }
 
 pub fn Payslip.rework(self, week: Week, line: Line, method: [Mixup]) -> Money {
+  claim if method.is_empty() { result.units == @due(week, line) }
+
   total(@working(week, line, method))
 }
 
@@ -42,6 +45,10 @@ fn method_for(line: Line, fault: Mixup?) -> List<Mixup> {
 }
 
 fn work_out(week: Week, line: Line, above: [Money], method: [Mixup]) -> List<Step> {
+  claim if method.is_empty() and above.size >= Int(line) {
+    total_cents(result) == rulebook.due(week, line, above)
+  }
+
   match line {
     :basic => earnings.basic(week, method)
     :overtime => earnings.overtime(week, method)
@@ -56,9 +63,14 @@ fn work_out(week: Week, line: Line, above: [Money], method: [Mixup]) -> List<Ste
   }
 }
 
+// The cents that the manual gives for a line, taking the lines above it on trust.
+pub spec fn Payslip.due(self, week: Week, line: Line) -> Int {
+  rulebook.due(week, line, @amounts[..Int(line)])
+}
+
 pub spec fn Payslip.follows_manual(self, week: Week, line: Line) -> Bool {
   opaque
-  @amount(line) == @rework(week, line, [])
+  @amount(line).units == @due(week, line)
 }
 
 // If the lines above `line` follow the manual, they match the correct payslip, and the manual turns
@@ -70,7 +82,7 @@ pub proof fn can_be_worked_out(week: Week, printed: Payslip, correct: Payslip, l
   }
 
   claim printed.amounts[..Int(line)] == correct.amounts[..Int(line)]
-  claim printed.rework(week, line, []) == correct.amount(line)
+  claim printed.due(week, line) == correct.amount(line).units
   decreases Int(line)
 
   if Int(line) > 0 {

@@ -1,4 +1,6 @@
+import ./pencil { by_pencil }
 import ./samples { busy_week, shift }
+import ./week { Day, Percent, Raise, Shift, TaxCode }
 
 fn faulty_line(fault: Mixup) -> Money { Payslip(busy_week(), fault).amount(fault.line) }
 
@@ -43,4 +45,26 @@ test "a short week stays in the free tank or the low one" {
 
 test "a week with no shifts still refunds its receipts" {
   expect Payslip(Week { ..busy_week(), shifts: [] }, none).amount(:take_home) == 18.60
+}
+
+// The dealer never makes most of these, such as a long Sunday aloft or a raise from Monday.
+test "any week is paid as a clerk with a pencil would pay it" (
+  shifts: List<Shift>,
+  scale: [u8; 2],
+  raised_from: Day?,
+  pension_percent: Percent,
+  tax_code: TaxCode,
+  receipts: u16,
+) {
+  rates = scale.map(step => Money.units(40 * (Int(step) + 1)))
+  week = Week {
+    shifts,
+    rate: rates[0],
+    raise: raised_from.map(from => Raise { from, rate: rates[1] }),
+    pension_percent,
+    tax_code,
+    receipts: Money.units(receipts),
+  }
+
+  expect Payslip(week, none).amounts == by_pencil(week)
 }

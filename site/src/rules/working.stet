@@ -18,6 +18,8 @@ pub type Sum =
 pub data Step { label: Text, sum: Sum }
 
 pub fn Sum.amount(self) -> Money {
+  claim result.units == @cents()
+
   match self {
     // Hours are counted in hundredths, so 7.75 hours earn 775% of an hour's pay.
     :time(hours, rate, multiple) => percent_of(hours.units, percent_of(multiple.percent, rate))
@@ -27,7 +29,26 @@ pub fn Sum.amount(self) -> Money {
   }
 }
 
-pub fn total(steps: [Step]) -> Money { steps.sum(step => step.sum.amount()) }
+pub fn total(steps: [Step]) -> Money {
+  claim result.units == total_cents(steps)
+
+  steps.sum(step => step.sum.amount())
+}
+
+// These two are `total` and `amount` for proofs, which can't add up code that might overflow.
+pub spec fn total_cents(steps: [Step]) -> Int { steps.sum(step => step.sum.cents()) }
+
+pub spec fn Sum.cents(self) -> Int {
+  opaque
+  match self {
+    :time(hours, rate, multiple) => rounded(hours.units * rounded(multiple.percent * rate.units))
+    :share(percent, whole) => rounded(percent * whole.units)
+    :plus(amount) => amount.units
+    :minus(amount) => -amount.units
+  }
+}
+
+spec fn rounded(hundredths: Int) -> Int { (hundredths + 50).floor_div(100) }
 
 // Pay for whole quarter hours is never rounded, so no cent is lost by adding up in another order.
 pub proof fn quarter_hours_are_paid_exactly(hours: Hours, rate: Rate, multiple: Multiple) {

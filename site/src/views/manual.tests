@@ -2,8 +2,8 @@ import test_tabs { css, open_tab }
 
 with test_tabs
 
-// These are the words that rules/pencil.tests was written from. If you change what one of them
-// means, the pencil has to change with it, and then the payroll.
+// These are the words that rules/rulebook.stet and rules/pencil.tests were written from. If you
+// change what one of them means, both of those have to change with it, and then the payroll.
 const rules: List<Text> = [
   "A Paid hours. In to Out, less the break. 15 min 0.25 h 30 min 0.50 h 45 min 0.75 h",
   "B Raises. The new rate covers the day that is named and every day after it. "

@@ -1,0 +1,103 @@
+// The workshop manual as formulas in cents, which the payroll is proved against. It shares no code
+// or constants with the payroll, and has to stay that way.
+import ./money { Money }
+import ./syllabus { Line }
+import ./week { Day, Shift, TaxCode, Week }
+
+// What a line should be, given the amounts that are printed `above` it.
+pub spec fn due(week: Week, line: Line, above: [Money]) -> Int {
+  opaque
+
+  require above.size >= Int(line)
+
+  match line {
+    :basic => basic(week)
+    :overtime => overtime(week)
+    :sunday => sunday(week)
+    :allowance => allowance(week)
+    :gross => gross(above)
+    :pension => pension(week, above)
+    :taxable => taxable(above)
+    :tax => tax(week, above)
+    :expenses => week.receipts.units
+    :take_home => take_home(above)
+  }
+}
+
+pub spec fn basic(week: Week) -> Int {
+  week.shifts
+    .filter(shift => shift.day != :sunday)
+    .sum(shift => pay(week, shift.day, min(paid_minutes(shift), 480), 100))
+}
+
+pub spec fn overtime(week: Week) -> Int {
+  week.shifts
+    .filter(shift => shift.day != :sunday)
+    .filter(shift => paid_minutes(shift) > 480)
+    .sum(shift => pay(week, shift.day, paid_minutes(shift) - 480, 150))
+}
+
+pub spec fn sunday(week: Week) -> Int {
+  week.shifts
+    .filter(shift => shift.day == :sunday)
+    .sum(shift => pay(week, shift.day, paid_minutes(shift), 200))
+}
+
+pub spec fn allowance(week: Week) -> Int { 1450 * week.shifts.count(shift => shift.is_aloft) }
+
+pub spec fn gross(above: [Money]) -> Int {
+  cents(above, :basic) + cents(above, :overtime) + cents(above, :sunday) + cents(above, :allowance)
+}
+
+pub spec fn pension(week: Week, above: [Money]) -> Int {
+  ((cents(above, :gross) - cents(above, :allowance)) * week.pension_percent + 50).floor_div(100)
+}
+
+pub spec fn taxable(above: [Money]) -> Int { cents(above, :gross) - cents(above, :pension) }
+
+pub spec fn tax(week: Week, above: [Money]) -> Int {
+  tax_in_cents(cents(above, :taxable), tax_free(week.tax_code))
+}
+
+pub spec fn take_home(above: [Money]) -> Int {
+  cents(above, :gross) - cents(above, :pension) - cents(above, :tax) + cents(above, :expenses)
+}
+
+// The pay for some minutes, at a percentage of that day's rate.
+pub spec fn pay(week: Week, day: Day, minutes: Int, percent: Int) -> Int {
+  opaque
+
+  // Quarter hours earn whole cents, so this division drops nothing that rule C would round.
+  claim if minutes % 15 == 0 and percent is 100 | 150 | 200 {
+    result * 60 * 100 == minutes * rate(week, day) * percent
+  }
+
+  minutes * rate(week, day) * percent / (60 * 100)
+}
+
+spec fn paid_minutes(shift: Shift) -> Int { shift.end - shift.start - shift.meal_break }
+
+spec fn rate(week: Week, day: Day) -> Int {
+  raise = week.raise else return week.rate.units
+  if Int(day) < Int(raise.from) { week.rate.units } else { raise.rate.units }
+}
+
+spec fn tax_free(code: TaxCode) -> Int {
+  match code {
+    :wren => 10_000
+    :heron => 15_000
+    :albatross => 22_000
+  }
+}
+
+spec fn tax_in_cents(pay: Int, free: Int) -> Int {
+  taxed = max(pay - free, 0)
+  (taxed * 10 + max(taxed - 40_000, 0) * 20 + 50) / 100
+}
+
+spec fn cents(above: [Money], line: Line) -> Int { above[Int(line)].units }
+
+// Crossing into a higher band never leaves anyone with less.
+pub proof fn earning_more_never_costs(pay: Size, extra: Size, free: Size) {
+  claim 0 <= tax_in_cents(pay + extra, free) - tax_in_cents(pay, free) <= extra
+}
