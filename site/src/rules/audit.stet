@@ -36,10 +36,19 @@ pub type Audit {
   }
 
 pub fn Audit.new(week: Week, fault: Mixup?) -> Audit {
+  claim result.week == week and result.correct == Payslip(week, none)
+  claim result.faulty_line
+    == if fault is some(mixup) and hinges_on(week, mixup) { some(mixup.line) } else { none }
+
+  // The fault is that very mix-up, so the debrief names the method that made it.
+  claim if fault is some(mixup) {
+    result.printed.amount(mixup.line) == result.printed.rework(week, mixup.line, [mixup])
+  }
+
   printed = Payslip(week, fault)
   correct = Payslip(week, none)
+  proof if fault is some(mixup) { can_be_worked_out(week, printed, correct, mixup.line) }
   if fault is some(mixup) and printed.amount(mixup.line) != printed.rework(week, mixup.line, []) {
-    proof can_be_worked_out(week, printed, correct, mixup.line)
     return Audit { week, printed, correct, faulty_line: mixup.line }
   }
 
@@ -71,4 +80,11 @@ pub fn Audit.judge(self, answer: Answer) -> Verdict {
     :correction(line, _) if @is_out(line) => :knock_on
     :correction(line, amount) => :sound_line(recognize(@week, @printed, line, amount))
   }
+}
+
+// Making this mix-up would change the money on its line.
+pub spec fn hinges_on(week: Week, mixup: Mixup) -> Bool {
+  opaque
+  correct = Payslip(week, none)
+  correct.rework(week, mixup.line, [mixup]) != correct.amount(mixup.line)
 }

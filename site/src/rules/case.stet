@@ -1,7 +1,7 @@
 // One complaint to settle.
 import json { Json }
 import random
-import ./audit { Answer, Audit, Verdict }
+import ./audit { Answer, Audit, Verdict, hinges_on }
 import ./dealer { deal_week }
 import ./pacing { Plan, opening_plan, plan_next }
 import ./progress { Progress }
@@ -14,6 +14,8 @@ pub data Case { plan: Plan, employee: Employee, week: Week }
 Case is Json
 
 pub fn Case.opening(seed: Int) -> Case {
+  claim result.is_as_planned()
+
   var rng = random.new(seed)
   Case {
     plan: opening_plan,
@@ -24,6 +26,7 @@ pub fn Case.opening(seed: Int) -> Case {
 
 pub fn Case.next(self, seed: Int, progress: Progress, past: [Plan]) -> Case {
   claim if progress.follow_ups.last() is some(mistake) { result.plan.hinge == mistake }
+  claim result.is_as_planned()
 
   var rng = random.new(seed)
   plan = plan_next(edit rng, progress, past)
@@ -36,6 +39,10 @@ pub fn Case.next(self, seed: Int, progress: Progress, past: [Plan]) -> Case {
 }
 
 pub fn Case.audit(self) -> Audit {
+  claim result.week == @week
+  claim if not @plan.is_faulty { result.faulty_line is none }
+  claim if @plan.is_faulty and @is_as_planned() { result.faulty_line == @plan.hinge.line }
+
   Audit(@week, if @plan.is_faulty { @plan.hinge } else { none })
 }
 
@@ -51,5 +58,12 @@ pub fn Case.mistakes_in(self, answer: Answer, verdict: Verdict) -> List<Mixup> {
       :unknown if answer is :correction(line, _) and line == @plan.hinge.line => [@plan.hinge]
       :unknown | :typed_the_difference | :rounded_wrongly => []
     }
+  }
+}
+
+// The week hinges on the planned mix-up, and on every other wrong reading of the same rule.
+pub spec fn Case.is_as_planned(self) -> Bool {
+  every mixup: Mixup {
+    if mixup.skill == @plan.hinge.skill { hinges_on(@week, mixup) }
   }
 }

@@ -1,6 +1,6 @@
 // Invents fresh cases. Weeks are drawn at random, and one is only dealt if it passes `is_fair`.
 import random { Rng }
-import ./audit { Audit }
+import ./audit { Audit, hinges_on }
 import ./money { Money }
 import ./reasoning { is_unambiguous }
 import ./staff { Employee }
@@ -12,6 +12,10 @@ const side_issue_chance = 0.35
 
 // Deals a week that hinges on one mix-up. It may also call on the skills that she has `met`.
 pub fn deal_week(edit rng: Rng, employee: Employee, hinge: Mixup, met: [Skill]) -> Week {
+  claim every mixup: Mixup {
+    if mixup.skill == hinge.skill { hinges_on(result, mixup) }
+  }
+
   loop {
     week = draw_week(edit rng, employee, choose_topics(edit rng, hinge.skill, met))
     if is_fair(week, hinge) { return week }
@@ -22,6 +26,10 @@ pub fn deal_week(edit rng: Rng, employee: Employee, hinge: Mixup, met: [Skill]) 
 // amount points to just one of them. That has to hold whether or not the fault is planted, so that
 // the week itself says nothing about which it is.
 fn is_fair(week: Week, hinge: Mixup) -> Bool {
+  claim every mixup: Mixup {
+    if result and mixup.skill == hinge.skill { hinges_on(week, mixup) }
+  }
+
   audit = Audit(week, hinge)
   shows_every_reading = hinge.skill.mixups().all(
     mixup => audit.correct.rework(week, mixup.line, [mixup]) != audit.correct.amount(mixup.line)

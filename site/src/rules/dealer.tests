@@ -1,6 +1,7 @@
 import random
 import ./pencil { by_pencil }
 import ./reasoning { recognize }
+import ./samples { busy_week, shift }
 
 fn dealt(seed: Int, employee: Employee, hinge: Mixup, met: [Skill]) -> Week {
   var rng = random.new(seed)
@@ -20,6 +21,33 @@ test "every mix-up can be dealt for every employee, and is recognized when it is
         == :sound_line(:mixed_up([hinge]))
     }
   }
+}
+
+// The raise is from Thursday.
+fn raise_week(days: [Day]) -> Week {
+  Week { ..busy_week(), shifts: days.map(day => shift(day, 800, 1600, 0)) }
+}
+
+test "a week is unfair if it hides any wrong reading of the rule, and not just the hinge" {
+  expect is_fair(raise_week([:monday, :thursday, :friday]), :raise_all_week)
+
+  // With no shift on Thursday, starting the raise a day late does no harm.
+  expect not is_fair(raise_week([:monday, :friday]), :raise_all_week)
+}
+
+test "a week is unfair if two wrong readings give the same amount" {
+  expect not is_fair(raise_week([:monday, :thursday]), :raise_all_week)
+}
+
+test "in a dealt week, every wrong reading of the rule reaches take-home pay" (
+  seed: Int,
+  employee: Employee,
+  hinge: Mixup,
+  met: List<Skill>,
+) {
+  set_time_limit(120s)
+  week = dealt(seed, employee, hinge, met)
+  expect hinge.skill.mixups().all(mixup => Audit(week, mixup).is_out(:take_home))
 }
 
 test "a dealt week is paid as a clerk with a pencil would pay it" (

@@ -115,6 +115,7 @@ pub fn Drill.answer(edit self, answer: Answer) -> Verdict {
 // A case can't be skipped, so there is no dodging a follow-up or shedding a hint.
 pub fn Drill.move_on(edit self, seed: Int) {
   claim if not old @work.is_closed { identical(self, old self) }
+  claim if old @work.is_closed { @case.is_as_planned() and @work == Work {} }
   claim if old @work.is_closed and @progress.follow_ups.last() is some(mistake) {
     @case.plan.hinge == mistake
   }

@@ -13,6 +13,9 @@ pub type Payslip { pub readonly amounts: List<Money> } where amounts.size == Lin
 // makes of the lines that are printed above it.
 pub fn Payslip.new(week: Week, fault: Mixup?) -> Payslip {
   claim every line: Line { fault?.line == line or result.follows_manual(week, line) }
+  claim if fault is some(mixup) {
+    result.amount(mixup.line) == result.rework(week, mixup.line, [mixup])
+  }
 
   var amounts = List<Money>()
   for line in Line.all {

@@ -64,7 +64,11 @@ Mixup is Json
 
 pub fn Line.number(self) -> Int { Int(self) + 1 }
 
-pub fn Skill.mixups(self) -> List<Mixup> { Mixup.all.filter(mixup => mixup.skill == self) }
+pub fn Skill.mixups(self) -> List<Mixup> {
+  claim every mixup: Mixup { result.has(mixup) == (mixup.skill == self) }
+
+  Mixup.all.filter(mixup => mixup.skill == self)
+}
 
 test "every skill can be drilled, and no line is above suspicion" {
   expect Skill.all.all(skill => skill.mixups().size >= 2)
