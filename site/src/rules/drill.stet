@@ -88,9 +88,10 @@ pub fn Drill.answer(edit self, answer: Answer) -> Verdict {
   claim if not was_open or not @work.is_closed { identical(@progress, old @progress) }
   claim if result == :solved { @work == Work { ..old @work, is_closed: true } }
 
-  // Handling the case unaided ends its follow-ups.
+  // Handling the case unaided ends its follow-ups. It counts as a repair if she corrected a line.
   claim if was_open and result == :solved and @work.is_unaided() {
     not @progress.follow_ups.has(@case.plan.hinge)
+      and @progress.is_credited_with(@case.plan.hinge, answer is :correction(_, _), old @progress)
   }
 
   // A line that is out only because of the fault is never held against her.
@@ -102,7 +103,7 @@ pub fn Drill.answer(edit self, answer: Answer) -> Verdict {
   if @work.is_closed { return verdict }
 
   if verdict == :solved {
-    @close()
+    @close(answer)
   } else {
     @work.wrong_answers.push(answer)
     fresh = @case.mistakes_in(answer, verdict).filter(mistake => not @work.mistakes.has(mistake))
@@ -128,15 +129,17 @@ pub fn Drill.move_on(edit self, seed: Int) {
 }
 
 // Progress only changes here. If it changed at a wrong answer, it would show where the fault is.
-fn Drill.close(edit self) {
+fn Drill.close(edit self, solution: Answer) {
+  // A saved case may have been dealt under older rules, so its plan isn't trusted for this.
+  was_repair = solution is :correction(_, _)
   if @work.is_unaided() {
-    @progress.note_unaided(@case.plan.hinge, @case.plan.is_faulty)
+    @progress.note_unaided(@case.plan.hinge, was_repair)
   } else {
     @progress.note_mistakes(@work.mistakes)
   }
 
   @log.push(Entry {
-    plan: @case.plan,
+    plan: Plan { ..@case.plan, is_faulty: was_repair },
     employee: @case.employee,
     ending: @ending(),
     mistakes: @work.mistakes,

@@ -1,5 +1,6 @@
-import ./samples { busy_case, solve }
+import ./samples { busy_case, busy_week, solve }
 import ./syllabus { Line, Skill }
+import ./week { Week }
 
 fn short_sunday() -> Drill { Drill(busy_case(:sunday_as_overtime)) }
 
@@ -9,6 +10,19 @@ test "an unaided answer earns one mark, however often it is sent" {
   solve(edit drill)
   expect drill.progress.standing(:sundays).marks == 1
   expect drill.log.map(entry => entry.ending) == [:unaided]
+}
+
+test "passing a correct payslip earns a mark, but not one for a repair" {
+  var drill = Drill(busy_case(:sunday_as_overtime, is_faulty: false))
+  solve(edit drill)
+  expect drill.progress.standing(:sundays) == :passed_one
+}
+
+test "a saved case that was planned as faulty, but has no fault, isn't counted as a repair" {
+  var drill =
+    Drill(Case { ..busy_case(:raise_all_week), week: Week { ..busy_week(), raise: none } })
+  expect drill.answer(:no_fault) == :solved
+  expect drill.progress.standing(:raises) == :passed_one and not drill.log[0].plan.is_faulty
 }
 
 test "an answer after a hint earns nothing" {

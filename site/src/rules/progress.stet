@@ -40,27 +40,7 @@ pub fn Progress.mastered_count(self) -> Int {
 pub fn Progress.is_complete(self) -> Bool { @mastered_count() == Skill.all.size }
 
 pub fn Progress.note_unaided(edit self, hinge: Mixup, was_repair: Bool) {
-  claim every mixup: Mixup {
-    @follow_ups.has(mixup) == (mixup != hinge and (old @follow_ups).has(mixup))
-  }
-
-  claim every skill: Skill {
-    skill == hinge.skill or @standing(skill) == (old self).standing(skill)
-  }
-
-  spec before = (old self).standing(hinge.skill)
-  claim 0 <= @standing(hinge.skill).marks - before.marks <= 1
-
-  // It earns a mark, unless the skill has a mistake still open, needs no more or needs a repair.
-  claim (@standing(hinge.skill).marks > before.marks)
-    == (@follow_ups.all(mixup => mixup.skill != hinge.skill)
-      and before != :mastered
-      and (was_repair or before != :passed_one))
-
-  // Only a repair is remembered as one, so passing payslips can never master a skill.
-  claim if @follow_ups.all(mixup => mixup.skill != hinge.skill) {
-    has_repair(@standing(hinge.skill)) == (was_repair or has_repair(before))
-  }
+  claim @is_credited_with(hinge, was_repair, old self)
 
   @follow_ups.retain(mixup => mixup != hinge)
   if @follow_ups.all(mixup => mixup.skill != hinge.skill) {
@@ -118,4 +98,31 @@ pub spec fn Progress.is_set_back_by(self, mistakes: [Mixup], before: Progress) -
   }
 }
 
-pub spec fn has_repair(standing: Standing) -> Bool { standing is :repaired_one | :mastered }
+// What one unaided case does for her, and that it touches nothing else.
+pub spec fn Progress.is_credited_with(
+  self,
+  hinge: Mixup,
+  was_repair: Bool,
+  before: Progress,
+) -> Bool {
+  is_put_right = every mixup: Mixup {
+    @follow_ups.has(mixup) == (mixup != hinge and before.follow_ups.has(mixup))
+  }
+
+  others_stand = every skill: Skill {
+    skill == hinge.skill or @standing(skill) == before.standing(skill)
+  }
+
+  // Only a repair is remembered as one, so passing payslips can never master a skill.
+  (was, now) = (before.standing(hinge.skill), @standing(hinge.skill))
+  is_marked = if @follow_ups.any(mixup => mixup.skill == hinge.skill) {
+    now == was
+  } else {
+    has_repair(now) == (was_repair or has_repair(was))
+      and now.marks == min(was.marks + 1, if has_repair(now) { 2 } else { 1 })
+  }
+
+  is_put_right and others_stand and is_marked
+}
+
+spec fn has_repair(standing: Standing) -> Bool { standing is :repaired_one | :mastered }
