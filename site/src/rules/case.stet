@@ -49,6 +49,7 @@ pub fn Case.audit(self) -> Audit {
 // Returns the mix-ups that an answer shows she needs more practice with.
 pub fn Case.mistakes_in(self, answer: Answer, verdict: Verdict) -> List<Mixup> {
   claim if verdict is :solved | :knock_on { result.is_empty() }
+  claim every mixup: Mixup { result.has(mixup) == @is_mistake_in(answer, verdict, mixup) }
 
   match verdict {
     :solved | :knock_on => []
@@ -66,4 +67,16 @@ pub spec fn Case.is_as_planned(self) -> Bool {
   every mixup: Mixup {
     if mixup.skill == @plan.hinge.skill { hinges_on(@week, mixup) }
   }
+}
+
+// A mix-up is held against her if it explains her amount. The case's own also is if she passes its
+// fault, or types an unexplained amount on its line.
+pub spec fn Case.is_mistake_in(self, answer: Answer, verdict: Verdict, mixup: Mixup) -> Bool {
+  if verdict is :wrong_amount(:mixed_up(method)) | :sound_line(:mixed_up(method)) {
+    return method.has(mixup)
+  }
+
+  is_unexplained = verdict is :wrong_amount(:unknown) | :sound_line(:unknown)
+  is_on_its_line = answer is :correction(line, _) and line == mixup.line
+  mixup == @plan.hinge and (verdict == :missed_fault or (is_unexplained and is_on_its_line))
 }

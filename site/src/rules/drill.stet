@@ -30,6 +30,23 @@ pub type Drill {
   pub readonly log: List<Entry>,
 }
   claim if @work.wrong_answers.is_empty() { @work.mistakes.is_empty() }
+  // No move, even one that is added later, swaps an open case or forgets the help that she has had.
+  claim every pub method {
+    if not old @work.is_closed {
+      identical(@case, old @case)
+        and @work.hints_taken >= old @work.hints_taken
+        and @work.wrong_answers.size >= old @work.wrong_answers.size
+    }
+  }
+  // Nor does it change her progress without closing a case, or advance it unless that was unaided.
+  claim every pub method {
+    if old @work.is_closed or not @work.is_closed {
+      identical(@progress, old @progress)
+    } else {
+      @work.hints_taken == 0 and @work.wrong_answers.is_empty()
+        or @progress.is_no_further_than(old @progress)
+    }
+  }
 
 Ending is Json
 Entry is Json
@@ -52,6 +69,14 @@ pub fn Drill.take_hint(edit self) {
 }
 
 pub fn Drill.answer(edit self, answer: Answer) -> Verdict {
+  // The audit of the case on her desk decides, and only the right answer closes it.
+  claim result == @case.audit().judge(answer)
+  claim if old @work.is_closed {
+    identical(self, old self)
+  } else {
+    @work.is_closed == (result == :solved)
+  }
+
   // Only a right first answer with no hints earns a mark or clears a follow-up, and only once.
   claim if result != :solved
       or old @work.hints_taken > 0
@@ -84,12 +109,21 @@ pub fn Drill.answer(edit self, answer: Answer) -> Verdict {
     @progress.is_set_back_by(old @work.mistakes, old @progress)
   }
 
-  // Progress only changes as a case closes, and the right answer is never itself a mistake.
-  claim if not was_open or not @work.is_closed { identical(@progress, old @progress) }
+  // The right answer is never itself a mistake, and a wrong one adds just those that it shows.
+  claim if was_open {
+    every mixup: Mixup {
+      @work.mistakes.has(mixup)
+        == ((old @work.mistakes).has(mixup) or @case.is_mistake_in(answer, result, mixup))
+    }
+  }
+
   claim if result == :solved { @work == Work { ..old @work, is_closed: true } }
 
   // Handling the case unaided ends its follow-ups. It counts as a repair if she corrected a line.
-  claim if was_open and result == :solved and @work.is_unaided() {
+  claim if was_open
+      and result == :solved
+      and @work.hints_taken == 0
+      and @work.wrong_answers.is_empty() {
     not @progress.follow_ups.has(@case.plan.hinge)
       and @progress.is_credited_with(@case.plan.hinge, answer is :correction(_, _), old @progress)
   }

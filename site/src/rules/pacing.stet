@@ -28,6 +28,10 @@ pub const opening_plan = Plan {
 pub fn plan_next(edit rng: Rng, progress: Progress, past: [Plan]) -> Plan {
   // While a mistake is open, the next case hinges on the newest one.
   claim if progress.follow_ups.last() is some(mistake) { result.hinge == mistake }
+  claim (result.purpose == :follow_up) == not progress.follow_ups.is_empty()
+
+  // She is never set a case that can't earn the mark that its skill needs.
+  claim if progress.standing(result.hinge.skill) == :passed_one { result.is_faulty }
 
   (hinge, purpose) = if progress.follow_ups.last() is some(mistake) {
     (mistake, Purpose.follow_up)
