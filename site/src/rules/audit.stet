@@ -71,6 +71,19 @@ pub fn Audit.judge(self, answer: Answer) -> Verdict {
   claim (result == :knock_on)
     == (answer is :correction(line, _) and @is_out(line) and @printed.follows_manual(@week, line))
 
+  claim (result == :missed_fault) == (answer == :no_fault and @faulty_line is not none)
+
+  // Her reasoning is sought in what she typed and the payslip that she saw.
+  claim if answer is :correction(line, amount) {
+    match result {
+      :wrong_amount(reasoning) => not @printed.follows_manual(@week, line)
+        and reasoning == recognize(@week, @printed, line, amount)
+      :sound_line(reasoning) =>
+        not @is_out(line) and reasoning == recognize(@week, @printed, line, amount)
+      else => true
+    }
+  }
+
   match answer {
     :no_fault => if @faulty_line is none { :solved } else { :missed_fault }
     :correction(line, amount) if @faulty_line == line => {

@@ -2,7 +2,7 @@
 import json { Json }
 import random
 import ./audit { Answer, Audit, Verdict, hinges_on }
-import ./dealer { deal_week }
+import ./dealer { deal_week, is_clear }
 import ./pacing { Plan, opening_plan, plan_next }
 import ./progress { Progress }
 import ./staff { Employee }
@@ -62,9 +62,10 @@ pub fn Case.mistakes_in(self, answer: Answer, verdict: Verdict) -> List<Mixup> {
   }
 }
 
-// The week hinges on the planned mix-up, and on every other wrong reading of the same rule.
+// The week hinges on the planned mix-up, and on every other wrong reading of the same rule, and
+// no two mix-ups look alike in it.
 pub spec fn Case.is_as_planned(self) -> Bool {
-  every mixup: Mixup {
+  is_clear(@week, @plan.hinge) and every mixup: Mixup {
     if mixup.skill == @plan.hinge.skill { hinges_on(@week, mixup) }
   }
 }

@@ -2,7 +2,7 @@
 import random { Rng }
 import ./audit { Audit, hinges_on }
 import ./money { Money }
-import ./reasoning { is_unambiguous }
+import ./reasoning { is_unambiguous, tells_mixups_apart }
 import ./staff { Employee }
 import ./syllabus { Line, Mixup, Skill }
 import ./week { Day, Raise, Shift, Week }
@@ -15,6 +15,8 @@ pub fn deal_week(edit rng: Rng, employee: Employee, hinge: Mixup, met: [Skill]) 
   claim every mixup: Mixup {
     if mixup.skill == hinge.skill { hinges_on(result, mixup) }
   }
+
+  claim is_clear(result, hinge)
 
   loop {
     week = draw_week(edit rng, employee, choose_topics(edit rng, hinge.skill, met))
@@ -29,6 +31,8 @@ fn is_fair(week: Week, hinge: Mixup) -> Bool {
   claim every mixup: Mixup {
     if result and mixup.skill == hinge.skill { hinges_on(week, mixup) }
   }
+
+  claim if result { is_clear(week, hinge) }
 
   audit = Audit(week, hinge)
   shows_every_reading = hinge.skill.mixups().all(
@@ -120,4 +124,13 @@ pub fn pick<T: Copy>(edit rng: Rng, choices: [T]) -> T {
   require not choices.is_empty()
 
   choices[rng.below(choices.size)]
+}
+
+// A wrong amount points to one mix-up, on any line, and whether or not the fault is planted.
+pub spec fn is_clear(week: Week, hinge: Mixup) -> Bool {
+  opaque
+  audit = Audit(week, hinge)
+  every line: Line {
+    tells_mixups_apart(week, audit.correct, line) and tells_mixups_apart(week, audit.printed, line)
+  }
 }

@@ -13,6 +13,13 @@ pub fn recognize(week: Week, printed: Payslip, line: Line, typed: Money) -> Reas
   // A method is only called hers if it gives her number to the cent.
   claim if result is :mixed_up(method) { printed.rework(week, line, method) == typed }
 
+  // If any one mix-up gives her wrong number, one is named.
+  claim every mixup: Mixup {
+    if printed.rework(week, line, [mixup]) == typed and typed.units != printed.due(week, line) {
+      result is :mixed_up(method) and method.size == 1
+    }
+  }
+
   right = printed.rework(week, line, [])
   suspects = mixups_that_matter(week, printed, line)
   for mixup in suspects {
@@ -31,6 +38,8 @@ pub fn recognize(week: Week, printed: Payslip, line: Line, typed: Money) -> Reas
 // Whether each mix-up that changes this line changes it to an amount of its own, which can't be
 // taken for another mix-up, for a slip in rounding or for the size of the correction.
 pub fn is_unambiguous(week: Week, printed: Payslip, line: Line) -> Bool {
+  claim if result { tells_mixups_apart(week, printed, line) }
+
   right = printed.rework(week, line, [])
   var taken: List<Money> = [right]
 
@@ -38,7 +47,15 @@ pub fn is_unambiguous(week: Week, printed: Payslip, line: Line) -> Bool {
   difference = (right - printed.amount(line)).abs()
   if difference != 0 and difference != printed.amount(line) { taken.push(difference) }
 
-  for mixup in mixups_that_matter(week, printed, line) {
+  suspects = mixups_that_matter(week, printed, line)
+  for at, mixup in suspects {
+    invariant every i in 0..at { taken.has(printed.rework(week, line, [suspects[i]])) }
+    invariant every i in 0..at {
+      every j in 0..i {
+        printed.rework(week, line, [suspects[i]]) != printed.rework(week, line, [suspects[j]])
+      }
+    }
+
     amount = printed.rework(week, line, [mixup])
     if taken.any(other => (other - amount).abs() <= rounding_margin) { return false }
     taken.push(amount)
@@ -48,6 +65,10 @@ pub fn is_unambiguous(week: Week, printed: Payslip, line: Line) -> Bool {
 }
 
 fn mixups_that_matter(week: Week, printed: Payslip, line: Line) -> List<Mixup> {
+  claim every mixup: Mixup {
+    result.has(mixup) == (printed.rework(week, line, [mixup]).units != printed.due(week, line))
+  }
+
   right = printed.rework(week, line, [])
   Mixup.all.filter(mixup => printed.rework(week, line, [mixup]) != right)
 }
@@ -62,4 +83,27 @@ fn pairs(mixups: [Mixup]) -> List<List<Mixup>> {
   }
 
   found
+}
+
+// No two mix-ups give the same wrong amount on this line.
+pub spec fn tells_mixups_apart(week: Week, printed: Payslip, line: Line) -> Bool {
+  opaque
+  every first: Mixup {
+    every second: Mixup {
+      first == second
+        or printed.rework(week, line, [first]).units == printed.due(week, line)
+        or printed.rework(week, line, [first]) != printed.rework(week, line, [second])
+    }
+  }
+}
+
+// Where mix-ups can be told apart, the one that she made is the one that is named.
+pub proof fn is_recognized_as_itself(week: Week, printed: Payslip, line: Line, made: Mixup) {
+  spec typed = printed.rework(week, line, [made])
+
+  require tells_mixups_apart(week, printed, line) and typed.units != printed.due(week, line)
+
+  claim recognize(week, printed, line, typed) is :mixed_up(method) and method == [made]
+
+  if recognize(week, printed, line, typed) is :mixed_up(method) { prove method == [method[0]] }
 }
