@@ -17,6 +17,7 @@ pub fn deal_week(edit rng: Rng, employee: Employee, hinge: Mixup, met: [Skill]) 
   }
 
   claim is_clear(result, hinge)
+  claim result.receipts >= 0
 
   loop {
     week = draw_week(edit rng, employee, choose_topics(edit rng, hinge.skill, met))

@@ -101,3 +101,7 @@ spec fn cents(above: [Money], line: Line) -> Int { above[Int(line)].units }
 pub proof fn earning_more_never_costs(pay: Size, extra: Size, free: Size) {
   claim 0 <= tax_in_cents(pay + extra, free) - tax_in_cents(pay, free) <= extra
 }
+
+pub proof fn earnings_are_never_negative(week: Week) {
+  claim basic(week) >= 0 and overtime(week) >= 0 and sunday(week) >= 0 and allowance(week) >= 0
+}
