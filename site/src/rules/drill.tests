@@ -1,6 +1,6 @@
 import ./samples { busy_case, busy_week, solve }
 import ./syllabus { Line, Skill }
-import ./week { Week }
+import ./week { Shift, Week }
 
 fn short_sunday() -> Drill { Drill(busy_case(:sunday_as_overtime)) }
 
@@ -95,6 +95,51 @@ test "her own mix-up comes back on fresh weeks until she handles it unaided" {
   solve(edit drill)
   drill.move_on(4)
   expect drill.case.plan.hinge.skill != :raises
+}
+
+test "of two mix-ups in one case, the later is followed up first, and each only once" {
+  var drill = short_sunday()
+  for _ in 0..2 { _ = drill.answer(:correction(:basic, 654.50)) }
+  _ = drill.answer(:correction(:basic, 644.50))
+  solve(edit drill)
+  expect drill.log[0].mistakes == [:raise_all_week, :breaks_paid]
+
+  for seed, mistake in [Mixup.breaks_paid, :raise_all_week] {
+    drill.move_on(seed)
+    expect drill.case.plan.hinge == mistake
+    solve(edit drill)
+  }
+
+  expect drill.progress.follow_ups.is_empty()
+}
+
+test "a perfect course has 18 different mix-ups, each on its sender's own terms" (seed: u32) {
+  set_time_limit(120s)
+  var drill = Drill(Case.opening(seed))
+  for number in 1..=18 {
+    expect not drill.progress.is_complete()
+    (week, sender) = (drill.case.week, drill.case.employee)
+    expect (week.rate, week.pension_percent, week.tax_code)
+      == (sender.rate, sender.pension_percent, sender.tax_code)
+    solve(edit drill)
+    drill.move_on(Int(seed) + number)
+  }
+
+  expect drill.progress.is_complete()
+  expect Set.of(drill.log.map(entry => entry.plan.hinge)).size == 18
+}
+
+test "follow-ups on one mix-up have fresh shifts, and not just another rate" {
+  var drill = short_sunday(), timesheets = Set<List<Shift>>()
+  _ = drill.answer(:correction(:basic, 654.50))
+  for seed in 0..10 {
+    drill.take_hint()
+    solve(edit drill)
+    drill.move_on(seed)
+    _ = timesheets.add(drill.case.week.shifts)
+  }
+
+  expect timesheets.size == 10
 }
 
 test "nobody writes twice in four cases" (seeds: [Int; 3]) {

@@ -34,3 +34,24 @@ test "mistakes are followed up newest first, and then the course goes on" (seed:
 
   expect plan_next(edit rng, progress, []).purpose != :follow_up
 }
+
+// Returns each skill that the next case may be about, in the order that they are taught.
+fn skills_on_offer(progress: Progress, past: [Plan]) -> List<Skill> {
+  var rng = random.new(1)
+  offered = List.filled_by(200, _ => plan_next(edit rng, progress, past).hinge.skill)
+  Skill.all.filter(skill => offered.has(skill))
+}
+
+test "the first three skills that she hasn't mastered are in play, but not twice running" {
+  var progress = Progress()
+  expect skills_on_offer(progress, []) == [:sundays, :hours, :raises]
+  expect skills_on_offer(progress, [opening_plan]) == [:hours, :raises]
+
+  for _ in 0..2 { progress.note_unaided(:breaks_paid, true) }
+  expect skills_on_offer(progress, []) == [:sundays, :raises, :overtime]
+}
+
+test "about one payslip in four is correct" {
+  plans = List.filled_by(100, seed => perfect_course(seed)).flat_map(course => course)
+  expect 22 <= 100 * plans.count(plan => not plan.is_faulty) / plans.size <= 28
+}
