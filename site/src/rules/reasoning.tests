@@ -1,5 +1,5 @@
 import ./samples { busy_week, shift }
-import ./week { Shift }
+import ./week { Day, Raise, Shift }
 
 // This payslip has 148.50 for Sunday, where it should have 198.00.
 fn reasoning(line: Line, typed: Money) -> Reasoning {
@@ -19,6 +19,14 @@ test "two mix-ups at once are recognized" {
   expect reasoning(:sunday, 165.00) == :mixed_up([:sunday_as_overtime, :breaks_paid])
 }
 
+test "two mix-ups aren't named if another two would give the same amount" {
+  expect reasoning(:sunday, 90.00) == :mixed_up([:sunday_as_weekday, :raise_ignored])
+
+  // Now she may have ignored the raise, or started it a day late.
+  week = Week { ..busy_week(), raise: Raise { from: :sunday, rate: 22.00 } }
+  expect recognize(week, Payslip(week, none), :sunday, 90.00) == :unknown
+}
+
 test "slips of the pen are told apart from mix-ups" {
   expect reasoning(:sunday, 49.50) == :typed_the_difference
   expect reasoning(:sunday, 198.02) == :rounded_wrongly
@@ -33,4 +41,18 @@ test "a week is ambiguous if two mix-ups give the same amount" {
   shifts: List<Shift> = [shift(:monday, 800, 1600, 0), shift(:thursday, 800, 1600, 0)]
   week = Week { ..busy_week(), shifts }
   expect not is_unambiguous(week, Payslip(week, none), :basic)
+}
+
+test "a week is ambiguous if a mix-up could be taken for a slip in rounding" {
+  (cents, is_clear) = each((20, false), (30, true))
+  week = Week { ..busy_week(), receipts: Money.units(cents) }
+  expect is_unambiguous(week, Payslip(week, none), :expenses) == is_clear
+}
+
+test "a week is ambiguous if a mix-up gives the size of the correction" {
+  // One shift is on the ground, so paying for all is out by just what paying once comes to.
+  shifts = Day.all[..3].map(day => shift(day, 800, 1600, 0, is_aloft: day != :monday))
+  week = Week { ..busy_week(), shifts }
+  expect is_unambiguous(week, Payslip(week, none), :allowance)
+  expect not is_unambiguous(week, Payslip(week, :allowance_every_shift), :allowance)
 }

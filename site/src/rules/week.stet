@@ -66,3 +66,4 @@ pub fn clock_time(minutes: Int) -> Text {
 
 expect to_hours(465) == 7.75
 expect clock_time(465) == "07:45"
+expect Day.all.all(day => day.title.lower_ascii() == day.name and day.short == day.title[..3])
