@@ -92,9 +92,6 @@ pub proof fn can_be_worked_out(week: Week, printed: Payslip, correct: Payslip, l
     previous = Line.all[Int(line) - 1]
     can_be_worked_out(week, printed, correct, previous)
   }
-
-  prove printed.amounts[..Int(line)] == correct.amounts[..Int(line)]
-  prove correct.follows_manual(week, line)
 }
 
 // The page refuses a negative amount, so the right answer must never be one. Nor may the pension
@@ -105,19 +102,8 @@ pub proof fn nothing_is_negative(week: Week, correct: Payslip) {
   claim every line: Line { correct.amount(line) >= 0 }
   claim correct.amount(:take_home) >= week.receipts
 
+  // The pension is a share of these earnings, and the tax is a share of what is left.
   rulebook.earnings_are_never_negative(week)
-  prove correct.follows_manual(week, :basic) and correct.amount(:basic) >= 0
-  prove correct.follows_manual(week, :overtime) and correct.amount(:overtime) >= 0
-  prove correct.follows_manual(week, :sunday) and correct.amount(:sunday) >= 0
-  prove correct.follows_manual(week, :allowance) and correct.amount(:allowance) >= 0
   prove correct.follows_manual(week, :gross)
     and correct.amount(:gross) >= correct.amount(:allowance)
-  prove correct.follows_manual(week, :pension)
-    and 0 <= correct.amount(:pension) <= correct.amount(:gross)
-  prove correct.follows_manual(week, :taxable)
-    and correct.amount(:taxable).units
-      == correct.amount(:gross).units - correct.amount(:pension).units
-  prove correct.follows_manual(week, :tax) and 0 <= correct.amount(:tax) <= correct.amount(:taxable)
-  prove correct.follows_manual(week, :expenses) and correct.amount(:expenses) == week.receipts
-  prove correct.follows_manual(week, :take_home) and correct.amount(:take_home) >= week.receipts
 }

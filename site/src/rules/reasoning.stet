@@ -104,6 +104,4 @@ pub proof fn is_recognized_as_itself(week: Week, printed: Payslip, line: Line, m
   require tells_mixups_apart(week, printed, line) and typed.units != printed.due(week, line)
 
   claim recognize(week, printed, line, typed) is :mixed_up(method) and method == [made]
-
-  if recognize(week, printed, line, typed) is :mixed_up(method) { prove method == [method[0]] }
 }
