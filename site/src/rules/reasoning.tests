@@ -27,6 +27,11 @@ test "two mix-ups aren't named if another two would give the same amount" {
   expect recognize(week, Payslip(week, none), :sunday, 90.00) == :unknown
 }
 
+test "two readings of the same rule aren't paired" {
+  // This is 30% of all the taxable pay, which takes two mix-ups about the tax bands.
+  expect reasoning(:tax, 250.81) == :unknown
+}
+
 test "slips of the pen are told apart from mix-ups" {
   expect reasoning(:sunday, 49.50) == :typed_the_difference
   expect reasoning(:sunday, 198.02) == :rounded_wrongly
