@@ -81,6 +81,15 @@ test "passing a faulty payslip, or an odd amount on its faulty line, is followed
   expect drill.progress.follow_ups == [:sunday_as_overtime] and drill.ending() == :retried
 }
 
+test "a clerk who expects overtime only after 40 hours stops at basic pay, and is followed up" {
+  var drill = Drill(busy_case(:overtime_by_week, is_faulty: each(true, false)))
+
+  // Monday to Friday is under 40 hours, so to her it is all basic pay: 17.25 x 20 + 15 x 22.
+  expect drill.answer(:correction(:basic, 675.00)) == :sound_line(:mixed_up([:overtime_by_week]))
+  solve(edit drill)
+  expect drill.progress.follow_ups == [:overtime_by_week]
+}
+
 test "her own mix-up comes back on fresh weeks until she handles it unaided" {
   var drill = short_sunday()
   _ = drill.answer(:correction(:basic, 654.50))
