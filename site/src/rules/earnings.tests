@@ -49,3 +49,16 @@ test "the allowance is paid for each shift aloft" {
   expect total(allowance(busy_week(), [:allowance_once])) == 14.50
   expect total(allowance(busy_week(), [:allowance_every_shift])) == 72.50
 }
+
+// A clerk who misreads a rule still pays each hour somewhere. If a mix-up's sums didn't, they
+// wouldn't be hers, and her answer wouldn't be recognized.
+test "each hour is paid on just one line, unless the mix-up is in counting the hours" (
+  shifts: List<Shift>,
+) {
+  week = Week { ..busy_week(), shifts }
+  worked = to_hours(shifts.sum(worked_shift => worked_shift.paid_minutes()))
+  for mixup in Mixup.all.filter(mixup => mixup.skill != :hours) {
+    steps = basic(week, [mixup]) + overtime(week, [mixup]) + sunday(week, [mixup])
+    expect steps.sum(step => if step.sum is :time(hours, _, _) { hours } else { 0 }) == worked
+  }
+}
