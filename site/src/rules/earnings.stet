@@ -18,6 +18,8 @@ const customary_week_minutes = 40 * 60
 pub fn basic(week: Week, method: [Mixup]) -> List<Step> {
   claim if method.is_empty() { total_cents(result) == rulebook.basic(week) }
 
+  if method.has(:overtime_by_week) { return basic_by_week(week, method) }
+
   weekday_shifts(week).map(shift => {
     minutes = paid_minutes(shift, method)
     cap = if minutes > standard_minutes { ", first {standard_hours} h" } else { "" }
@@ -82,6 +84,23 @@ fn pay(week: Week, day: Day, minutes: Int, multiple: Multiple, method: [Mixup]) 
 fn basic_part(minutes: Int) -> Int { min(minutes, standard_minutes) }
 
 fn overtime_part(minutes: Int) -> Int { max(minutes - standard_minutes, 0) }
+
+// To a clerk who counts overtime by the week, a long day is all basic pay until the week is full.
+fn basic_by_week(week: Week, method: [Mixup]) -> List<Step> {
+  var steps = List<Step>(), room = customary_week_minutes
+  for shift in weekday_shifts(week) {
+    worked = paid_minutes(shift, method)
+    minutes = min(worked, room)
+    room -= minutes
+    cap = if minutes < worked { ", up to {customary_week_minutes / 60} h in the week" } else { "" }
+    steps.push(Step {
+      label: "{describe(shift, method)}{cap}",
+      sum: pay(week, shift.day, minutes, :plain, method),
+    })
+  }
+
+  steps
+}
 
 fn overtime_by_week(week: Week, method: [Mixup]) -> List<Step> {
   minutes = weekday_shifts(week).sum(shift => paid_minutes(shift, method))

@@ -25,6 +25,7 @@ test "counting overtime by the week lets a short day cancel part of the long one
   week = Week { ..busy_week(), raise: none, shifts: long_days + [shift(:friday, 700, 1000, 0)] }
   expect total(overtime(week, [])) == 240.00
   expect total(overtime(week, [:overtime_by_week])) == 90.00
+  expect total(basic(week, [:overtime_by_week])) == 800.00
 }
 
 test "a day of exactly eight paid hours has no overtime" {
