@@ -23,6 +23,12 @@ pub fn correct(tab: BrowserTab, line: Line, amount: Str) {
   tab.click("Fix it")
 }
 
+pub fn start_over(tab: BrowserTab) {
+  tab.click("Hangar")
+  tab.click("Start over")
+  tab.click("Wipe everything")
+}
+
 // Returns the text of everything that matches, joined by " | ".
 pub fn shown(tab: BrowserTab, selector: Str) -> Text { tab.texts(css(selector)).join(" | ") }
 

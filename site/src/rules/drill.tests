@@ -151,6 +151,16 @@ test "follow-ups on one mix-up have fresh shifts, and not just another rate" {
   expect timesheets.size == 10
 }
 
+test "the allowance that a hint has just given her doesn't solve the follow-up" {
+  var drill = Drill(busy_case(:allowance_once))
+  _ = drill.answer(:no_fault)
+  for _ in 0..hint_count { drill.take_hint() }
+  expect drill.answer(:correction(:allowance, 29.00)) == :solved
+
+  drill.move_on(each(0..10))
+  expect drill.answer(:correction(:allowance, 29.00)) != :solved
+}
+
 test "nobody writes twice in four cases" (seeds: [Int; 3]) {
   var drill = short_sunday()
   var senders = Set.of([drill.case.employee])

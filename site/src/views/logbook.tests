@@ -1,5 +1,5 @@
-import test_tabs { css }
-import ../helpers { after_solving, correct, open_case, open_drill, shown }
+import test_tabs { css, open_tab }
+import ../helpers { after_solving, correct, open_case, open_drill, shown, start_over }
 
 with test_tabs
 
@@ -38,4 +38,18 @@ test "starting over asks first" {
   tab.click("Start over")
   tab.click("Wipe everything")
   expect shown(tab, ".tally p, .case-number") == "0 of 9 mastered | Case 1"
+}
+
+test "starting over never opens with the usual answer, or the one that she has just seen" {
+  set_time_limit(120s)
+  tab = open_tab("/")
+  var seen = "$202.40"
+  for _ in 0..8 {
+    correct(tab, :sunday, seen)
+    start_over(tab)
+    for _ in 0..3 { tab.click(css(".hint")) }
+    answer = shown(tab, ".total .figure")
+    expect answer != seen and answer != "$202.40"
+    seen = answer
+  }
 }
