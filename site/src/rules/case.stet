@@ -4,6 +4,7 @@ import random
 import ./audit { Answer, Audit, Verdict, hinges_on }
 import ./dealer { deal_week, is_clear }
 import ./pacing { Plan, opening_plan, plan_next }
+import ./payslip { Payslip }
 import ./progress { Progress }
 import ./staff { Employee }
 import ./syllabus { Mixup, Skill }
@@ -27,6 +28,7 @@ pub fn Case.opening(seed: Int) -> Case {
 pub fn Case.next(self, seed: Int, progress: Progress, past: [Plan]) -> Case {
   claim if progress.follow_ups.last() is some(mistake) { result.plan.hinge == mistake }
   claim result.is_as_planned()
+  claim result.is_fresh_after(@week)
 
   var rng = random.new(seed)
   plan = plan_next(edit rng, progress, past)
@@ -68,6 +70,11 @@ pub spec fn Case.is_as_planned(self) -> Bool {
   is_clear(@week, @plan.hinge) and every mixup: Mixup {
     if mixup.skill == @plan.hinge.skill { hinges_on(@week, mixup) }
   }
+}
+
+// The right amount for this case's line isn't the one that she was shown for an `earlier` week.
+pub spec fn Case.is_fresh_after(self, earlier: Week) -> Bool {
+  Payslip(@week, none).amount(@plan.hinge.line) != Payslip(earlier, none).amount(@plan.hinge.line)
 }
 
 // A mix-up is held against her if it explains her amount. The case's own also is if she passes its

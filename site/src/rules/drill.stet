@@ -38,6 +38,10 @@ pub type Drill {
         and @work.wrong_answers.size >= old @work.wrong_answers.size
     }
   }
+  // Nor does it open a case that has the same answer as the last, which she has just been shown.
+  claim every pub method {
+    if old @work.is_closed and not @work.is_closed { @case.is_fresh_after(old @case.week) }
+  }
   // Nor does it change her progress without closing a case, or advance it unless that was unaided.
   claim every pub method {
     if old @work.is_closed or not @work.is_closed {
