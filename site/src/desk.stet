@@ -61,9 +61,10 @@ pub fn next_case() {
   begin_case()
 }
 
-// The opening case gets new numbers, since she has already seen the answer to the usual one.
+// The opening case gets a new answer, since she has seen the usual one, and the one on her desk.
 pub fn start_over() {
-  @saved.set(Drill(Case.opening(fresh_seed())))
+  seen = [Case.opening(opening_seed).week, @drill.case.week]
+  @saved.set(Drill(Case.opening(fresh_seed(), seen: seen)))
   begin_case()
 }
 

@@ -14,14 +14,15 @@ pub data Case { plan: Plan, employee: Employee, week: Week }
 
 Case is Json
 
-pub fn Case.opening(seed: Int) -> Case {
+pub fn Case.opening(seed: Int, seen: [Week] = []) -> Case {
   claim result.is_as_planned()
+  claim every earlier in seen { result.is_fresh_after(earlier) }
 
   var rng = random.new(seed)
   Case {
     plan: opening_plan,
     employee: :odile,
-    week: deal_week(edit rng, :odile, opening_plan.hinge, []),
+    week: deal_week(edit rng, :odile, opening_plan.hinge, [], seen),
   }
 }
 
@@ -33,11 +34,10 @@ pub fn Case.next(self, seed: Int, progress: Progress, past: [Plan]) -> Case {
   var rng = random.new(seed)
   plan = plan_next(edit rng, progress, past)
 
-  // Short steps round the staff list keep anyone from writing again soon. Everyone has a rate of
-  // their own, so the numbers from the last few cases are no help with this one.
+  // Short steps round the staff list keep anyone from writing again soon.
   employee = Employee.all[(Int(@employee) + rng.between(1, 3)) % Employee.all.size]
   met = Skill.all.filter(skill => past.any(earlier => earlier.hinge.skill == skill))
-  Case { plan, employee, week: deal_week(edit rng, employee, plan.hinge, met) }
+  Case { plan, employee, week: deal_week(edit rng, employee, plan.hinge, met, [copy @week]) }
 }
 
 pub fn Case.audit(self) -> Audit {

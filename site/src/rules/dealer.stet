@@ -2,6 +2,7 @@
 import random { Rng }
 import ./audit { Audit, hinges_on }
 import ./money { Money }
+import ./payslip { Payslip }
 import ./reasoning { is_unambiguous, tells_mixups_apart }
 import ./staff { Employee }
 import ./syllabus { Line, Mixup, Skill }
@@ -11,19 +12,32 @@ import ./week { Day, Raise, Shift, Week }
 const side_issue_chance = 0.35
 
 // Deals a week that hinges on one mix-up. It may also call on the skills that she has `met`.
-pub fn deal_week(edit rng: Rng, employee: Employee, hinge: Mixup, met: [Skill]) -> Week {
+// Its answer can't be copied from any of the weeks that she has just `seen`.
+pub fn deal_week(
+  edit rng: Rng,
+  employee: Employee,
+  hinge: Mixup,
+  met: [Skill],
+  seen: [Week],
+) -> Week {
   claim every mixup: Mixup {
     if mixup.skill == hinge.skill { hinges_on(result, mixup) }
   }
 
   claim is_clear(result, hinge)
   claim result.receipts >= 0
+  claim every earlier in seen {
+    right_amount(result, hinge.line) != right_amount(earlier, hinge.line)
+  }
 
+  known = seen.map(earlier => right_amount(earlier, hinge.line))
   loop {
     week = draw_week(edit rng, employee, choose_topics(edit rng, hinge.skill, met))
-    if is_fair(week, hinge) { return week }
+    if not known.has(right_amount(week, hinge.line)) and is_fair(week, hinge) { return week }
   }
 }
+
+fn right_amount(week: Week, line: Line) -> Money { Payslip(week, none).amount(line) }
 
 // In a fair week, every wrong reading of the rule in question shows in the money, and a wrong
 // amount points to just one of them. That has to hold whether or not the fault is planted, so that
@@ -47,6 +61,7 @@ fn is_fair(week: Week, hinge: Mixup) -> Bool {
     )
 }
 
+// The case's own skill comes first.
 fn choose_topics(edit rng: Rng, skill: Skill, met: [Skill]) -> List<Skill> {
   var topics: List<Skill> = [skill]
 
@@ -80,10 +95,11 @@ fn draw_week(edit rng: Rng, employee: Employee, topics: [Skill]) -> Week {
 }
 
 fn draw_shifts(edit rng: Rng, topics: [Skill]) -> List<Shift> {
-  days = rng.sample(Day.all[..Int(Day.sunday)], weekday_count(topics)).sorted_by(day => Int(day))
+  day_count = draw_weekday_count(edit rng, topics)
+  days = rng.sample(Day.all[..Int(Day.sunday)], day_count).sorted_by(day => Int(day))
   long_count = if topics.has(:overtime) { rng.between(1, 2) } else { 0 }
   long_days = rng.sample(days, long_count)
-  aloft_count = if topics.has(:allowance) { rng.between(2, 3) } else { 0 }
+  aloft_count = if topics.has(:allowance) { rng.between(2, day_count - 1) } else { 0 }
   aloft_days = rng.sample(days, aloft_count)
 
   var shifts = List<Shift>()
@@ -106,7 +122,9 @@ fn draw_shifts(edit rng: Rng, topics: [Skill]) -> List<Shift> {
 }
 
 // A week is no longer than its topics need, since every shift is another sum to do.
-fn weekday_count(topics: [Skill]) -> Size {
+fn draw_weekday_count(edit rng: Rng, topics: [Skill]) -> Size {
+  // Everyone has the same allowance, so only the number of shifts can give its cases fresh answers.
+  if topics.first() == :allowance { return rng.between(4, 6) }
   if topics.has(:overtime) or topics.has(:bands) { return 5 }
   if topics.has(:raises) or topics.has(:allowance) { 4 } else { 3 }
 }

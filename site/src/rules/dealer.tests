@@ -3,9 +3,9 @@ import ./pencil { by_pencil }
 import ./reasoning { recognize }
 import ./samples { busy_week, shift }
 
-fn dealt(seed: Int, employee: Employee, hinge: Mixup, met: [Skill]) -> Week {
+fn dealt(seed: Int, employee: Employee, hinge: Mixup, met: [Skill], seen: [Week] = []) -> Week {
   var rng = random.new(seed)
-  deal_week(edit rng, employee, hinge, met)
+  deal_week(edit rng, employee, hinge, met, seen)
 }
 
 test "every mix-up can be dealt for every employee, and is recognized when it is made" {
@@ -65,6 +65,16 @@ test "a dealt week is paid as a clerk with a pencil would pay it" (
 test "weeks that hinge on the same mix-up are all different" {
   weeks = List.filled_by(30, seed => dealt(seed, :odile, :raise_all_week, []))
   expect weeks.all(week => weeks.count(other => other == week) == 1)
+}
+
+// The dealer would draw forever if it ran out of answers. Starting over rules out two.
+test "every mix-up can be dealt with a third answer, even with no side issues to vary it" {
+  set_time_limit(120s)
+  for seed, hinge in Mixup.all {
+    var seen = List<Week>()
+    for _ in 0..3 { seen.push(dealt(seed, :odile, hinge, [], seen: seen)) }
+    expect Set.of(seen.map(week => by_pencil(week)[Int(hinge.line)])).size == 3
+  }
 }
 
 test "in a dealt week, any mix-up on any line is recognized as itself" (
