@@ -6,6 +6,7 @@ import ./dealer { deal_week, is_clear }
 import ./pacing { Plan, opening_plan, plan_next }
 import ./payslip { Payslip }
 import ./progress { Progress }
+import ./rulebook { has_one_shift_a_day }
 import ./staff { Employee }
 import ./syllabus { Mixup, Skill }
 import ./week { Week }
@@ -65,9 +66,10 @@ pub fn Case.mistakes_in(self, answer: Answer, verdict: Verdict) -> List<Mixup> {
 }
 
 // The week hinges on the planned mix-up, and on every other wrong reading of the same rule, and
-// no two mix-ups look alike in it.
+// no two mix-ups look alike in it. It is also of the kind that the proofs about the manual cover.
 pub spec fn Case.is_as_planned(self) -> Bool {
-  is_clear(@week, @plan.hinge) and every mixup: Mixup {
+  is_covered = has_one_shift_a_day(@week.shifts) and @week.receipts >= 0
+  is_covered and is_clear(@week, @plan.hinge) and every mixup: Mixup {
     if mixup.skill == @plan.hinge.skill { hinges_on(@week, mixup) }
   }
 }

@@ -4,6 +4,7 @@ import ./audit { Audit, hinges_on }
 import ./money { Money }
 import ./payslip { Payslip }
 import ./reasoning { is_unambiguous, tells_mixups_apart }
+import ./rulebook { has_one_shift_a_day }
 import ./staff { Employee }
 import ./syllabus { Line, Mixup, Skill }
 import ./week { Day, Raise, Shift, Week }
@@ -25,7 +26,7 @@ pub fn deal_week(
   }
 
   claim is_clear(result, hinge)
-  claim result.receipts >= 0
+  claim result.receipts >= 0 and has_one_shift_a_day(result.shifts)
   claim every earlier in seen {
     right_amount(result, hinge.line) != right_amount(earlier, hinge.line)
   }
@@ -95,6 +96,8 @@ fn draw_week(edit rng: Rng, employee: Employee, topics: [Skill]) -> Week {
 }
 
 fn draw_shifts(edit rng: Rng, topics: [Skill]) -> List<Shift> {
+  claim has_one_shift_a_day(result)
+
   day_count = draw_weekday_count(edit rng, topics)
   days = rng.sample(Day.all[..Int(Day.sunday)], day_count).sorted_by(day => Int(day))
   long_count = if topics.has(:overtime) { rng.between(1, 2) } else { 0 }
@@ -103,7 +106,9 @@ fn draw_shifts(edit rng: Rng, topics: [Skill]) -> List<Shift> {
   aloft_days = rng.sample(days, aloft_count)
 
   var shifts = List<Shift>()
-  for day in days {
+  for at, day in days {
+    invariant shifts.size == at and every i in 0..at { shifts[i].day == days[i] }
+
     minutes = if long_days.has(day) {
       30 * rng.between(18, 22)
     } else {

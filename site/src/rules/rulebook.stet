@@ -4,6 +4,14 @@ import ./money { Money }
 import ./syllabus { Line }
 import ./week { Day, Shift, TaxCode, Week }
 
+// The manual counts hours by the day, and these formulas count them by the shift. So they only say
+// what it says of a week that has at most one shift a day.
+pub spec fn has_one_shift_a_day(shifts: [Shift]) -> Bool {
+  every later in 0..shifts.size {
+    every earlier in 0..later { shifts[earlier].day != shifts[later].day }
+  }
+}
+
 // What a line should be, given the amounts that are printed `above` it.
 pub spec fn due(week: Week, line: Line, above: [Money]) -> Int {
   opaque
