@@ -1,4 +1,5 @@
 import test_tabs { BrowserTab, css, open_tab, role }
+import ../helpers { correct, start_over }
 
 with test_tabs
 
@@ -21,4 +22,13 @@ test "a sum that can't be read stays in the field to be mended" {
   expect tab.has_text(role(:alert), "Jammed") and tab.value("Sum to work out") == "16:15 - 8"
   work_out(tab, "16.25 - 8")
   expect tab.count(css(".jam")) == 0 and tab.texts(css(".tape b")) == ["8.25"]
+}
+
+test "starting over after the first case clears the tape" {
+  tab = open_tab("/")
+  work_out(tab, "5.5 x 18.40 x 2")
+  correct(tab, :sunday, "202.40")
+  expect tab.texts(css(".tape b")) == ["202.4"]
+  start_over(tab)
+  expect tab.texts(css(".tape b")).is_empty()
 }

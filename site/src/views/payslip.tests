@@ -81,6 +81,14 @@ test "a draft isn't carried into a case that another tab has opened" {
   expect shown(first, ".case-number") == "Case 2" and first.count(css(".prompt")) == 1
 }
 
+test "a hint in another tab leaves the sum that she is typing" {
+  tab = open_case(:sunday_as_overtime)
+  tab.click(css(".line-sunday"))
+  tab.type("Sunday pay should be", "4.5 x 22")
+  open_tab("/").click("Hint (no credit)")
+  expect tab.value("Sunday pay should be") == "4.5 x 22"
+}
+
 test "a double click on Next case doesn't press the hint button that takes its place" {
   tab = open_tab("/")
   tab.resize(1900, 1200)
