@@ -45,6 +45,33 @@ test "the drill goes on, hints and all, when nothing can be saved" {
   expect tab.has_text(css(".credit"), "Solved with help")
 }
 
+type Move = hint | wrong_answer | solve | next_case | start_over
+
+test "whatever another tab does, her draft and her tape go if the case does, and only then" {
+  tab = open_case(:sunday_as_overtime)
+  tab.type("Sum to work out", "4.5 x 22")
+  tab.press("enter")
+  tab.click(css(".line-sunday"))
+  tab.type("Sunday pay should be", "99 x 2")
+
+  other = open_tab("/")
+  move = each(Move.all)
+  if move is :solve | :next_case | :start_over { correct(other, :sunday, "198") }
+  match move {
+    :hint => other.click(css(".hint"))
+    :wrong_answer => other.click("This payslip is correct")
+    :solve => {}
+    :next_case => other.click("Next case")
+    :start_over => helpers.start_over(other)
+  }
+
+  expect shown(tab, ".tape b, output") == match move {
+    :hint | :wrong_answer => "99 | $198.00"
+    :solve => "99"
+    :next_case | :start_over => ""
+  }
+}
+
 test "random clicking and typing breaks nothing" {
   set_time_limit(120s)
   open_tab("/").run_random_steps(60)
