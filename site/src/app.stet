@@ -26,7 +26,7 @@ view Page() {
       <main>
         <tabs.Panel id="rooms">
           // The desk is only hidden, so that the adding machine keeps its tape.
-          <div hidden={@room != :desk}><Workbench key={desk.drill.case_number()}/></div>
+          <div hidden={@room != :desk}><Workbench key={desk.drill.case}/></div>
           if @room == :hangar {
             <Hangar drill={desk.drill} on.start_over={start_over()}/>
           }

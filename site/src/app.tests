@@ -48,6 +48,7 @@ test "the drill goes on, hints and all, when nothing can be saved" {
 type Move = hint | wrong_answer | solve | next_case | start_over
 
 test "whatever another tab does, her draft and her tape go if the case does, and only then" {
+  set_time_limit(120s)
   tab = open_case(:sunday_as_overtime)
   tab.type("Sum to work out", "4.5 x 22")
   tab.press("enter")

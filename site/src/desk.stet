@@ -10,8 +10,7 @@ import ./rules/syllabus { Line }
 // Everyone starts with the same case.
 const opening_seed = 3
 
-live saved =
-  storage.slot("drill", Drill(Case.opening(opening_seed)), on.outside_change: clear_draft())
+live saved = storage.slot("drill", Drill(Case.opening(opening_seed)))
 
 pub live drill = @saved.value
 pub live audit = @drill.case.audit()
@@ -20,6 +19,13 @@ pub live audit = @drill.case.audit()
 pub var picked: Line? = none
 pub var typed = ""
 pub var problem = ""
+
+// A draft lasts as long as its case, whichever tab moves on.
+task drop_old_draft {
+  restart on @drill.case
+
+  clear_draft()
+}
 
 pub fn pick(line: Line) {
   if @picked != line { clear_draft() }
@@ -71,7 +77,6 @@ pub fn start_over() {
 fn fresh_seed() -> Int { Random.below(1 << 30) }
 
 fn begin_case() {
-  clear_draft()
   Window.focus("message")
   Window.scroll("html", 0, 0)
 }
