@@ -1,4 +1,4 @@
-import test_tabs { css, open_tab }
+import test_tabs { css, open_tab, wait }
 
 with test_tabs
 
@@ -45,4 +45,24 @@ test "on a phone the manual is in a drawer" {
   expect tab.texts(css(".rule")) == rules
   tab.click("Close")
   expect not tab.is_visible("Clerk’s Workshop Manual")
+}
+
+test "the keys scroll the drawer as soon as it opens" {
+  tab = open_tab("/")
+  tab.resize(1100, 600)
+  tab.press_in("Manual", "enter")
+  wait(1s)
+  before = tab.bounding_box(css("#rule-tax")).y
+  tab.press("pagedown")
+  wait(1s)
+  expect tab.bounding_box(css("#rule-tax")).y < before
+}
+
+test "the drawer's Close bar is along the bottom of the window" {
+  tab = open_tab("/")
+  tab.resize(390, 800)
+  tab.click("Manual")
+  wait(1s)
+  bar = tab.bounding_box("Close")
+  expect bar.y + bar.height >= 799.0
 }
