@@ -66,3 +66,19 @@ test "the drawer's Close bar is along the bottom of the window" {
   bar = tab.bounding_box("Close")
   expect bar.y + bar.height >= 799.0
 }
+
+test "in any window, the keyboard brings both ends of the manual into view, clear of the bar" {
+  set_time_limit(120s)
+  (width, height) = each((360, 640), (740, 360), (1100, 600), (1300, 600))
+  tab = open_tab("/")
+  tab.resize(width, height)
+  tab.press_in(css("aside, .pull"), "enter")
+  for (key, part) in [("end", "footer"), ("home", "header")] {
+    wait(1s)
+    tab.press(key)
+    wait(1s)
+    words = tab.bounding_box(css(".manual {part} p"))
+    expect words.y >= 0.0 and words.y + words.height <= F64(height)
+    expect not tab.bounding_boxes(css(".pull")).any(bar => bar.overlaps(words))
+  }
+}
