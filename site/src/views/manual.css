@@ -35,7 +35,7 @@ h3 {
   grid-template-columns: 1.35rem minmax(0, 1fr);
   gap: 0.6rem;
   padding: 0.28rem 1rem;
-  scroll-margin: 1rem;
+  scroll-margin-block: 1rem 3.75rem;  /* This clears the drawer's Close bar. */
   transition: background 0.2s;
 }
 

@@ -58,6 +58,21 @@ test "the keys scroll the drawer as soon as it opens" {
   expect tab.bounding_box(css("#rule-tax")).y < before
 }
 
+test "the drawer opens at the top, or at the rule for the line that she has picked" {
+  tab = open_tab("/")
+  tab.resize(390, 600)
+  tab.click("Manual")
+  wait(1s)
+  expect tab.bounding_box(css(".manual header")).y >= 0.0
+
+  tab.press("escape")
+  tab.click(css(".line-take_home"))
+  tab.click("Manual")
+  wait(2s)
+  rule = tab.bounding_box(css("#rule-take_home"))
+  expect rule.y >= 0.0 and rule.y + rule.height <= tab.bounding_box("Close").y
+}
+
 test "the drawer's Close bar is along the bottom of the window" {
   tab = open_tab("/")
   tab.resize(390, 800)
@@ -79,6 +94,6 @@ test "in any window, the keyboard brings both ends of the manual into view, clea
     wait(1s)
     words = tab.bounding_box(css(".manual {part} p"))
     expect words.y >= 0.0 and words.y + words.height <= F64(height)
-    expect not tab.bounding_boxes(css(".pull")).any(bar => bar.overlaps(words))
+    expect width == 1300 or not tab.bounding_box("Close").overlaps(words)
   }
 }

@@ -27,7 +27,13 @@ aside {
 
 .drawer {
   display: block;
-  padding: 0 0 2.75rem;
+  padding: 0;
   background: var(--paper);
-  scroll-padding-bottom: 2.75rem;
+}
+
+/* This has the focus when the drawer opens, and keys don't scroll what is round a fixed element. */
+.drawer .pull {
+  position: sticky;
+  display: flex;
+  margin: 0;
 }

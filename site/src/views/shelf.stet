@@ -38,10 +38,10 @@ pub view Shelf(open_at: Line?) {
         aria-label="Workshop manual"
         on.close={@is_drawer_open = false}
       >
+        <Manual open_at={open_at}/>
         <button class="pull" on.click={@is_drawer_open = false}>
           <Icon name={icons.x}/>"Close"
         </button>
-        <Manual open_at={open_at}/>
       </dialog.Sheet>
     }
   }
