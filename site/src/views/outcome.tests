@@ -1,0 +1,37 @@
+import json
+import test_tabs { css }
+import ../helpers { correct, open_drill, shown }
+import ../rules/case { Case }
+import ../rules/samples { solve }
+
+with test_tabs
+
+// She paid the opening case's Sunday like any other day, and her follow-up is a correct payslip.
+fn correct_follow_up() -> Drill {
+  var drill = Drill(Case.opening(3))
+  _ = drill.answer(:correction(:sunday, 101.20))
+  solve(edit drill)
+  drill.move_on(2)
+  expect drill.progress.follow_ups == [:sunday_as_weekday] and not drill.case.plan.is_faulty
+  drill
+}
+
+test "passing a correct payslip leaves her follow-up open, and the repair after it clears it" {
+  set_time_limit(120s)
+  tab = open_drill(correct_follow_up())
+  tab.click("This payslip is correct")
+  expect shown(tab, ".credit")
+    == "You were right, but it takes a repair to clear the follow-up. "
+      + "This earns no mark and costs none. Next is a fresh case on “Sunday work”."
+  tab.click("Hangar")
+  expect tab.texts(css(".skills small"))[0] == "1 mix-up to put right"
+  expect tab.count(css(".earned")) == 0
+
+  if each(true, false) { tab.reload() } else { tab.click("Desk") }
+  tab.click("Next case")
+  expect tab.is_visible("Follow-up: Sunday work")
+  next = json.decode<Drill>(tab.stored(:local, "drill") else panic("not saved")).case
+  correct(tab, :sunday, next.audit().correct.amount(:sunday).text())
+  expect shown(tab, ".diagnosis") == "The payslip paid Sunday like any other day."
+  expect shown(tab, ".credit") == "Unaided! Sunday work: 1 mark of 2."
+}
