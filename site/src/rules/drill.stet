@@ -51,6 +51,19 @@ pub type Drill {
         or @progress.is_no_further_than(old @progress)
     }
   }
+  // Nor does it clear a follow-up, unless it is the unaided repair of a case on that very mix-up.
+  claim every pub method {
+    every mixup in old @progress.follow_ups {
+      if not @progress.follow_ups.has(mixup) {
+        not old @work.is_closed
+          and @work.is_closed
+          and @work.hints_taken == 0
+          and @work.wrong_answers.is_empty()
+          and @case.plan.hinge == mixup
+          and @case.audit().faulty_line is not none
+      }
+    }
+  }
 
 Ending is Json
 Entry is Json
