@@ -27,13 +27,20 @@ pub fn Case.opening(seed: Int, seen: [Week] = []) -> Case {
   }
 }
 
-pub fn Case.next(self, seed: Int, progress: Progress, past: [Plan]) -> Case {
+pub fn Case.next(
+  self,
+  seed: Int,
+  progress: Progress,
+  past: [Plan],
+  owes_repair: Bool = false,
+) -> Case {
   claim if progress.follow_ups.last() is some(mistake) { result.plan.hinge == mistake }
+  claim if owes_repair { result.plan.is_faulty }
   claim result.is_as_planned()
   claim result.is_fresh_after(@week)
 
   var rng = random.new(seed)
-  plan = plan_next(edit rng, progress, past)
+  plan = plan_next(edit rng, progress, past, owes_repair: owes_repair)
 
   // Short steps round the staff list keep anyone from writing again soon.
   employee = Employee.all[(Int(@employee) + rng.between(1, 3)) % Employee.all.size]

@@ -78,6 +78,11 @@ pub fn Drill.case_number(self) -> Int {
   if @work.is_closed { @log.size } else { @log.size + 1 }
 }
 
+// She has closed a follow-up unaided, but its payslip was correct, so that didn't clear it.
+pub fn Drill.owes_repair(self) -> Bool {
+  @work.is_closed and @work.is_unaided() and @progress.follow_ups.has(@case.plan.hinge)
+}
+
 pub fn Drill.take_hint(edit self) {
   claim @work.is_closed or @work.hints_taken > 0
   claim identical(@progress, old @progress)
@@ -136,13 +141,21 @@ pub fn Drill.answer(edit self, answer: Answer) -> Verdict {
 
   claim if result == :solved { @work == Work { ..old @work, is_closed: true } }
 
-  // Handling the case unaided ends its follow-ups. It counts as a repair if she corrected a line.
+  // An unaided case is credited. It counts as a repair, and ends its follow-up, if she fixed a
+  // line.
   claim if was_open
       and result == :solved
       and @work.hints_taken == 0
       and @work.wrong_answers.is_empty() {
-    not @progress.follow_ups.has(@case.plan.hinge)
-      and @progress.is_credited_with(@case.plan.hinge, answer is :correction(_, _), old @progress)
+    @progress.is_credited_with(@case.plan.hinge, answer is :correction(_, _), old @progress)
+  }
+
+  // Passing a follow-up unaided could be a guess, so it neither earns nor costs her anything.
+  claim if was_open
+      and answer == :no_fault
+      and @work.is_unaided()
+      and (old @progress.follow_ups).has(@case.plan.hinge) {
+    @owes_repair() and @progress.is_set_back_by([], old @progress)
   }
 
   // A line that is out only because of the fault is never held against her.
@@ -172,10 +185,11 @@ pub fn Drill.move_on(edit self, seed: Int) {
     @case.plan.hinge == mistake
   }
 
+  claim if old @owes_repair() { @case.plan.is_faulty }
   claim identical(@progress, old @progress)
 
   if not @work.is_closed { return }
-  @case = @case.next(seed, @progress, @log.map(entry => entry.plan))
+  @case = @case.next(seed, @progress, @log.map(entry => entry.plan), owes_repair: @owes_repair())
   @work = Work {}
 }
 

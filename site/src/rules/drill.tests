@@ -90,7 +90,15 @@ test "a clerk who expects overtime only after 40 hours stops at basic pay, and i
   expect drill.progress.follow_ups == [:overtime_by_week]
 }
 
-test "her own mix-up comes back on fresh weeks until she handles it unaided" {
+// Repairs this case, or if its payslip is correct, passes it and repairs the next.
+fn repair_follow_up(edit drill: Drill, seed: Int) {
+  solve(edit drill)
+  if drill.case.plan.is_faulty { return }
+  drill.move_on(seed)
+  solve(edit drill)
+}
+
+test "her own mix-up comes back on fresh weeks until she repairs it unaided" {
   var drill = short_sunday()
   _ = drill.answer(:correction(:basic, 654.50))
   for seed in 0..4 {
@@ -101,7 +109,7 @@ test "her own mix-up comes back on fresh weeks until she handles it unaided" {
     expect drill.case.plan.hinge == :raise_all_week and drill.case.week != last.week
   }
 
-  solve(edit drill)
+  repair_follow_up(edit drill, 4)
   drill.move_on(4)
   expect drill.case.plan.hinge.skill != :raises
 }
@@ -116,10 +124,27 @@ test "of two mix-ups in one case, the later is followed up first, and each only 
   for seed, mistake in [Mixup.breaks_paid, :raise_all_week] {
     drill.move_on(seed)
     expect drill.case.plan.hinge == mistake
-    solve(edit drill)
+    repair_follow_up(edit drill, seed)
   }
 
   expect drill.progress.follow_ups.is_empty()
+}
+
+test "a follow-up that she passes unaided is always followed by its fault, but not one with a hint" {
+  var drill = Drill(busy_case(:breaks_paid, is_faulty: false))
+  drill.progress.note_mistakes([:raise_ignored, :breaks_paid])
+  has_hint = each(true, false)
+  if has_hint { drill.take_hint() }
+  solve(edit drill)
+
+  plans = List.filled_by(20, seed => {
+    var next = copy drill
+    next.move_on(seed)
+    next.case.plan
+  })
+
+  expect plans.all(plan => plan.hinge == :breaks_paid)
+  expect plans.any(plan => not plan.is_faulty) == has_hint
 }
 
 test "a perfect course has 18 different mix-ups, each on its sender's own terms" (seed: u32) {
@@ -197,7 +222,8 @@ test "whatever she has done, she has no more marks than unaided cases, and can s
     expect marks <= drill.log.count(entry => entry.ending == :unaided)
   }
 
-  for next_seed in 0..=Mixup.all.size + 2 * Skill.all.size {
+  // Each follow-up and each skill takes at most two cases.
+  for next_seed in 0..=2 * (Mixup.all.size + Skill.all.size) {
     if drill.progress.is_complete() { break }
     solve(edit drill)
     drill.move_on(next_seed)

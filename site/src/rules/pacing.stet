@@ -25,13 +25,20 @@ pub const opening_plan = Plan {
   is_faulty: true,
 }
 
-pub fn plan_next(edit rng: Rng, progress: Progress, past: [Plan]) -> Plan {
+// She `owes_repair` if she has just passed a correct payslip, unaided, in a follow-up.
+pub fn plan_next(
+  edit rng: Rng,
+  progress: Progress,
+  past: [Plan],
+  owes_repair: Bool = false,
+) -> Plan {
   // While a mistake is open, the next case hinges on the newest one.
   claim if progress.follow_ups.last() is some(mistake) { result.hinge == mistake }
   claim (result.purpose == :follow_up) == not progress.follow_ups.is_empty()
 
   // She is never set a case that can't earn the mark that its skill needs.
   claim if progress.standing(result.hinge.skill) == :passed_one { result.is_faulty }
+  claim if owes_repair { result.is_faulty }
 
   (hinge, purpose) = if progress.follow_ups.last() is some(mistake) {
     (mistake, Purpose.follow_up)
@@ -44,8 +51,8 @@ pub fn plan_next(edit rng: Rng, progress: Progress, past: [Plan]) -> Plan {
     )
   }
 
-  // After a correct payslip, only a repair can finish the skill.
-  needs_repair = progress.standing(hinge.skill) == :passed_one
+  // After a correct payslip, only a repair can finish the skill or clear the follow-up.
+  needs_repair = owes_repair or progress.standing(hinge.skill) == :passed_one
   Plan { hinge, purpose, is_faulty: needs_repair or not is_time_for_correct(edit rng, past) }
 }
 

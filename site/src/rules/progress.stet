@@ -42,7 +42,7 @@ pub fn Progress.is_complete(self) -> Bool { @mastered_count() == Skill.all.size 
 pub fn Progress.note_unaided(edit self, hinge: Mixup, was_repair: Bool) {
   claim @is_credited_with(hinge, was_repair, old self)
 
-  @follow_ups.retain(mixup => mixup != hinge)
+  if was_repair { @follow_ups.retain(mixup => mixup != hinge) }
   if @follow_ups.all(mixup => mixup.skill != hinge.skill) {
     @standings[hinge.skill] = advance(@standing(hinge.skill), was_repair)
   }
@@ -106,7 +106,7 @@ pub spec fn Progress.is_credited_with(
   before: Progress,
 ) -> Bool {
   is_put_right = every mixup: Mixup {
-    @follow_ups.has(mixup) == (mixup != hinge and before.follow_ups.has(mixup))
+    @follow_ups.has(mixup) == (before.follow_ups.has(mixup) and not (was_repair and mixup == hinge))
   }
 
   others_stand = every skill: Skill {

@@ -25,7 +25,7 @@ view Blueprint(progress: Progress) {
     } else {
       <h2>"Your airship, under construction"</h2>
       <p>
-        "Each skill builds one part. A case that you solve first time, without hints, earns a mark. Two marks master a skill, if one is for a repair. A mix-up in a skill wipes its marks."
+        "Each skill builds one part. A case that you solve first time, without hints, earns a mark. Two marks master a skill, if one is for a repair. A mix-up in a skill wipes its marks, and only an unaided repair puts it right."
       </p>
     }
     <div class="ship"><Airship progress={progress} has_numbers={true}/></div>

@@ -36,6 +36,9 @@ pub fn reply(employee: Employee, owed: Money) -> Text {
 
 pub fn credit(drill: Drill) -> Text {
   earned = match drill.ending() {
+    :unaided if drill.owes_repair() =>
+      "You were right, but it takes a repair to clear the follow-up. "
+        + "This earns no mark and costs none."
     :unaided => unaided_credit(drill)
     :helped => "Solved with help, so it earns no mark and costs none."
     :retried => "Solved after a wrong answer, so it earns no mark."
