@@ -52,11 +52,12 @@ fn short_sunday_with_marks() -> Drill {
 
 test "a hint, a knock-on or a slip of the pen costs none of the marks that she has" {
   var drill = short_sunday_with_marks()
-  match each("hint", "knock-on", "rounding", "difference", "another line") {
+  match each("hint", "knock-on", "rounding", "difference", "typo", "another line") {
     "hint" => drill.take_hint()
     "knock-on" => expect drill.answer(:correction(:pension, 31.15)) == :knock_on
     "rounding" => _ = drill.answer(:correction(:sunday, 198.01))
     "difference" => _ = drill.answer(:correction(:sunday, 49.50))
+    "typo" => _ = drill.answer(:correction(:sunday, 189.00))
     else => _ = drill.answer(:correction(:basic, 1.23))
   }
 

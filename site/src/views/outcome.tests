@@ -1,5 +1,5 @@
 import json
-import test_tabs { css }
+import test_tabs { css, open_tab }
 import ../helpers { correct, open_drill, shown }
 import ../rules/case { Case }
 import ../rules/samples { solve }
@@ -34,4 +34,31 @@ test "passing a correct payslip leaves her follow-up open, and the repair after 
   correct(tab, :sunday, next.audit().correct.amount(:sunday).text())
   expect shown(tab, ".diagnosis") == "The payslip paid Sunday like any other day."
   expect shown(tab, ".credit") == "Unaided! Sunday work: 1 mark of 2."
+}
+
+test "a typo earns no mark, sets no follow-up and puts no mix-up in the logbook" {
+  set_time_limit(120s)
+  tab = open_tab("/")
+  correct(tab, :sunday, "220.40")
+  if each(false, true) { tab.click(css(".hint")) }
+  correct(tab, :sunday, "202.40")
+  expect shown(tab, ".credit") == "Solved after a wrong answer, so it earns no mark."
+
+  tab.click("Hangar")
+  expect tab.texts(css(".skills small"))[0] == "No marks yet"
+  expect tab.texts(css(".logbook td"))
+    == ["1", "Odile Marsh", "Sunday pay", "After a wrong answer", ""]
+}
+
+test "a second unexplained amount is the case's mix-up, even after a reload" {
+  tab = open_tab("/")
+  correct(tab, :sunday, "220.40")
+  tab.reload()
+  correct(tab, :sunday, "230.00")
+  correct(tab, :sunday, "202.40")
+
+  tab.click("Hangar")
+  expect tab.texts(css(".skills small"))[0] == "1 mix-up to put right"
+  expect shown(tab, ".logbook td:last-child")
+    == "Sunday isn’t overtime. It has its own rate, which is double."
 }
