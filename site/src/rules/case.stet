@@ -97,3 +97,11 @@ pub spec fn Case.is_mistake_in(self, answer: Answer, verdict: Verdict, mixup: Mi
   is_on_its_line = answer is :correction(line, _) and line == mixup.line
   mixup == @plan.hinge and (verdict == :missed_fault or (is_unexplained and is_on_its_line))
 }
+
+// One of these is an unexplained amount on the faulty line, and the rest are knock-ons.
+pub spec fn Case.is_only_a_slip(self, answers: [Answer]) -> Bool {
+  answers.count(answer => @audit().judge(answer) == :wrong_amount(:unknown)) == 1
+    and every answer in answers {
+      @audit().judge(answer) is :wrong_amount(:unknown) | :knock_on
+    }
+}

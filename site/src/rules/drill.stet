@@ -64,6 +64,12 @@ pub type Drill {
       }
     }
   }
+  // A slip neither gains nor costs her anything that she had, whatever help she takes with it.
+  claim every pub method {
+    if not old @work.is_closed and @work.is_closed and @case.is_only_a_slip(@work.wrong_answers) {
+      identical(@progress, old @progress)
+    }
+  }
 
 Ending is Json
 Entry is Json
