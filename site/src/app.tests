@@ -29,6 +29,40 @@ test "the payslip shows the fault and its knock-on effects" {
     == "$623.00 $78.00 $148.50 $29.00 $878.50 $42.48 $836.02 $125.81 $18.60 $728.81"
 }
 
+// The page saved this before it had a rule for slips. In the opening case she has taken a hint,
+// paid for breaks, and typed 220.40, which it listed under `mistakes` as the case's mix-up.
+const older_save = `{"case":{"plan":{"hinge":"sunday_as_overtime","purpose":"introduction",`
+  + `"is_faulty":true},"employee":"odile","week":{"shifts":[`
+  + `{"day":"monday","start":450,"end":960,"meal_break":30,"is_aloft":false},`
+  + `{"day":"wednesday","start":510,"end":990,"meal_break":60,"is_aloft":false},`
+  + `{"day":"friday","start":540,"end":960,"meal_break":60,"is_aloft":false},`
+  + `{"day":"sunday","start":510,"end":900,"meal_break":60,"is_aloft":false}],`
+  + `"rate":18.40,"pension_percent":5,"tax_code":"heron","receipts":0.00}},`
+  + `"work":{"hints_taken":1,`
+  + `"wrong_answers":[{"correction":["basic",423.20]},{"correction":["sunday",220.40]}],`
+  + `"mistakes":["breaks_paid","sunday_as_overtime"],"is_closed":false},`
+  + `"progress":{"standings":[["sundays","repaired_one"],["raises","repaired_one"],`
+  + `["allowance","unproven"]],"follow_ups":["allowance_once"]},`
+  + `"log":[{"plan":{"hinge":"sunday_as_overtime","purpose":"introduction","is_faulty":true},`
+  + `"employee":"odile","ending":"unaided","mistakes":[]}]}`
+
+test "an older save goes on with its marks, follow-ups, hints and mix-ups, and its typo is a slip" {
+  tab = open_tab("/")
+  tab.store(:local, "drill", older_save)
+  tab.reload()
+  expect shown(tab, ".case-number, .hint") == "Case 2 | Hint (2 left)"
+
+  correct(tab, :sunday, "202.40")
+  tab.click("Hangar")
+  expect tab.texts(css(".skills small"))[..5] == [
+    "One case to go",
+    "1 mix-up to put right",
+    "One case to go",
+    "No marks yet",
+    "1 mix-up to put right",
+  ]
+}
+
 test "a save that can't be read gives a fresh start" {
   tab = open_tab("/")
   tab.store(:local, "drill", `{"case": 7}`)

@@ -15,6 +15,8 @@ pub data Case { plan: Plan, employee: Employee, week: Week }
 
 Case is Json
 
+pub data Attempt { answer: Answer, verdict: Verdict }
+
 pub fn Case.opening(seed: Int, seen: [Week] = []) -> Case {
   claim result.is_as_planned()
   claim every earlier in seen { result.is_fresh_after(earlier) }
@@ -56,14 +58,49 @@ pub fn Case.audit(self) -> Audit {
   Audit(@week, if @plan.is_faulty { @plan.hinge } else { none })
 }
 
-// Returns the mix-ups that an answer shows she needs more practice with.
-pub fn Case.mistakes_in(self, answer: Answer, verdict: Verdict) -> List<Mixup> {
+pub fn Case.judge_all(self, answers: [Answer]) -> List<Attempt> {
+  claim result.size == answers.size
+  claim every at in 0..answers.size {
+    result[at].answer == answers[at] and result[at].verdict == @audit().judge(answers[at])
+  }
+
+  audit = @audit()
+  answers.map(answer => Attempt { answer, verdict: audit.judge(answer) })
+}
+
+// Returns the mix-ups that her attempts show she needs more practice with, as she first made them.
+pub fn Case.mistakes_among(self, attempts: [Attempt]) -> List<Mixup> {
+  claim every mixup: Mixup { result.has(mixup) == @is_mistake_among(attempts, mixup) }
+  claim if is_only_a_slip(attempts) { result.is_empty() }
+  claim if attempts.all(attempt => attempt.verdict == :knock_on) { result.is_empty() }
+
+  var mistakes = List<Mixup>(), has_slipped = false
+  for at, attempt in attempts {
+    invariant has_slipped == (unexplained_count(attempts[..at]) > 0)
+    invariant every mixup: Mixup {
+      mistakes.has(mixup) == @is_mistake_among(attempts[..at], mixup)
+    }
+
+    var shown = @mistakes_in(attempt.answer, attempt.verdict)
+    if attempt.verdict == :wrong_amount(:unknown) {
+      if has_slipped { shown.push(@plan.hinge) }
+      has_slipped = true
+    }
+
+    mistakes.extend(shown.filter(mixup => not mistakes.has(mixup)))
+  }
+
+  mistakes
+}
+
+fn Case.mistakes_in(self, answer: Answer, verdict: Verdict) -> List<Mixup> {
   claim if verdict is :solved | :knock_on { result.is_empty() }
   claim every mixup: Mixup { result.has(mixup) == @is_mistake_in(answer, verdict, mixup) }
 
   match verdict {
     :solved | :knock_on => []
     :missed_fault => [@plan.hinge]
+    :wrong_amount(:unknown) => []
     :sound_line(reasoning) | :wrong_amount(reasoning) => match reasoning {
       :mixed_up(method) => method
       :unknown if answer is :correction(line, _) and line == @plan.hinge.line => [@plan.hinge]
@@ -86,22 +123,30 @@ pub spec fn Case.is_fresh_after(self, earlier: Week) -> Bool {
   Payslip(@week, none).amount(@plan.hinge.line) != Payslip(earlier, none).amount(@plan.hinge.line)
 }
 
-// A mix-up is held against her if it explains her amount. The case's own also is if she passes its
-// fault, or types an unexplained amount on its line.
+// Her first unexplained amount on the faulty line is a slip, and a second is the case's mix-up.
+pub spec fn Case.is_mistake_among(self, attempts: [Attempt], mixup: Mixup) -> Bool {
+  (mixup == @plan.hinge and unexplained_count(attempts) >= 2)
+    or attempts.any(attempt => @is_mistake_in(attempt.answer, attempt.verdict, mixup))
+}
+
+// One answer shows a mix-up if that explains her amount. It shows the case's own if she passes its
+// fault, or types an unexplained amount on its line when that is right as printed.
 pub spec fn Case.is_mistake_in(self, answer: Answer, verdict: Verdict, mixup: Mixup) -> Bool {
   if verdict is :wrong_amount(:mixed_up(method)) | :sound_line(:mixed_up(method)) {
     return method.has(mixup)
   }
 
-  is_unexplained = verdict is :wrong_amount(:unknown) | :sound_line(:unknown)
+  is_unexplained = verdict == :sound_line(:unknown)
   is_on_its_line = answer is :correction(line, _) and line == mixup.line
   mixup == @plan.hinge and (verdict == :missed_fault or (is_unexplained and is_on_its_line))
 }
 
 // One of these is an unexplained amount on the faulty line, and the rest are knock-ons.
-pub spec fn Case.is_only_a_slip(self, answers: [Answer]) -> Bool {
-  answers.count(answer => @audit().judge(answer) == :wrong_amount(:unknown)) == 1
-    and every answer in answers {
-      @audit().judge(answer) is :wrong_amount(:unknown) | :knock_on
-    }
+pub spec fn is_only_a_slip(attempts: [Attempt]) -> Bool {
+  unexplained_count(attempts) == 1
+    and attempts.all(attempt => attempt.verdict is :wrong_amount(:unknown) | :knock_on)
+}
+
+spec fn unexplained_count(attempts: [Attempt]) -> Int {
+  attempts.count(attempt => attempt.verdict == :wrong_amount(:unknown))
 }

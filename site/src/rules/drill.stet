@@ -1,7 +1,7 @@
 // The whole course: the case on the desk, the work done on it so far, and the record of the others.
 import json { Json }
 import ./audit { Answer, Verdict }
-import ./case { Case }
+import ./case { Attempt, Case, is_only_a_slip }
 import ./pacing { Plan }
 import ./progress { Progress }
 import ./staff { Employee }
@@ -14,12 +14,8 @@ pub type Ending = unaided | helped | retried
 
 pub data Entry { plan: Plan, employee: Employee, ending: Ending, mistakes: List<Mixup> }
 
-pub data Work {
-  hints_taken: Size = 0,
-  wrong_answers: List<Answer> = [],
-  mistakes: List<Mixup> = [],
-  is_closed: Bool = false,
-} where hints_taken <= hint_count
+pub data Work { hints_taken: Size = 0, wrong_answers: List<Answer> = [], is_closed: Bool = false }
+  where hints_taken <= hint_count
 
 pub fn Work.is_unaided(self) -> Bool { @hints_taken == 0 and @wrong_answers.is_empty() }
 
@@ -29,7 +25,6 @@ pub type Drill {
   pub readonly progress: Progress,
   pub readonly log: List<Entry>,
 }
-  claim if @work.wrong_answers.is_empty() { @work.mistakes.is_empty() }
   // No move, even one that is added later, swaps an open case or forgets the help that she has had.
   claim every pub method {
     if not old @work.is_closed {
@@ -66,14 +61,14 @@ pub type Drill {
   }
   // A slip neither gains nor costs her anything that she had, whatever help she takes with it.
   claim every pub method {
-    if not old @work.is_closed and @work.is_closed and @case.is_only_a_slip(@work.wrong_answers) {
+    if not old @work.is_closed and @work.is_closed and is_only_a_slip(@attempts()) {
       identical(@progress, old @progress)
     }
   }
 
 Ending is Json
 Entry is Json
-Work is Json
+Work is Json { removed = ["mistakes"] }
 pub Drill is Json
 
 pub fn Drill.new(take case: Case) -> Drill {
@@ -116,39 +111,23 @@ pub fn Drill.answer(edit self, answer: Answer) -> Verdict {
   claim @work.hints_taken == old @work.hints_taken
   claim @work.is_closed or @work.wrong_answers.size > 0
 
-  // A recognized mix-up is remembered, and becomes a follow-up when the case closes.
+  // A wrong answer is remembered, and the right one is never itself a mistake.
   spec was_open = not old @work.is_closed
-  claim if was_open
-      and result is :wrong_amount(:mixed_up(method)) | :sound_line(:mixed_up(method)) {
-    every mixup in method { @work.mistakes.has(mixup) }
-  }
-
-  claim every mixup in old @work.mistakes {
-    @work.mistakes.has(mixup)
-      and if was_open and @work.is_closed { @progress.follow_ups.has(mixup) }
-  }
-
-  // Help costs nothing. Unless she made a mix-up, closing the case leaves her progress as it was.
-  claim if not @work.is_unaided() and @work.mistakes.is_empty() {
-    identical(@progress, old @progress)
-  }
-
-  claim if was_open and @work.is_closed and not @work.is_unaided() {
-    @progress.is_set_back_by(old @work.mistakes, old @progress)
-  }
-
-  // The right answer is never itself a mistake, and a wrong one adds just those that it shows.
-  claim if was_open {
-    every mixup: Mixup {
-      @work.mistakes.has(mixup)
-        == ((old @work.mistakes).has(mixup) or @case.is_mistake_in(answer, result, mixup))
-    }
+  claim if was_open and result != :solved {
+    @work.wrong_answers == old @work.wrong_answers + [answer]
   }
 
   claim if result == :solved { @work == Work { ..old @work, is_closed: true } }
 
-  // An unaided case is credited. It counts as a repair, and ends its follow-up, if she fixed a
-  // line.
+  // Closing the case sets her back by just the mix-ups that her wrong answers show. So help costs
+  // nothing: unless she made a mix-up, her progress is as it was.
+  claim if was_open and @work.is_closed and not @work.is_unaided() {
+    mistakes = @case.mistakes_among(@attempts())
+    @progress.is_set_back_by(mistakes, old @progress)
+      and if mistakes.is_empty() { identical(@progress, old @progress) }
+  }
+
+  // An unaided case is credited. It counts as a repair if she corrected a line.
   claim if was_open
       and result == :solved
       and @work.hints_taken == 0
@@ -164,21 +143,10 @@ pub fn Drill.answer(edit self, answer: Answer) -> Verdict {
     @owes_repair() and @progress.is_set_back_by([], old @progress)
   }
 
-  // A line that is out only because of the fault is never held against her.
-  claim if result == :knock_on {
-    @work.mistakes == old @work.mistakes and identical(@progress, old @progress)
-  }
-
   verdict = @case.audit().judge(answer)
   if @work.is_closed { return verdict }
 
-  if verdict == :solved {
-    @close(answer)
-  } else {
-    @work.wrong_answers.push(answer)
-    fresh = @case.mistakes_in(answer, verdict).filter(mistake => not @work.mistakes.has(mistake))
-    @work.mistakes.extend(fresh)
-  }
+  if verdict == :solved { @close(answer) } else { @work.wrong_answers.push(answer) }
 
   verdict
 }
@@ -203,17 +171,18 @@ pub fn Drill.move_on(edit self, seed: Int) {
 fn Drill.close(edit self, solution: Answer) {
   // A saved case may have been dealt under older rules, so its plan isn't trusted for this.
   was_repair = solution is :correction(_, _)
+  mistakes = @case.mistakes_among(@attempts())
   if @work.is_unaided() {
     @progress.note_unaided(@case.plan.hinge, was_repair)
   } else {
-    @progress.note_mistakes(@work.mistakes)
+    @progress.note_mistakes(mistakes)
   }
 
   @log.push(Entry {
     plan: Plan { ..@case.plan, is_faulty: was_repair },
     employee: @case.employee,
     ending: @ending(),
-    mistakes: @work.mistakes,
+    mistakes,
   })
 
   @work.is_closed = true
@@ -228,3 +197,5 @@ pub fn Drill.ending(self) -> Ending {
     :retried
   }
 }
+
+fn Drill.attempts(self) -> List<Attempt> { @case.judge_all(@work.wrong_answers) }

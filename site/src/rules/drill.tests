@@ -1,3 +1,4 @@
+import ./money { Money }
 import ./samples { busy_case, busy_week, solve }
 import ./syllabus { Line, Skill }
 import ./week { Shift, Week }
@@ -50,16 +51,25 @@ fn short_sunday_with_marks() -> Drill {
   Drill { ..short_sunday(), progress }
 }
 
-test "a hint, a knock-on or a slip of the pen costs none of the marks that she has" {
-  var drill = short_sunday_with_marks()
-  match each("hint", "knock-on", "rounding", "difference", "typo", "another line") {
-    "hint" => drill.take_hint()
-    "knock-on" => expect drill.answer(:correction(:pension, 31.15)) == :knock_on
-    "rounding" => _ = drill.answer(:correction(:sunday, 198.01))
-    "difference" => _ = drill.answer(:correction(:sunday, 49.50))
-    "typo" => _ = drill.answer(:correction(:sunday, 189.00))
-    else => _ = drill.answer(:correction(:basic, 1.23))
+type Stumble = hint | knock_on | mixed_up_knock_on | rounding | difference | typo | another_line
+
+fn stumble(edit drill: Drill, kind: Stumble) {
+  match kind {
+    :hint => drill.take_hint()
+    :knock_on => expect drill.answer(:correction(:pension, 1.23)) == :knock_on
+    :mixed_up_knock_on => expect drill.answer(:correction(:pension, 31.15)) == :knock_on
+    :rounding => _ = drill.answer(:correction(:sunday, 198.01))
+    :difference => _ = drill.answer(:correction(:sunday, 49.50))
+    :typo => _ = drill.answer(:correction(:sunday, 189.00))
+    :another_line => _ = drill.answer(:correction(:basic, 1.23))
   }
+}
+
+test "a hint, a knock-on, a slip of the pen or two of those cost none of the marks that she has" {
+  var drill = short_sunday_with_marks()
+  (first, second) = (each(Stumble.all), each(Stumble.all))
+  stumble(edit drill, first)
+  if second != first { stumble(edit drill, second) }
 
   solve(edit drill)
   expect drill.progress == short_sunday_with_marks().progress
@@ -75,11 +85,40 @@ test "a mix-up costs its own skill's marks, and not the case's, once the case cl
   expect drill.progress.follow_ups == [:allowance_once, :breaks_paid]
 }
 
-test "passing a faulty payslip, or an odd amount on its faulty line, is followed up" {
+test "passing a faulty payslip, or a second odd amount on its faulty line, is followed up" {
   var drill = short_sunday()
-  _ = drill.answer(each(Answer.no_fault, Answer.correction(:sunday, 1.23)))
+  (odd, other) = (Answer.correction(:sunday, 1.23), Answer.correction(:sunday, 4.56))
+  tries: List<List<Answer>> = [[:no_fault], [odd, :no_fault], [odd, other], [odd, odd]]
+  for answer in each(tries) { _ = drill.answer(answer) }
   solve(edit drill)
   expect drill.progress.follow_ups == [:sunday_as_overtime] and drill.ending() == :retried
+}
+
+test "on a correct payslip, one odd amount on the case's line is followed up" {
+  var drill = Drill(busy_case(:sunday_as_overtime, is_faulty: false))
+  _ = drill.answer(:correction(:sunday, 189.00))
+  solve(edit drill)
+  expect drill.progress.follow_ups == [:sunday_as_overtime]
+}
+
+test "a slip neither hides a mix-up nor adds to it, whichever comes first" {
+  var drill = short_sunday()
+  amounts: List<Money> = [189.00, 99.00]
+  for amount in each(amounts, amounts.reversed()) { _ = drill.answer(:correction(:sunday, amount)) }
+  solve(edit drill)
+  expect drill.progress.follow_ups == [:sunday_as_weekday]
+  expect drill.log[0].mistakes == [:sunday_as_weekday]
+}
+
+test "each case allows a slip of its own, which doesn't clear a follow-up" {
+  var drill = short_sunday_with_marks()
+  for seed in 0..2 {
+    expect drill.answer(:correction(drill.case.plan.hinge.line, 1.23)) == :wrong_amount(:unknown)
+    solve(edit drill)
+    drill.move_on(seed)
+  }
+
+  expect drill.progress == short_sunday_with_marks().progress
 }
 
 test "a clerk who expects overtime only after 40 hours stops at basic pay, and is followed up" {
