@@ -71,6 +71,25 @@ test "a save that can't be read gives a fresh start" {
   expect shown(tab, ".settlement") == "Odile is owed $41.39."
 }
 
+const lost_notice = "Your saved progress couldn’t be read, so a new drill has begun."
+
+test "she is told that her save was lost, until her second case, and its text is kept" {
+  tab = open_tab("/")
+  expect not tab.is_visible(lost_notice)
+  correct(tab, :sunday, "202.40")
+  cut: Text = (tab.stored(:local, "drill") else panic("not saved")).first_bytes(100)
+  tab.store(:local, "drill", cut)
+  tab.reload()
+  expect shown(tab, ".case-number") == "Case 1" and tab.is_visible(lost_notice)
+
+  correct(tab, :sunday, "202.40")
+  tab.click("Next case")
+  expect not tab.is_visible(lost_notice)
+  tab.reload()
+  expect shown(tab, ".case-number") == "Case 2" and not tab.is_visible(lost_notice)
+  expect tab.stored(:local, "drill.unread") == cut
+}
+
 test "the drill goes on, hints and all, when nothing can be saved" {
   tab = open_case(:sunday_as_overtime)
   tab.set_storage_full(true)
