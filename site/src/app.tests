@@ -90,6 +90,27 @@ test "she is told that her save was lost, until her second case, and its text is
   expect tab.stored(:local, "drill.unread") == cut
 }
 
+test "however and whenever a save is spoiled, she is told, and only in her first case" {
+  set_time_limit(120s)
+  spoiled = each(
+    "",
+    `{"case": 7}`,
+    older_save.replace("odile", "nobody"),
+    older_save.replace(`"hints_taken":1`, `"hints_taken":9`),
+  )
+  tab = open_case(:breaks_paid)
+  expect not tab.is_visible(lost_notice)
+  tab.store(:local, "drill", spoiled)
+  expect tab.is_visible(lost_notice)
+  tab.reload()
+  expect tab.is_visible(lost_notice)
+
+  tab.set_storage_full(each(false, true))
+  correct(tab, :sunday, "202.40")
+  tab.click("Next case")
+  expect shown(tab, ".case-number") == "Case 2" and not tab.is_visible(lost_notice)
+}
+
 test "the drill goes on, hints and all, when nothing can be saved" {
   tab = open_case(:sunday_as_overtime)
   tab.set_storage_full(true)
