@@ -85,7 +85,7 @@ main {
   padding: 1.1rem var(--gutter) 4rem;
 }
 
-.launch {
+.notice {
   display: flex;
   flex-wrap: wrap;
   gap: 0.5rem;

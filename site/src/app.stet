@@ -66,6 +66,11 @@ view Masthead() {
 
 view Workbench() {
   <div class="pile">
+    if desk.is_save_lost {
+      <p class="notice" role="alert">
+        "Your saved progress couldn’t be read, so a new drill has begun."
+      </p>
+    }
     if desk.drill.progress.is_complete() { <LaunchNotice/> }
     <Message drill={desk.drill}/>
     <div class="papers">
@@ -80,7 +85,7 @@ view Workbench() {
 }
 
 view LaunchNotice() {
-  <p class="launch">
+  <p class="notice">
     <strong>"Every skill is mastered, and your airship is ready."</strong>
     <button class="primary" on.click={@room = :hangar}>"See it fly"</button>
   </p>
