@@ -51,3 +51,9 @@ test "the airship flies once the last skill is mastered" {
   tab.click("Next case")
   expect shown(tab, ".case-number") == "Case 19"
 }
+
+test "See it fly takes the focus into the hangar" {
+  tab = open_drill(after_solving(18))
+  tab.press_in("See it fly", "enter")
+  expect tab.is_visible("Certified airworthy") and tab.is_focused(css(".blueprint"))
+}
