@@ -1,5 +1,6 @@
+import json
 import test_tabs { css, open_tab, wait }
-import ./helpers { correct, open_case, shown }
+import ./helpers { after_solving, correct, open_case, open_drill, shown }
 
 with test_tabs
 
@@ -144,6 +145,18 @@ test "whatever another tab does, her draft and her tape go if the case does, and
     :hint | :wrong_answer => "99 | $198.00"
     :solve => "99"
     :next_case | :start_over => ""
+  }
+}
+
+test "whichever of the desk's buttons she presses, something in view has the focus" {
+  set_time_limit(120s)
+  drill = after_solving(18)
+  tab = open_drill(drill)
+  for label in tab.texts(css("main button")) {
+    tab.store(:local, "drill", json.encode(drill))
+    tab.reload()
+    tab.press_in(css("main button", text: label), "enter")
+    expect tab.is_visible(css("main :focus"))
   }
 }
 
