@@ -19,6 +19,11 @@ fn start_over() {
   @room = :desk
 }
 
+fn see_it_fly() {
+  @room = :hangar
+  Window.focus("airship")
+}
+
 view Page() {
   <div class="office">
     <div class="room">
@@ -87,6 +92,6 @@ view Workbench() {
 view LaunchNotice() {
   <p class="notice">
     <strong>"Every skill is mastered, and your airship is ready."</strong>
-    <button class="primary" on.click={@room = :hangar}>"See it fly"</button>
+    <button class="primary" on.click={see_it_fly()}>"See it fly"</button>
   </p>
 }

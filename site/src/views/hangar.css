@@ -1,6 +1,7 @@
 .blueprint {
   padding: 1rem 1.25rem;
   overflow: hidden;
+  outline: none;
   background:
     linear-gradient(#ffffff12 1px, #0000 0) 0 0 / 20px 20px,
     linear-gradient(90deg, #ffffff12 1px, #0000 0) 0 0 / 20px 20px,

@@ -16,7 +16,13 @@ pub view Hangar(drill: Drill, on.start_over) {
 }
 
 view Blueprint(progress: Progress) {
-  <section class="blueprint" class.sky={progress.is_complete()}>
+  <section
+    class="blueprint"
+    class.sky={progress.is_complete()}
+    id="airship"
+    tabindex="-1"
+    aria-label="Your airship"
+  >
     if progress.is_complete() {
       <h2>"Certified airworthy"</h2>
       <p>
