@@ -26,6 +26,7 @@ pub fn basic(week: Week, method: [Mixup]) -> List<Step> {
     Step {
       label: "{describe(shift, method)}{cap}",
       sum: pay(week, shift.day, basic_part(minutes), :plain, method),
+      day: shift.day,
     }
   })
 }
@@ -41,6 +42,7 @@ pub fn overtime(week: Week, method: [Mixup]) -> List<Step> {
     Step {
       label: "{describe(shift, method)}, past {standard_hours} h",
       sum: pay(week, shift.day, minutes, overtime_multiple(method), method),
+      day: shift.day,
     }
   })
 }
@@ -53,6 +55,7 @@ pub fn sunday(week: Week, method: [Mixup]) -> List<Step> {
     Step {
       label: describe(shift, method),
       sum: pay(week, :sunday, minutes, sunday_multiple(method), method),
+      day: shift.day,
     }
   })
 }
@@ -69,7 +72,7 @@ pub fn allowance(week: Week, method: [Mixup]) -> List<Step> {
   earning = if method.has(:allowance_every_shift) { week.shifts } else { aloft }
   earning.map(shift => {
     place = if shift.is_aloft { "aloft" } else { "on the ground" }
-    Step { label: "{shift.day.short}, {place}", sum: :plus(aloft_allowance) }
+    Step { label: "{shift.day.short}, {place}", sum: :plus(aloft_allowance), day: shift.day }
   })
 }
 
@@ -96,6 +99,7 @@ fn basic_by_week(week: Week, method: [Mixup]) -> List<Step> {
     steps.push(Step {
       label: "{describe(shift, method)}{cap}",
       sum: pay(week, shift.day, minutes, :plain, method),
+      day: shift.day,
     })
   }
 

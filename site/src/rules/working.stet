@@ -1,7 +1,7 @@
 // A working is the sums that make up one line of a payslip. A line's amount is always its working's
 // total, so the explanation that a trainee reads can't drift from the answer that she is marked on.
 import ./money { Money, percent_of }
-import ./week { Hours, Rate }
+import ./week { Day, Hours, Rate }
 
 pub table Multiple | percent: Int {
   plain            | 100
@@ -15,7 +15,14 @@ pub type Sum =
   | plus(Money)
   | minus(Money)
 
-pub data Step { label: Text, sum: Sum }
+// A shift's step has its `day`, since each method describes a shift in its own words.
+pub data Step { label: Text, sum: Sum, day: Day? = none }
+
+// Whether two methods' steps are about the same thing, and have the same figures.
+pub fn Step.agrees_with(self, other: Step) -> Bool {
+  is_same_row = if @day is none { @label == other.label } else { @day == other.day }
+  is_same_row and @sum == other.sum
+}
 
 pub fn Sum.amount(self) -> Money {
   claim result.units == @cents()

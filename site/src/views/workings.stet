@@ -25,13 +25,13 @@ pub view ProperWorking(audit: Audit, line: Line) {
   <Working class="proper" title="The manual’s method" line={line} steps={steps} against={steps}/>
 }
 
-// A step is marked if the working that it is set `against` doesn't have it.
+// A step is marked if nothing in the working that it is set `against` agrees with it.
 view Working(title: Str, line: Line, steps: [Step], against: [Step], ...section) {
   <section ...>
     <h3>{title}</h3>
     <ul>
       for at, step in steps key at {
-        <li class.differs={not against.has(step)}>
+        <li class.differs={not against.any(other => step.agrees_with(other))}>
           <span>"{step.label} "<span class="figure formula">{formula(step.sum)}</span></span>
           <span class="figure">{dollars(step.sum.amount())}</span>
         </li>
