@@ -8,7 +8,7 @@ const rules: List<Text> = [
   "A Paid hours. In to Out, less the break. 15 min 0.25 h 30 min 0.50 h 45 min 0.75 h",
   "B Raises. The new rate covers the day that is named and every day after it. "
     + "Earlier days keep the old rate. The week runs Monday to Sunday.",
-  "C Tolerance. Round each line to the nearest cent before you use it again. Half a cent goes up.",
+  "C Rounding. Round each line to the nearest cent before you use it again. Half a cent goes up.",
   "1 Basic pay. The first 8 paid hours of each day, Monday to Saturday, at that day’s rate.",
   "2 Overtime. Paid hours past 8 in any one day, Monday to Saturday, at 1.5 × that day’s rate.",
   "3 Sunday pay. Every paid hour on a Sunday, at 2 × that day’s rate.",
