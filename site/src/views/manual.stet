@@ -44,7 +44,7 @@ view Groundwork() {
   <Rule number="B" title="Raises">
     "The new rate covers the day that is named and every day after it. Earlier days keep the old rate. The week runs Monday to Sunday."
   </Rule>
-  <Rule number="C" title="Tolerance">
+  <Rule number="C" title="Rounding">
     "Round each line to the nearest cent before you use it again. Half a cent goes up."
   </Rule>
 }
