@@ -28,6 +28,12 @@ test "her method is shown beside the proper one, and then followed up" {
   expect tab.is_visible("Follow-up: Midweek raises") and tab.count(css(".note")) == 0
 }
 
+test "a trainee who pays overtime at double time is taught the manual's rate" {
+  tab = open_case(:overtime_at_plain_rate)
+  correct(tab, :overtime, "(1.5 x 20 + 22) x 2")
+  expect shown(tab, ".lesson") == "Overtime is time and a half. Only Sunday is double."
+}
+
 test "two mix-ups at once each get their lesson" {
   tab = open_case(:sunday_as_weekday)
   correct(tab, :sunday, "5 x 22 x 1.5")

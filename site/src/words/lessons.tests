@@ -36,3 +36,48 @@ test diagnosis {
   :take_home, "743.13 - 18.60"       => "subtracted the refund instead of adding it"
   :take_home, "928 - 44.95 - 139.92" => "left the refund out of take-home pay"
 }
+
+// Each lesson was read against the manual's rule. If you reword one, you have to do that again.
+test lesson {
+  // Rule 3: every paid hour on a Sunday, at 2 × the rate.
+  :sunday_as_overtime     => "Sunday isn’t overtime. It has its own rate, which is double."
+  :sunday_as_weekday      => "Sunday is double time from its first hour."
+
+  // Rule A: In to Out, less the break, and 30 min is 0.50 h.
+  :breaks_paid            => "Breaks are unpaid, so take them off before you count the hours."
+  :minutes_as_decimals    => "An hour has 60 minutes, so 7 h 30 min is 7.50 hours and not 7.30."
+
+  // Rule B: the new rate covers the day that is named, and every day after it.
+  :raise_all_week         => "A raise never reaches back. The days before it keep the old rate."
+  :raise_ignored          => "A raise doesn’t wait for next week. It starts on the day that is named."
+  :raise_a_day_late       => "The day that is named is already at the new rate."
+
+  // Rule 2: hours past 8 in any one day, at 1.5 × the rate.
+  :overtime_by_week       => "Overtime goes by the day here. A short day never cancels a long one."
+  :overtime_at_plain_rate => "Each hour of overtime earns half as much again."
+  :overtime_doubled       => "Overtime is time and a half. Only Sunday is double."
+
+  // Rule 4: the allowance is for each shift worked aloft.
+  :allowance_once         => "The allowance goes by the shift, so each shift aloft earns it again."
+  :allowance_every_shift  => "Only the shifts that are marked Aloft earn the allowance."
+
+  // Rule 6: the pension is on gross pay less the aloft allowance.
+  :pension_on_gross       => "The allowance is the one part of gross pay that the pension leaves out."
+  :pension_on_basic       => "Overtime and Sunday pay count toward the pension, just as basic pay does."
+
+  // Rules 7 and 10: taxable pay and take-home pay each take the pension from gross pay.
+  :pension_taxed          => "The pension comes off first, so nobody is taxed on what they save."
+  :allowance_untaxed      => "The allowance escapes the pension, but it doesn’t escape tax."
+  :pension_taken_twice    => "Start from gross pay. Taxable pay has already lost the pension."
+
+  // Rule 8: each tank fills before the next gets a cent.
+  :top_rate_throughout    => "Only the overflow pays the top rate. The low tank keeps its own."
+  :low_rate_throughout    => "The low tank holds only so much. What spills over pays the top rate."
+  :nothing_tax_free       => "The free tank fills first, and the tax code says how big it is."
+
+  // Rules 5, 9 and 10: receipts are refunded in full, and only added to take-home pay.
+  :expenses_in_gross      => "A refund isn’t earnings. It joins at the end, after pension and tax."
+  :expenses_taxed         => "A refund is the employee’s own money coming back, so it isn’t taxed."
+  :expenses_deducted      => "Expenses are owed to the employee, so they add to take-home pay."
+  :expenses_left_out      => "A refund isn’t in gross pay, so it has to be added at the end."
+}
