@@ -91,20 +91,23 @@ test "she is told that her save was lost, until her second case, and its text is
   expect tab.stored(:local, "drill.unread") == cut
 }
 
-test "however and whenever a save is spoiled, she is told, and only in her first case" {
+test "however a save is spoiled, she is told just when a new drill has begun" {
   set_time_limit(120s)
-  spoiled = each(
+  tab = open_tab("/")
+  spoiled_saves: List<Text> = [
     "",
     `{"case": 7}`,
     older_save.replace("odile", "nobody"),
     older_save.replace(`"hints_taken":1`, `"hints_taken":9`),
-  )
-  tab = open_case(:breaks_paid)
-  expect not tab.is_visible(lost_notice)
-  tab.store(:local, "drill", spoiled)
-  expect tab.is_visible(lost_notice)
-  tab.reload()
-  expect tab.is_visible(lost_notice)
+  ]
+  for spoiled in spoiled_saves {
+    // A tab that is already open keeps its drill, so nothing is lost until it is reloaded.
+    tab.click("Hint (no credit)")
+    tab.store(:local, "drill", spoiled)
+    expect tab.is_visible("Hint (2 left)") and not tab.is_visible(lost_notice)
+    tab.reload()
+    expect tab.is_visible(lost_notice)
+  }
 
   tab.set_storage_full(each(false, true))
   correct(tab, :sunday, "202.40")
