@@ -15,8 +15,8 @@ live saved = storage.slot("drill", Drill(Case.opening(opening_seed)))
 pub live drill = @saved.value
 pub live audit = @drill.case.audit()
 
-// Her first move saves the new drill, which ends this. If it can't be saved, her second case does.
-pub live is_save_lost = @saved.is_unreadable and @drill.case_number() == 1
+// An unreadable save only loses her drill if this tab has none, and her first move gives it one.
+pub live is_save_lost = @saved.is_unreadable and @saved.found is none
 
 // These three are the correction that she is writing.
 pub var picked: Line? = none
