@@ -84,6 +84,11 @@ pub fn Drill.owes_repair(self) -> Bool {
   @work.is_closed and @work.is_unaided() and @progress.follow_ups.has(@case.plan.hinge)
 }
 
+// She has had this case's one slip, and hasn't yet typed a second unexplained amount.
+pub fn Drill.has_slipped_once(self) -> Bool {
+  @attempts().count(attempt => attempt.verdict == :wrong_amount(:unknown)) == 1
+}
+
 pub fn Drill.take_hint(edit self) {
   claim @work.is_closed or @work.hints_taken > 0
   claim identical(@progress, old @progress)

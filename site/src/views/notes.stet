@@ -17,6 +17,7 @@ pub view Notes(drill: Drill, audit: Audit) {
     if work.wrong_answers.last() is some(answer) {
       <section class="paper note" id="feedback" role="alert" key={work.wrong_answers.size}>
         <Feedback audit={audit} answer={answer}/>
+        if drill.has_slipped_once() { <SlipWarning line={drill.case.plan.hinge.line}/> }
       </section>
     }
     if work.hints_taken > 0 {
@@ -49,6 +50,13 @@ view Feedback(audit: Audit, answer: Answer) {
       <p>"Work each line out for yourself, from the top, and stop at the first that disagrees."</p>
     }
   }
+}
+
+view SlipWarning(line: Line) {
+  <p class="slip">
+    <strong>"One slip is forgiven. "</strong>
+    "A second unexplained amount for {line.title} will count as a mix-up."
+  </p>
 }
 
 view Diagnosis(audit: Audit, line: Line, amount: Money, reasoning: Reasoning) {

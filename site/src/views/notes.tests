@@ -80,3 +80,14 @@ test "an amount that no mix-up explains isn't given a made-up method" {
     expect tab.has_text(css(".diagnosis"), words) and tab.count(css(".comparison")) == 0
   }
 }
+
+test "she is warned from her slip until her second unexplained amount, and at no other time" {
+  tab = open_case(:sunday_as_overtime)
+  for (line, amount, is_warned) in [
+    (Line.basic, "1.23", false), (Line.sunday, "198.01", false), (Line.sunday, "99", false),
+    (Line.sunday, "189", true), (Line.tax, "1.23", true), (Line.sunday, "189", false),
+  ] {
+    correct(tab, line, amount)
+    expect (amount, tab.is_visible(css(".slip"))) == (amount, is_warned)
+  }
+}
