@@ -64,6 +64,17 @@ test "an older save goes on with its marks, follow-ups, hints and mix-ups, and i
   ]
 }
 
+test "an older save's shifts are still on the ground or aloft" {
+  tab = open_tab("/")
+  tab.store(:local, "drill", older_save.replace(`30,"is_aloft":false`, `30,"is_aloft":true`))
+  for _ in 0..2 {
+    tab.reload()
+    expect shown(tab, ".place") == "Aloft | Ground | Ground | Ground"
+    expect shown(tab, ".line-allowance .amount") == "$14.50"
+    tab.click(css(".hint"))  // This saves it in today's form.
+  }
+}
+
 test "a save that can't be read gives a fresh start" {
   tab = open_tab("/")
   tab.store(:local, "drill", `{"case": 7}`)

@@ -4,7 +4,7 @@ import ./helpers { correct, shown }
 import ./rules/money { Money }
 import ./rules/pencil { by_pencil }
 import ./rules/syllabus { Line }
-import ./rules/week { Day, Raise, Shift, TaxCode, Week }
+import ./rules/week { Day, Place, Raise, Shift, TaxCode, Week }
 
 with test_tabs
 
@@ -54,7 +54,7 @@ fn read_shift(row: [Text]) -> Shift {
     start: read_time(row[1]),
     end: read_time(row[2]),
     meal_break: read_number(row[3].replace(" min", "")),
-    is_aloft: row[4] == "Aloft",
+    place: Place.from_name(row[4].lower_ascii()) else panic("not a place"),
   }
 }
 

@@ -7,7 +7,7 @@ import ./reasoning { is_unambiguous, tells_mixups_apart }
 import ./rulebook { has_one_shift_a_day }
 import ./staff { Employee }
 import ./syllabus { Line, Mixup, Skill }
-import ./week { Day, Raise, Shift, Week }
+import ./week { Day, Place, Raise, Shift, Week }
 
 // How often a skill that the trainee has met turns up in a case that is about another.
 const side_issue_chance = 0.35
@@ -115,12 +115,13 @@ fn draw_shifts(edit rng: Rng, topics: [Skill]) -> List<Shift> {
       draw_usual_minutes(edit rng, topics)
     }
 
-    shifts.push(draw_shift(edit rng, day, minutes, aloft_days.has(day)))
+    place: Place = if aloft_days.has(day) { :aloft } else { :ground }
+    shifts.push(draw_shift(edit rng, day, minutes, place))
   }
 
   if topics.has(:sundays) {
     minutes = 30 * rng.between(8, 13)
-    shifts.push(draw_shift(edit rng, :sunday, minutes, false))
+    shifts.push(draw_shift(edit rng, :sunday, minutes, :ground))
   }
 
   shifts
@@ -138,10 +139,10 @@ fn draw_usual_minutes(edit rng: Rng, topics: [Skill]) -> Int {
   if topics.has(:hours) { 15 * rng.between(22, 31) } else { 60 * pick(edit rng, [6, 7, 8, 8, 8]) }
 }
 
-fn draw_shift(edit rng: Rng, day: Day, paid_minutes: Int, is_aloft: Bool) -> Shift {
+fn draw_shift(edit rng: Rng, day: Day, paid_minutes: Int, place: Place) -> Shift {
   start = 30 * rng.between(13, 18)
   meal_break = pick(edit rng, [30, 60])
-  Shift { day, start, end: start + paid_minutes + meal_break, meal_break, is_aloft }
+  Shift { day, start, end: start + paid_minutes + meal_break, meal_break, place }
 }
 
 pub fn pick<T: Copy>(edit rng: Rng, choices: [T]) -> T {

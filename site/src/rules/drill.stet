@@ -69,7 +69,7 @@ pub type Drill {
 Ending is Json
 Entry is Json
 Work is Json { removed = ["mistakes"] }
-pub Drill is Json
+pub Drill is Json { is_saved = true }
 
 pub fn Drill.new(take case: Case) -> Drill {
   Drill { case, work: Work {}, progress: Progress(), log: [] }

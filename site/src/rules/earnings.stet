@@ -63,7 +63,7 @@ pub fn sunday(week: Week, method: [Mixup]) -> List<Step> {
 pub fn allowance(week: Week, method: [Mixup]) -> List<Step> {
   claim if method.is_empty() { total_cents(result) == rulebook.allowance(week) }
 
-  aloft = week.shifts.filter(shift => shift.is_aloft)
+  aloft = week.shifts.filter(shift => shift.place == :aloft)
   if aloft.is_empty() { return [] }
   if method.has(:allowance_once) {
     return [Step { label: "Once for the week", sum: :plus(aloft_allowance) }]
@@ -71,7 +71,7 @@ pub fn allowance(week: Week, method: [Mixup]) -> List<Step> {
 
   earning = if method.has(:allowance_every_shift) { week.shifts } else { aloft }
   earning.map(shift => {
-    place = if shift.is_aloft { "aloft" } else { "on the ground" }
+    place = if shift.place == :aloft { "aloft" } else { "on the ground" }
     Step { label: "{shift.day.short}, {place}", sum: :plus(aloft_allowance), day: shift.day }
   })
 }

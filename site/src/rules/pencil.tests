@@ -8,7 +8,7 @@ pub fn by_pencil(week: Week) -> List<Money> {
   for shift in week.shifts {
     var rate = week.rate.units
     if week.raise is some(raise) and Int(raise.from) <= Int(shift.day) { rate = raise.rate.units }
-    if shift.is_aloft { allowance += 1450 }
+    if shift.place == :aloft { allowance += 1450 }
 
     for quarter in 0..(shift.end - shift.start - shift.meal_break) / 15 {
       if shift.day == :sunday {

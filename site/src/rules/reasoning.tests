@@ -56,7 +56,8 @@ test "a week is ambiguous if a mix-up could be taken for a slip in rounding" {
 
 test "a week is ambiguous if a mix-up gives the size of the correction" {
   // One shift is on the ground, so paying for all is out by just what paying once comes to.
-  shifts = Day.all[..3].map(day => shift(day, 800, 1600, 0, is_aloft: day != :monday))
+  var shifts = Day.all[..3].map(day => shift(day, 800, 1600, 0, place: :aloft))
+  shifts[0].place = :ground
   week = Week { ..busy_week(), shifts }
   expect is_unambiguous(week, Payslip(week, none), :allowance)
   expect not is_unambiguous(week, Payslip(week, :allowance_every_shift), :allowance)

@@ -51,7 +51,9 @@ pub spec fn sunday(week: Week) -> Int {
     .sum(shift => pay(week, shift.day, paid_minutes(shift), 200))
 }
 
-pub spec fn allowance(week: Week) -> Int { 1450 * week.shifts.count(shift => shift.is_aloft) }
+pub spec fn allowance(week: Week) -> Int {
+  1450 * week.shifts.count(shift => shift.place == :aloft)
+}
 
 pub spec fn gross(above: [Money]) -> Int {
   cents(above, :basic) + cents(above, :overtime) + cents(above, :sunday) + cents(above, :allowance)

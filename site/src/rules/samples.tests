@@ -4,11 +4,11 @@ import ./case { Case }
 import ./drill { Drill }
 import ./pacing { Plan }
 import ./syllabus { Mixup }
-import ./week { Day, Raise, Shift, Week }
+import ./week { Day, Place, Raise, Shift, Week }
 
 // Times are written as on a 24-hour clock, so 1615 is a quarter past four.
-pub fn shift(day: Day, start: Int, end: Int, meal_break: Int, is_aloft: Bool = false) -> Shift {
-  Shift { day, start: to_minutes(start), end: to_minutes(end), meal_break, is_aloft }
+pub fn shift(day: Day, start: Int, end: Int, meal_break: Int, place: Place = :ground) -> Shift {
+  Shift { day, start: to_minutes(start), end: to_minutes(end), meal_break, place }
 }
 
 fn to_minutes(time: Int) -> Int { time / 100 * 60 + time % 100 }
@@ -17,11 +17,11 @@ fn to_minutes(time: Int) -> Int { time / 100 * 60 + time % 100 }
 pub fn busy_week() -> Week {
   Week {
     shifts: [
-      shift(:monday, 800, 1615, 30),                   // 7.75 hours
-      shift(:tuesday, 700, 1700, 30, is_aloft: true),  // 9.5 hours
-      shift(:thursday, 800, 1800, 60),                 // 9 hours
-      shift(:friday, 900, 1545, 45),                   // 6 hours
-      shift(:sunday, 900, 1400, 30, is_aloft: true),   // 4.5 hours
+      shift(:monday, 800, 1615, 30),                  // 7.75 hours
+      shift(:tuesday, 700, 1700, 30, place: :aloft),  // 9.5 hours
+      shift(:thursday, 800, 1800, 60),                // 9 hours
+      shift(:friday, 900, 1545, 45),                  // 6 hours
+      shift(:sunday, 900, 1400, 30, place: :aloft),   // 4.5 hours
     ],
     rate: 20.00,
     raise: Raise { from: :thursday, rate: 22.00 },

@@ -28,7 +28,16 @@ pub type Rate = Money where it > 0 and it.units % 40 == 0
 
 pub type Percent = Int where 0 <= it <= 100
 
-pub data Shift { day: Day, start: Minutes, end: Minutes, meal_break: Minutes, is_aloft: Bool }
+pub table Place | title: Str {
+  ground        | "Ground"
+  aloft         | "Aloft"
+}
+
+pub data Shift { day: Day, start: Minutes, end: Minutes, meal_break: Minutes, place: Place }
+  where start + meal_break < end
+
+// Older saves have their shifts in this form.
+data ShiftV1 { day: Day, start: Minutes, end: Minutes, meal_break: Minutes, is_aloft: Bool }
   where start + meal_break < end
 
 pub data Raise { from: Day, rate: Rate }
@@ -44,9 +53,18 @@ pub data Week {
 
 Day is Json
 TaxCode is Json
-Shift is Json
+Place is Json
 Raise is Json
 Week is Json
+pub ShiftV1 is Json
+
+pub Shift is Json {
+  version = 2
+  fn upgrade(take old: ShiftV1) -> Shift {
+    place: Place = if old.is_aloft { :aloft } else { :ground }
+    Shift { day: old.day, start: old.start, end: old.end, meal_break: old.meal_break, place }
+  }
+}
 
 pub fn Shift.paid_minutes(self) -> Int { @end - @start - @meal_break }
 

@@ -29,6 +29,15 @@ dd {
   rotate: -0.6deg;
 }
 
+.place {
+  font-weight: 700;
+}
+
+.ground {
+  color: var(--muted-foreground);
+  font-weight: 400;
+}
+
 .aloft {
   color: var(--flow);
 }

@@ -2,9 +2,9 @@
 import fields
 import extra/data_table
 import ../rules/money { dollars }
-import ../rules/week { Shift, Week, clock_time }
+import ../rules/week { Place, Shift, Week, clock_time }
 
-data ShiftRow { day: Text, start: Text, end: Text, meal_break: Text, is_aloft: Bool }
+data ShiftRow { day: Text, start: Text, end: Text, meal_break: Text, place: Place }
 pub ShiftRow is fields.Fields
 
 pub view Timesheet(week: Week) {
@@ -38,7 +38,7 @@ view Shifts(shifts: List<Shift>) {
     data_table.column("start", "In", sortable: false),
     data_table.column("end", "Out", sortable: false),
     data_table.column("meal_break", "Break", sortable: false),
-    data_table.column("is_aloft", "Where", sortable: false),
+    data_table.column("place", "Where", sortable: false),
   ]
   live table = data_table.table(shifts.map(to_row), row => row.day, @columns)
 
@@ -46,11 +46,7 @@ view Shifts(shifts: List<Shift>) {
     view cell(row, field) {
       match field {
         "day" => <strong>{row.day}</strong>
-        "is_aloft" => if row.is_aloft {
-          <strong class="aloft">"Aloft"</strong>
-        } else {
-          <span class="muted">"Ground"</span>
-        }
+        "place" => <span class="place {row.place.name}">{row.place.title}</span>
         else => <span class="figure">{@table.cell_text(row, field)}</span>
       }
     }
@@ -63,6 +59,6 @@ fn to_row(shift: Shift) -> ShiftRow {
     start: clock_time(shift.start),
     end: clock_time(shift.end),
     meal_break: "{shift.meal_break} min",
-    is_aloft: shift.is_aloft,
+    place: shift.place,
   }
 }
