@@ -1,6 +1,8 @@
 import json
 import test_tabs { css, open_tab, wait }
 import ./helpers { after_solving, correct, open_case, open_drill, shown }
+import ./rules/drill { Drill }
+import ./rules/samples { away_case }
 
 with test_tabs
 
@@ -24,10 +26,28 @@ test "every fact that the pay depends on is on screen" {
   ]
 }
 
+test "the timesheet shows the days away, and says if the spell began last week" {
+  var case = away_case(:breaks_paid)
+  tab = open_drill(Drill(case))
+  expect shown(tab, ".place") == "Aloft | Holiday | Sick | Sick | Sick | Ground"
+  expect tab.count(css(".memo")) == 1
+
+  case.week.shifts.remove_range(0, 2)
+  case.week.is_sick_since_last_week = true
+  tab.store(:local, "drill", json.encode(Drill(case)))
+  expect tab.texts(css(".memo"))[1] == "Off sick since last week"
+  expect shown(tab, ".line-sick .amount") == "$237.25"
+}
+
+test "the opening case has the amounts that it always had, and nothing for days away" {
+  expect open_tab("/").texts(css(".payslip .amount")).join(" ")
+    == "$386.40 $0.00 $151.80 $0.00 $0.00 $0.00 $538.20 $26.91 $511.29 $36.13 $0.00 $475.16"
+}
+
 test "the payslip shows the fault and its knock-on effects" {
   tab = open_case(:sunday_as_overtime)
   expect tab.texts(css(".payslip .amount")).join(" ")
-    == "$623.00 $78.00 $148.50 $29.00 $878.50 $42.48 $836.02 $125.81 $18.60 $728.81"
+    == "$623.00 $78.00 $148.50 $29.00 $0.00 $0.00 $878.50 $42.48 $836.02 $125.81 $18.60 $728.81"
 }
 
 // The page saved this before it had a rule for slips. In the opening case she has taken a hint,

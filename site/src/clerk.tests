@@ -38,13 +38,15 @@ fn read_payslip(tab: BrowserTab) -> List<Money> {
 
 fn read_timesheet(tab: BrowserTab) -> Week {
   [rate, pension, tax_code, receipts] = tab.texts(css(".terms dd")) else panic("no terms")
+  memos = tab.texts(css(".memo"))
   Week {
     shifts: tab.texts(css(".timesheet td")).chunks(5).map(row => read_shift(row)),
     rate: read_money(rate),
-    raise: tab.texts(css(".memo")).first().map(memo => read_raise(memo)),
+    raise: memos.first_where(memo => memo.starts_with("Raised")).map(memo => read_raise(memo)),
     pension_percent: read_number(pension.replace("%", "")),
     tax_code: TaxCode.from_name(tax_code.lower_ascii()) else panic("not a tax code"),
     receipts: read_money(receipts),
+    is_sick_since_last_week: memos.has("Off sick since last week"),
   }
 }
 

@@ -20,6 +20,8 @@ pub fn gross(week: Week, above: [Money], method: [Mixup]) -> List<Step> {
     add(above, :overtime),
     add(above, :sunday),
     add(above, :allowance),
+    add(above, :holiday),
+    add(above, :sick),
   ]
   if method.has(:expenses_in_gross) { steps.push(receipts(week)) }
   steps
@@ -28,12 +30,14 @@ pub fn gross(week: Week, above: [Money], method: [Mixup]) -> List<Step> {
 pub fn pension(week: Week, above: [Money], method: [Mixup]) -> List<Step> {
   claim if method.is_empty() { total_cents(result) == rulebook.pension(week, above) }
 
+  (all, allowance, sick) =
+    (amount_on(above, :gross), amount_on(above, :allowance), amount_on(above, :sick))
   (label, pay) = if method.has(:pension_on_gross) {
-    ("All of gross pay", amount_on(above, :gross))
+    ("Gross pay less sick pay", all - sick)
   } else if method.has(:pension_on_basic) {
     ("Basic pay alone", amount_on(above, :basic))
   } else {
-    ("Gross pay less aloft allowance", amount_on(above, :gross) - amount_on(above, :allowance))
+    ("Gross pay less aloft allowance and sick pay", all - allowance - sick)
   }
 
   [Step { label, sum: :share(week.pension_percent, pay) }]
@@ -128,5 +132,7 @@ pub proof fn no_cent_goes_missing(week: Week, lines: [Money]) {
       + amount_on(lines, :overtime)
       + amount_on(lines, :sunday)
       + amount_on(lines, :allowance)
+      + amount_on(lines, :holiday)
+      + amount_on(lines, :sick)
       + week.receipts
 }

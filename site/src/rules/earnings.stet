@@ -1,4 +1,4 @@
-// How the timesheet becomes the first four lines of a payslip.
+// How the timesheet becomes the first six lines of a payslip.
 //
 // A `method` lists the mix-ups to make along the way, so the proper method is the empty list.
 import ./money { Money }
@@ -20,15 +20,7 @@ pub fn basic(week: Week, method: [Mixup]) -> List<Step> {
 
   if method.has(:overtime_by_week) { return basic_by_week(week, method) }
 
-  weekday_shifts(week).map(shift => {
-    minutes = paid_minutes(shift, method)
-    cap = if minutes > standard_minutes { ", first {standard_hours} h" } else { "" }
-    Step {
-      label: "{describe(shift, method)}{cap}",
-      sum: pay(week, shift.day, basic_part(minutes), :plain, method),
-      day: shift.day,
-    }
-  })
+  weekday_shifts(week).map(shift => standard_day(week, shift, :plain, method))
 }
 
 pub fn overtime(week: Week, method: [Mixup]) -> List<Step> {
@@ -69,11 +61,55 @@ pub fn allowance(week: Week, method: [Mixup]) -> List<Step> {
     return [Step { label: "Once for the week", sum: :plus(aloft_allowance) }]
   }
 
-  earning = if method.has(:allowance_every_shift) { week.shifts } else { aloft }
+  earning = if method.has(:allowance_every_shift) { worked_shifts(week) } else { aloft }
   earning.map(shift => {
     place = if shift.place == :aloft { "aloft" } else { "on the ground" }
     Step { label: "{shift.day.short}, {place}", sum: :plus(aloft_allowance), day: shift.day }
   })
+}
+
+pub fn holiday(week: Week, method: [Mixup]) -> List<Step> {
+  claim if method.is_empty() { total_cents(result) == rulebook.holiday(week) }
+
+  holidays = week.shifts.filter(shift => shift.place == :holiday)
+  holidays.map(shift => standard_day(week, shift, :plain, method))
+}
+
+pub fn sick(week: Week, method: [Mixup]) -> List<Step> {
+  claim if method.is_empty() { total_cents(result) == rulebook.sick(week) }
+
+  var steps = List<Step>()
+  for at, shift in week.shifts {
+    if shift.place != :sick { continue }
+    steps.push(
+      if begins_spell(week, at) {
+        unpaid(shift, "waiting day")
+      } else {
+        standard_day(week, shift, :half, method)
+      }
+    )
+  }
+
+  steps
+}
+
+fn begins_spell(week: Week, row: Int) -> Bool {
+  if row == 0 { not week.is_sick_since_last_week } else { week.shifts[row - 1].place != :sick }
+}
+
+// Pays a shift's first eight hours.
+fn standard_day(week: Week, shift: Shift, multiple: Multiple, method: [Mixup]) -> Step {
+  minutes = paid_minutes(shift, method)
+  cap = if minutes > standard_minutes { ", first {standard_hours} h" } else { "" }
+  Step {
+    label: "{describe(shift, method)}{cap}",
+    sum: pay(week, shift.day, basic_part(minutes), multiple, method),
+    day: shift.day,
+  }
+}
+
+fn unpaid(shift: Shift, reason: Str) -> Step {
+  Step { label: "{shift.day.short}, {reason}", sum: :plus(0), day: shift.day }
 }
 
 fn pay(week: Week, day: Day, minutes: Int, multiple: Multiple, method: [Mixup]) -> Sum {
@@ -117,7 +153,11 @@ fn overtime_by_week(week: Week, method: [Mixup]) -> List<Step> {
   ]
 }
 
-fn weekday_shifts(week: Week) -> List<Shift> { week.shifts.filter(shift => shift.day != :sunday) }
+fn worked_shifts(week: Week) -> List<Shift> { week.shifts.filter(shift => shift.place.is_worked) }
+
+fn weekday_shifts(week: Week) -> List<Shift> {
+  week.shifts.filter(shift => shift.place.is_worked and shift.day != :sunday)
+}
 
 fn paid_minutes(shift: Shift, method: [Mixup]) -> Int {
   if method.has(:breaks_paid) { shift.end - shift.start } else { shift.paid_minutes() }

@@ -1,4 +1,4 @@
-import ./samples { busy_week, shift }
+import ./samples { away_week, busy_week, shift }
 import ./working { total }
 
 test "basic pay has each day's first eight hours, at that day's rate" {
@@ -51,13 +51,34 @@ test "the allowance is paid for each shift aloft" {
   expect total(allowance(busy_week(), [:allowance_every_shift])) == 72.50
 }
 
+test "even a clerk who pays the allowance on the ground doesn't pay it for a day away" {
+  expect total(allowance(away_week(), [:allowance_every_shift])) == 29.00
+}
+
+test "work or a holiday ends a spell, and only the first can have begun last week" {
+  (is_sick_since_last_week, monday) = each((false, Money.units(0)), (true, Money.units(73_60)))
+  shifts: List<Shift> = [
+    shift(:monday, 800, 1630, 30, place: :sick),
+    shift(:tuesday, 800, 1630, 30),
+    shift(:wednesday, 800, 1630, 30, place: :sick),
+    shift(:thursday, 800, 1630, 30, place: :holiday),
+    shift(:friday, 800, 1630, 30, place: :sick),
+    shift(:saturday, 800, 1230, 30, place: :sick),
+  ]
+  week = Week { ..busy_week(), shifts, rate: 18.40, raise: none, is_sick_since_last_week }
+  expect sick(week, []).map(step => step.sum.amount()) == [monday, 0, 0, 36.80]
+  expect total(sick(week, [])) == if is_sick_since_last_week { 110.40 } else { 36.80 }
+  expect total(basic(week, [])) == 147.20 and total(holiday(week, [])) == 147.20
+}
+
 // A clerk who misreads a rule still pays each hour somewhere. If a mix-up's sums didn't, they
 // wouldn't be hers, and her answer wouldn't be recognized.
-test "each hour is paid on just one line, unless the mix-up is in counting the hours" (
+test "each hour worked is paid on just one line, unless the mix-up is in counting the hours" (
   shifts: List<Shift>,
 ) {
   week = Week { ..busy_week(), shifts }
-  worked = to_hours(shifts.sum(worked_shift => worked_shift.paid_minutes()))
+  worked =
+    to_hours(shifts.filter(row => row.place is :ground | :aloft).sum(row => row.paid_minutes()))
   for mixup in Mixup.all.filter(mixup => mixup.skill != :hours) {
     steps = basic(week, [mixup]) + overtime(week, [mixup]) + sunday(week, [mixup])
     expect steps.sum(step => if step.sum is :time(hours, _, _) { hours } else { 0 }) == worked

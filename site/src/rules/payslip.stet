@@ -57,6 +57,8 @@ fn work_out(week: Week, line: Line, above: [Money], method: [Mixup]) -> List<Ste
     :overtime => earnings.overtime(week, method)
     :sunday => earnings.sunday(week, method)
     :allowance => earnings.allowance(week, method)
+    :holiday => earnings.holiday(week, method)
+    :sick => earnings.sick(week, method)
     :gross => deductions.gross(week, above, method)
     :pension => deductions.pension(week, above, method)
     :taxable => deductions.taxable(above, method)
@@ -105,5 +107,5 @@ pub proof fn nothing_is_negative(week: Week, correct: Payslip) {
   // The pension is a share of these earnings, and the tax is a share of what is left.
   rulebook.earnings_are_never_negative(week)
   prove correct.follows_manual(week, :gross)
-    and correct.amount(:gross) >= correct.amount(:allowance)
+    and correct.amount(:gross) >= correct.amount(:allowance) + correct.amount(:sick)
 }

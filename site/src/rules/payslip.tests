@@ -1,17 +1,22 @@
 import ./pencil { by_pencil }
-import ./samples { busy_week, shift }
-import ./week { Day, Percent, Raise, Shift, TaxCode }
+import ./samples { away_week, busy_week, shift }
+import ./week { Day, Percent, Raise, Shift, TaxCode, starts_sick }
 
 fn faulty_line(fault: Mixup) -> Money { Payslip(busy_week(), fault).amount(fault.line) }
 
 test "a correct payslip" {
   expect Payslip(busy_week(), none).amounts
-    == [623.00, 78.00, 198.00, 29.00, 928.00, 44.95, 883.05, 139.92, 18.60, 761.73]
+    == [623.00, 78.00, 198.00, 29.00, 0, 0, 928.00, 44.95, 883.05, 139.92, 18.60, 761.73]
+}
+
+test "a correct payslip with days away" {
+  expect Payslip(away_week(), none).amounts
+    == [160.00, 30.00, 176.00, 14.50, 160.00, 162.25, 702.75, 26.30, 676.45, 77.94, 12.50, 611.01]
 }
 
 test "a fault flows through pension, tax and take-home pay" {
   expect Payslip(busy_week(), :sunday_as_overtime).amounts
-    == [623.00, 78.00, 148.50, 29.00, 878.50, 42.48, 836.02, 125.81, 18.60, 728.81]
+    == [623.00, 78.00, 148.50, 29.00, 0, 0, 878.50, 42.48, 836.02, 125.81, 18.60, 728.81]
 }
 
 test "each mix-up below the earnings gives the amount that it would on paper" {
@@ -55,6 +60,7 @@ test "any week is paid as a clerk with a pencil would pay it" (
   pension_percent: Percent,
   tax_code: TaxCode,
   receipts: u16,
+  was_sick: Bool,
 ) {
   rates = scale.map(step => Money.units(40 * (Int(step) + 1)))
   week = Week {
@@ -64,6 +70,7 @@ test "any week is paid as a clerk with a pencil would pay it" (
     pension_percent,
     tax_code,
     receipts: Money.units(receipts),
+    is_sick_since_last_week: was_sick and starts_sick(shifts),
   }
 
   expect Payslip(week, none).amounts == by_pencil(week)

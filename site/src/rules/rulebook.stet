@@ -23,6 +23,8 @@ pub spec fn due(week: Week, line: Line, above: [Money]) -> Int {
     :overtime => overtime(week)
     :sunday => sunday(week)
     :allowance => allowance(week)
+    :holiday => holiday(week)
+    :sick => sick(week)
     :gross => gross(above)
     :pension => pension(week, above)
     :taxable => taxable(above)
@@ -34,13 +36,13 @@ pub spec fn due(week: Week, line: Line, above: [Money]) -> Int {
 
 pub spec fn basic(week: Week) -> Int {
   week.shifts
-    .filter(shift => shift.day != :sunday)
+    .filter(shift => not is_away(shift) and shift.day != :sunday)
     .sum(shift => pay(week, shift.day, min(paid_minutes(shift), 480), 100))
 }
 
 pub spec fn overtime(week: Week) -> Int {
   week.shifts
-    .filter(shift => shift.day != :sunday)
+    .filter(shift => not is_away(shift) and shift.day != :sunday)
     .filter(shift => paid_minutes(shift) > 480)
     .sum(shift => pay(week, shift.day, paid_minutes(shift) - 480, 150))
 }
@@ -55,12 +57,44 @@ pub spec fn allowance(week: Week) -> Int {
   1450 * week.shifts.count(shift => shift.place == :aloft)
 }
 
+pub spec fn holiday(week: Week) -> Int {
+  week.shifts
+    .filter(shift => shift.place == :holiday)
+    .sum(shift => pay(week, shift.day, min(paid_minutes(shift), 480), 100))
+}
+
+pub spec fn sick(week: Week) -> Int {
+  range_list(0, week.shifts.size).sum(row => sick_pay_for(week, row))
+}
+
+// A sick row is paid if its spell began before it, on the row above or last week.
+pub spec fn sick_pay_for(week: Week, row: Int) -> Int {
+  shift = week.shifts[row]
+  has_waited = if row > 0 {
+    week.shifts[row - 1].place == :sick
+  } else {
+    week.is_sick_since_last_week
+  }
+
+  if shift.place == :sick and has_waited {
+    pay(week, shift.day, min(paid_minutes(shift), 480), 50)
+  } else {
+    0
+  }
+}
+
 pub spec fn gross(above: [Money]) -> Int {
-  cents(above, :basic) + cents(above, :overtime) + cents(above, :sunday) + cents(above, :allowance)
+  cents(above, :basic)
+    + cents(above, :overtime)
+    + cents(above, :sunday)
+    + cents(above, :allowance)
+    + cents(above, :holiday)
+    + cents(above, :sick)
 }
 
 pub spec fn pension(week: Week, above: [Money]) -> Int {
-  ((cents(above, :gross) - cents(above, :allowance)) * week.pension_percent + 50).floor_div(100)
+  pensionable = cents(above, :gross) - cents(above, :allowance) - cents(above, :sick)
+  (pensionable * week.pension_percent + 50).floor_div(100)
 }
 
 pub spec fn taxable(above: [Money]) -> Int { cents(above, :gross) - cents(above, :pension) }
@@ -78,12 +112,14 @@ pub spec fn pay(week: Week, day: Day, minutes: Int, percent: Int) -> Int {
   opaque
 
   // Quarter hours earn whole cents, so this division drops nothing that rule C would round.
-  claim if minutes % 15 == 0 and percent is 100 | 150 | 200 {
+  claim if minutes % 15 == 0 and percent is 50 | 100 | 150 | 200 {
     result * 60 * 100 == minutes * rate(week, day) * percent
   }
 
   minutes * rate(week, day) * percent / (60 * 100)
 }
+
+pub spec fn is_away(shift: Shift) -> Bool { shift.place is :holiday | :sick }
 
 spec fn paid_minutes(shift: Shift) -> Int { shift.end - shift.start - shift.meal_break }
 
@@ -114,4 +150,5 @@ pub proof fn earning_more_never_costs(pay: Size, extra: Size, free: Size) {
 
 pub proof fn earnings_are_never_negative(week: Week) {
   claim basic(week) >= 0 and overtime(week) >= 0 and sunday(week) >= 0 and allowance(week) >= 0
+  claim holiday(week) >= 0 and sick(week) >= 0
 }

@@ -1,4 +1,4 @@
-// What the tests of the rules share, chiefly a week whose pay was worked out by hand.
+// What the tests of the rules share, chiefly two weeks whose pay was worked out by hand.
 import ./audit { Answer }
 import ./case { Case }
 import ./drill { Drill }
@@ -29,6 +29,26 @@ pub fn busy_week() -> Week {
     tax_code: :heron,
     receipts: 18.60,
   }
+}
+
+// The spell of sickness runs across a day with no row, which is also the day of the raise.
+pub fn away_week() -> Week {
+  Week {
+    ..busy_week(),
+    shifts: [
+      shift(:monday, 800, 1800, 60, place: :aloft),     // 9 hours
+      shift(:tuesday, 800, 1830, 60, place: :holiday),  // 9.5 hours
+      shift(:wednesday, 800, 1600, 30, place: :sick),   // 7.5 hours
+      shift(:friday, 800, 1515, 30, place: :sick),      // 6.75 hours
+      shift(:saturday, 800, 1730, 30, place: :sick),    // 9 hours
+      shift(:sunday, 900, 1330, 30),                    // 4 hours
+    ],
+    receipts: 12.50,
+  }
+}
+
+pub fn away_case(hinge: Mixup, is_faulty: Bool = true) -> Case {
+  Case { ..busy_case(hinge, is_faulty: is_faulty), week: away_week() }
 }
 
 pub fn busy_case(hinge: Mixup, is_faulty: Bool = true) -> Case {

@@ -28,13 +28,16 @@ pub type Rate = Money where it > 0 and it.units % 40 == 0
 
 pub type Percent = Int where 0 <= it <= 100
 
-pub table Place | title: Str {
-  ground        | "Ground"
-  aloft         | "Aloft"
+pub table Place | title: Str | is_worked: Bool {
+  ground        | "Ground"   | true
+  aloft         | "Aloft"    | true
+  holiday       | "Holiday"  | false
+  sick          | "Sick"     | false
 }
 
+// On a day away, the times are those that were rostered.
 pub data Shift { day: Day, start: Minutes, end: Minutes, meal_break: Minutes, place: Place }
-  where start + meal_break < end
+  where start + meal_break < end and (place.is_worked or day != :sunday)
 
 // Older saves have their shifts in this form.
 data ShiftV1 { day: Day, start: Minutes, end: Minutes, meal_break: Minutes, is_aloft: Bool }
@@ -49,7 +52,8 @@ pub data Week {
   pension_percent: Percent,
   tax_code: TaxCode,
   receipts: Money,
-}
+  is_sick_since_last_week: Bool = false,
+} where not is_sick_since_last_week or starts_sick(shifts)
 
 Day is Json
 TaxCode is Json
@@ -67,6 +71,8 @@ pub Shift is Json {
 }
 
 pub fn Shift.paid_minutes(self) -> Int { @end - @start - @meal_break }
+
+pub fn starts_sick(shifts: [Shift]) -> Bool { shifts.first()?.place == :sick }
 
 pub fn Week.rate_on(self, day: Day) -> Money {
   if @raise is some(raise) and Int(day) >= Int(raise.from) { raise.rate } else { @rate }

@@ -4,6 +4,7 @@ import ./money { Money, percent_of }
 import ./week { Day, Hours, Rate }
 
 pub table Multiple | percent: Int {
+  half             | 50
   plain            | 100
   time_and_a_half  | 150
   double           | 200

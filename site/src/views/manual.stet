@@ -47,21 +47,33 @@ view Groundwork() {
   <Rule number="C" title="Rounding">
     "Round each line to the nearest cent before you use it again. Half a cent goes up."
   </Rule>
+  <Rule number="D" title="Days away">
+    "A row that says Holiday or Sick wasn’t worked, and earns nothing on lines 1 to 4. Its rostered hours are In to Out, less the break."
+  </Rule>
 }
 
 view LineRule(line: Line) {
   match line {
-    :basic => "The first {standard_hours} paid hours of each day, Monday to Saturday, at that day’s rate."
-    :overtime => "Paid hours past {standard_hours} in any one day, Monday to Saturday, at 1.5 × that day’s rate."
+    :basic => "The first {standard_hours} paid hours of each day worked, Monday to Saturday, at that day’s rate."
+    :overtime => "Paid hours past {standard_hours} in any one day worked, Monday to Saturday, at 1.5 × that day’s rate."
     :sunday => "Every paid hour on a Sunday, at 2 × that day’s rate."
     :allowance => "{dollars(aloft_allowance)} for each shift worked aloft."
-    :gross => "Lines 1 to 4, added up."
-    :pension => "The employee’s pension rate, on gross pay less the aloft allowance."
+    :holiday => "The first {standard_hours} rostered hours of each holiday, at that day’s rate."
+    :sick => <SickRule/>
+    :gross => "Lines 1 to 6, added up."
+    :pension => "The employee’s pension rate, on gross pay less the aloft allowance and sick pay."
     :taxable => "Gross pay less the pension."
     :tax => <TaxRule/>
     :expenses => "Receipts are refunded in full."
     :take_home => "Gross pay, less pension and tax, plus expenses."
   }
+}
+
+view SickRule() {
+  "The first {standard_hours} rostered hours of each sick day, at half that day’s rate. "
+  "But the first day of each spell is an unpaid waiting day. "
+  "A spell is a run of sick rows. Work or a holiday ends it, and a day with no row doesn’t. "
+  "If the timesheet says “Off sick since last week”, its first spell has had its waiting day."
 }
 
 view TaxRule() {

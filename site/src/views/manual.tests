@@ -9,20 +9,27 @@ const rules: List<Text> = [
   "B Raises. The new rate covers the day that is named and every day after it. "
     + "Earlier days keep the old rate. The week runs Monday to Sunday.",
   "C Rounding. Round each line to the nearest cent before you use it again. Half a cent goes up.",
-  "1 Basic pay. The first 8 paid hours of each day, Monday to Saturday, at that day’s rate.",
-  "2 Overtime. Paid hours past 8 in any one day, Monday to Saturday, at 1.5 × that day’s rate.",
+  "D Days away. A row that says Holiday or Sick wasn’t worked, and earns nothing on lines 1 to 4. "
+    + "Its rostered hours are In to Out, less the break.",
+  "1 Basic pay. The first 8 paid hours of each day worked, Monday to Saturday, at that day’s rate.",
+  "2 Overtime. Paid hours past 8 in any one day worked, Monday to Saturday, at 1.5 × that day’s rate.",
   "3 Sunday pay. Every paid hour on a Sunday, at 2 × that day’s rate.",
   "4 Aloft allowance. $14.50 for each shift worked aloft.",
-  "5 Gross pay. Lines 1 to 4, added up.",
-  "6 Pension. The employee’s pension rate, on gross pay less the aloft allowance.",
-  "7 Taxable pay. Gross pay less the pension.",
-  "8 Tax. On the imaginary Isle of Nowhither, taxable pay is free up to the amount for the tax code. "
+  "5 Holiday pay. The first 8 rostered hours of each holiday, at that day’s rate.",
+  "6 Sick pay. The first 8 rostered hours of each sick day, at half that day’s rate. "
+    + "But the first day of each spell is an unpaid waiting day. "
+    + "A spell is a run of sick rows. Work or a holiday ends it, and a day with no row doesn’t. "
+    + "If the timesheet says “Off sick since last week”, its first spell has had its waiting day.",
+  "7 Gross pay. Lines 1 to 6, added up.",
+  "8 Pension. The employee’s pension rate, on gross pay less the aloft allowance and sick pay.",
+  "9 Taxable pay. Gross pay less the pension.",
+  "10 Tax. On the imaginary Isle of Nowhither, taxable pay is free up to the amount for the tax code. "
     + "The next $400.00 is taxed at 10%, and any more at 30%. "
     + "Wren $100.00 Heron $150.00 Albatross $220.00 "
     + "Free tank 0%, by code Low tank 10% of $400.00 Overflow 30% of rest "
     + "Each tank fills before the next gets a cent.",
-  "9 Expenses. Receipts are refunded in full.",
-  "10 Take-home pay. Gross pay, less pension and tax, plus expenses.",
+  "11 Expenses. Receipts are refunded in full.",
+  "12 Take-home pay. Gross pay, less pension and tax, plus expenses.",
 ]
 
 test "the manual has just these rules, word for word" {

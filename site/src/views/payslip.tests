@@ -7,7 +7,7 @@ test "a correction flows through pension, tax and take-home pay" {
   tab = open_case(:sunday_as_overtime)
   correct(tab, :sunday, "4.5 x 22 x 2")
   expect tab.texts(css(".payslip .amount")).join(" ")
-    == "$623.00 $78.00 $198.00 $29.00 $928.00 $44.95 $883.05 $139.92 $18.60 $761.73"
+    == "$623.00 $78.00 $198.00 $29.00 $0.00 $0.00 $928.00 $44.95 $883.05 $139.92 $18.60 $761.73"
   expect shown(tab, ".payslip del") == "$148.50 | $878.50 | $42.48 | $836.02 | $125.81 | $728.81"
   expect tab.texts(css(".change")) == [
     "fault +$49.50", "knock-on +$49.50", "knock-on +$2.47", "knock-on +$47.03", "knock-on +$14.11",
@@ -102,7 +102,7 @@ test "a double click on Next case doesn't press the hint button that takes its p
 test "the correction reaches each line later than the one above" {
   tab = open_case(:sunday_as_overtime)
   correct(tab, :sunday, "198")
-  for (line, delay) in [("sunday", " 0ms"), ("pension", " 780ms"), ("take_home", " 1820ms")] {
+  for (line, delay) in [("sunday", " 0ms"), ("pension", " 1300ms"), ("take_home", " 2340ms")] {
     expect (tab.attribute(css(".line-{line}"), "style") else "").contains(delay)
   }
 }

@@ -42,6 +42,14 @@ dd {
   color: var(--flow);
 }
 
+.holiday {
+  color: light-dark(#226b34, #86d99a);
+}
+
+.sick {
+  color: light-dark(#7a3fa0, #d3a6f2);
+}
+
 .timesheet :global(:is(th, td)) {
   height: 2.05rem;
   padding-block: 0;

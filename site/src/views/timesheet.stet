@@ -30,6 +30,7 @@ view Terms(week: Week) {
       <strong>{raise.from.title}</strong> "."
     </p>
   }
+  if week.is_sick_since_last_week { <p class="memo">"Off sick since last week"</p> }
 }
 
 view Shifts(shifts: List<Shift>) {

@@ -44,6 +44,7 @@ view Working(title: Str, line: Line, steps: [Step], against: [Step], ...section)
 
 fn formula(sum: Sum) -> Text {
   match sum {
+    :time(hours, rate, :half) => "{hours} h × {dollars(rate)} × 0.5 = "
     :time(hours, rate, :plain) => "{hours} h × {dollars(rate)} = "
     :time(hours, rate, :time_and_a_half) => "{hours} h × {dollars(rate)} × 1.5 = "
     :time(hours, rate, :double) => "{hours} h × {dollars(rate)} × 2 = "

@@ -42,8 +42,8 @@ pub table lesson(mixup: Mixup) -> Str {
   :overtime_doubled       => "Overtime is time and a half. Only Sunday is double."
   :allowance_once         => "The allowance goes by the shift, so each shift aloft earns it again."
   :allowance_every_shift  => "Only the shifts that are marked Aloft earn the allowance."
-  :pension_on_gross       => "The allowance is the one part of gross pay that the pension leaves out."
-  :pension_on_basic       => "Overtime and Sunday pay count toward the pension, just as basic pay does."
+  :pension_on_gross       => "The allowance is a part of gross pay that the pension leaves out."
+  :pension_on_basic       => "Overtime, Sunday pay and holiday pay count toward the pension, just as basic pay does."
   :pension_taxed          => "The pension comes off first, so nobody is taxed on what they save."
   :allowance_untaxed      => "The allowance escapes the pension, but it doesn’t escape tax."
   :pension_taken_twice    => "Start from gross pay. Taxable pay has already lost the pension."

@@ -61,21 +61,21 @@ test lesson {
   :allowance_once         => "The allowance goes by the shift, so each shift aloft earns it again."
   :allowance_every_shift  => "Only the shifts that are marked Aloft earn the allowance."
 
-  // Rule 6: the pension is on gross pay less the aloft allowance.
-  :pension_on_gross       => "The allowance is the one part of gross pay that the pension leaves out."
-  :pension_on_basic       => "Overtime and Sunday pay count toward the pension, just as basic pay does."
+  // Rule 8: the pension is on gross pay less the aloft allowance and sick pay.
+  :pension_on_gross       => "The allowance is a part of gross pay that the pension leaves out."
+  :pension_on_basic       => "Overtime, Sunday pay and holiday pay count toward the pension, just as basic pay does."
 
-  // Rules 7 and 10: taxable pay and take-home pay each take the pension from gross pay.
+  // Rules 9 and 12: taxable pay and take-home pay each take the pension from gross pay.
   :pension_taxed          => "The pension comes off first, so nobody is taxed on what they save."
   :allowance_untaxed      => "The allowance escapes the pension, but it doesn’t escape tax."
   :pension_taken_twice    => "Start from gross pay. Taxable pay has already lost the pension."
 
-  // Rule 8: each tank fills before the next gets a cent.
+  // Rule 10: each tank fills before the next gets a cent.
   :top_rate_throughout    => "Only the overflow pays the top rate. The low tank keeps its own."
   :low_rate_throughout    => "The low tank holds only so much. What spills over pays the top rate."
   :nothing_tax_free       => "The free tank fills first, and the tax code says how big it is."
 
-  // Rules 5, 9 and 10: receipts are refunded in full, and only added to take-home pay.
+  // Rules 7, 11 and 12: receipts are refunded in full, and only added to take-home pay.
   :expenses_in_gross      => "A refund isn’t earnings. It joins at the end, after pension and tax."
   :expenses_taxed         => "A refund is the employee’s own money coming back, so it isn’t taxed."
   :expenses_deducted      => "Expenses are owed to the employee, so they add to take-home pay."
