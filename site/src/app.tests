@@ -2,7 +2,7 @@ import json
 import test_tabs { css, open_tab, wait }
 import ./helpers { after_solving, correct, open_case, open_drill, shown }
 import ./rules/drill { Drill }
-import ./rules/samples { away_case }
+import ./rules/samples { sample_case }
 
 with test_tabs
 
@@ -27,7 +27,7 @@ test "every fact that the pay depends on is on screen" {
 }
 
 test "the timesheet shows the days away, and says if the spell began last week" {
-  var case = away_case(:breaks_paid)
+  var case = sample_case(:holiday_unpaid)
   tab = open_drill(Drill(case))
   expect shown(tab, ".place") == "Aloft | Holiday | Sick | Sick | Sick | Ground"
   expect tab.count(css(".memo")) == 1
@@ -184,7 +184,7 @@ test "whatever another tab does, her draft and her tape go if the case does, and
 
 test "whichever of the desk's buttons she presses, something in view has the focus" {
   set_time_limit(120s)
-  drill = after_solving(18)
+  drill = after_solving(20)
   tab = open_drill(drill)
   for label in tab.texts(css("main button")) {
     tab.store(:local, "drill", json.encode(drill))

@@ -11,14 +11,14 @@ with test_tabs
 test "a clerk who only reads the screen solves a whole course unaided" {
   set_time_limit(120s)
   tab = open_tab("/")
-  for _ in 0..18 {
+  for _ in 0..20 {
     settle_case(tab)
     expect shown(tab, ".credit").starts_with("Unaided!")
     tab.click("Next case")
     wait(1s)  // Or her next press could be ignored as a double click.
   }
 
-  expect shown(tab, ".tally p") == "9 of 9 mastered"
+  expect shown(tab, ".tally p") == "10 of 10 mastered"
 }
 
 fn settle_case(tab: BrowserTab) {

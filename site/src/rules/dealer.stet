@@ -12,6 +12,8 @@ import ./week { Day, Place, Raise, Shift, Week }
 // How often a skill that the trainee has met turns up in a case that is about another.
 const side_issue_chance = 0.35
 
+const long_day_away_chance = 0.3
+
 // Deals a week that hinges on one mix-up. It may also call on the skills that she has `met`.
 // Its answer can't be copied from any of the weeks that she has just `seen`.
 pub fn deal_week(
@@ -98,25 +100,26 @@ fn draw_week(edit rng: Rng, employee: Employee, topics: [Skill]) -> Week {
 fn draw_shifts(edit rng: Rng, topics: [Skill]) -> List<Shift> {
   claim has_one_shift_a_day(result)
 
+  weekdays = Day.all[..Int(Day.sunday)]
   day_count = draw_weekday_count(edit rng, topics)
-  days = rng.sample(Day.all[..Int(Day.sunday)], day_count).sorted_by(day => Int(day))
+  days = rng.sample(weekdays, day_count).sorted_by(day => Int(day))
   long_count = if topics.has(:overtime) { rng.between(1, 2) } else { 0 }
   long_days = rng.sample(days, long_count)
   aloft_count = if topics.has(:allowance) { rng.between(2, day_count - 1) } else { 0 }
   aloft_days = rng.sample(days, aloft_count)
+  days_away = draw_days_away(edit rng, weekdays.filter(day => not days.has(day)), topics)
 
   var shifts = List<Shift>()
-  for at, day in days {
-    invariant shifts.size == at and every i in 0..at { shifts[i].day == days[i] }
-
-    minutes = if long_days.has(day) {
-      30 * rng.between(18, 22)
-    } else {
-      draw_usual_minutes(edit rng, topics)
+  for day in weekdays {
+    if days.has(day) {
+      minutes = draw_minutes(edit rng, long_days.has(day), topics)
+      place: Place = if aloft_days.has(day) { :aloft } else { :ground }
+      shifts.push(draw_shift(edit rng, day, minutes, place))
+    } else if days_away.get(day) is some(place) {
+      is_long = rng.chance(long_day_away_chance)
+      minutes = draw_minutes(edit rng, is_long, topics)
+      shifts.push(draw_shift(edit rng, day, minutes, place))
     }
-
-    place: Place = if aloft_days.has(day) { :aloft } else { :ground }
-    shifts.push(draw_shift(edit rng, day, minutes, place))
   }
 
   if topics.has(:sundays) {
@@ -127,6 +130,22 @@ fn draw_shifts(edit rng: Rng, topics: [Skill]) -> List<Shift> {
   shifts
 }
 
+// These only take days that are `free`, so they never crowd out the work that other topics need.
+fn draw_days_away(edit rng: Rng, free: [Day], topics: [Skill]) -> Map<Day, Place> {
+  var away = Map<Day, Place>()
+  for topic in Set.of(topics) {
+    (place, wanted) = match topic {
+      :holidays => (Place.holiday, rng.between(1, 2))
+      else => continue
+    }
+
+    left = free.filter(day => not away.has(day))
+    for day in rng.sample(left, min(wanted, left.size)) { away[day] = place }
+  }
+
+  away
+}
+
 // A week is no longer than its topics need, since every shift is another sum to do.
 fn draw_weekday_count(edit rng: Rng, topics: [Skill]) -> Size {
   // Everyone has the same allowance, so only the number of shifts can give its cases fresh answers.
@@ -135,7 +154,8 @@ fn draw_weekday_count(edit rng: Rng, topics: [Skill]) -> Size {
   if topics.has(:raises) or topics.has(:allowance) { 4 } else { 3 }
 }
 
-fn draw_usual_minutes(edit rng: Rng, topics: [Skill]) -> Int {
+fn draw_minutes(edit rng: Rng, is_long: Bool, topics: [Skill]) -> Int {
+  if is_long { return 30 * rng.between(18, 22) }
   if topics.has(:hours) { 15 * rng.between(22, 31) } else { 60 * pick(edit rng, [6, 7, 8, 8, 8]) }
 }
 

@@ -20,7 +20,7 @@ pub fn basic(week: Week, method: [Mixup]) -> List<Step> {
 
   if method.has(:overtime_by_week) { return basic_by_week(week, method) }
 
-  weekday_shifts(week).map(shift => standard_day(week, shift, :plain, method))
+  basic_shifts(week, method).map(shift => standard_day(week, shift, :plain, method))
 }
 
 pub fn overtime(week: Week, method: [Mixup]) -> List<Step> {
@@ -42,14 +42,8 @@ pub fn overtime(week: Week, method: [Mixup]) -> List<Step> {
 pub fn sunday(week: Week, method: [Mixup]) -> List<Step> {
   claim if method.is_empty() { total_cents(result) == rulebook.sunday(week) }
 
-  week.shifts.filter(shift => shift.day == :sunday).map(shift => {
-    minutes = paid_minutes(shift, method)
-    Step {
-      label: describe(shift, method),
-      sum: pay(week, :sunday, minutes, sunday_multiple(method), method),
-      day: shift.day,
-    }
-  })
+  sundays = week.shifts.filter(shift => shift.day == :sunday)
+  sundays.map(shift => whole_day(week, shift, sunday_multiple(method), method))
 }
 
 pub fn allowance(week: Week, method: [Mixup]) -> List<Step> {
@@ -72,6 +66,11 @@ pub fn holiday(week: Week, method: [Mixup]) -> List<Step> {
   claim if method.is_empty() { total_cents(result) == rulebook.holiday(week) }
 
   holidays = week.shifts.filter(shift => shift.place == :holiday)
+  if method.has(:holiday_unpaid) { return holidays.map(shift => unpaid(shift, "not worked")) }
+  if method.has(:holiday_past_eight) {
+    return holidays.map(shift => whole_day(week, shift, :plain, method))
+  }
+
   holidays.map(shift => standard_day(week, shift, :plain, method))
 }
 
@@ -108,6 +107,14 @@ fn standard_day(week: Week, shift: Shift, multiple: Multiple, method: [Mixup]) -
   }
 }
 
+fn whole_day(week: Week, shift: Shift, multiple: Multiple, method: [Mixup]) -> Step {
+  Step {
+    label: describe(shift, method),
+    sum: pay(week, shift.day, paid_minutes(shift, method), multiple, method),
+    day: shift.day,
+  }
+}
+
 fn unpaid(shift: Shift, reason: Str) -> Step {
   Step { label: "{shift.day.short}, {reason}", sum: :plus(0), day: shift.day }
 }
@@ -127,7 +134,7 @@ fn overtime_part(minutes: Int) -> Int { max(minutes - standard_minutes, 0) }
 // To a clerk who counts overtime by the week, a long day is all basic pay until the week is full.
 fn basic_by_week(week: Week, method: [Mixup]) -> List<Step> {
   var steps = List<Step>(), room = customary_week_minutes
-  for shift in weekday_shifts(week) {
+  for shift in basic_shifts(week, method) {
     worked = paid_minutes(shift, method)
     minutes = min(worked, room)
     room -= minutes
@@ -157,6 +164,11 @@ fn worked_shifts(week: Week) -> List<Shift> { week.shifts.filter(shift => shift.
 
 fn weekday_shifts(week: Week) -> List<Shift> {
   week.shifts.filter(shift => shift.place.is_worked and shift.day != :sunday)
+}
+
+fn basic_shifts(week: Week, method: [Mixup]) -> List<Shift> {
+  if not method.has(:holiday_in_basic) { return weekday_shifts(week) }
+  week.shifts.filter(shift => shift.place != :sick and shift.day != :sunday)
 }
 
 fn paid_minutes(shift: Shift, method: [Mixup]) -> Int {

@@ -79,8 +79,11 @@ test "each hour worked is paid on just one line, unless the mix-up is in countin
   week = Week { ..busy_week(), shifts }
   worked =
     to_hours(shifts.filter(row => row.place is :ground | :aloft).sum(row => row.paid_minutes()))
+  holidays =
+    to_hours(shifts.filter(row => row.place == :holiday).sum(row => min(row.paid_minutes(), 480)))
   for mixup in Mixup.all.filter(mixup => mixup.skill != :hours) {
     steps = basic(week, [mixup]) + overtime(week, [mixup]) + sunday(week, [mixup])
-    expect steps.sum(step => if step.sum is :time(hours, _, _) { hours } else { 0 }) == worked
+    paid = steps.sum(step => if step.sum is :time(hours, _, _) { hours } else { 0 })
+    expect paid == if mixup == :holiday_in_basic { worked + holidays } else { worked }
   }
 }

@@ -1,5 +1,5 @@
 import ./samples { busy_week, shift }
-import ./week { Day, Raise, Shift }
+import ./week { Day, Place, Raise, Shift }
 
 // This payslip has 148.50 for Sunday, where it should have 198.00.
 fn reasoning(line: Line, typed: Money) -> Reasoning {
@@ -13,6 +13,21 @@ test "a raise that is applied to the whole week is recognized" {
 test "a mix-up is recognized away from the line where cases plant it" {
   expect reasoning(:sunday, 220.00) == :mixed_up([:breaks_paid])
   expect reasoning(:sunday, 180.00) == :mixed_up([:raise_ignored])
+}
+
+test "the mix-ups about raises, breaks and minutes are recognized on both lines for days away" {
+  (place, line, first) = each((Place.holiday, Line.holiday, 2), (Place.sick, Line.sick, 1))
+  shifts = Day.all[first..6].map(day => shift(day, 800, 1600, 30, place: place))
+  week = Week { ..busy_week(), shifts }
+
+  // Wednesday to Saturday are paid, for 7.5 hours each. These amounts are at half the rate.
+  for (mixup, cents) in [
+    (Mixup.raise_all_week, 330_00), (Mixup.raise_ignored, 300_00), (Mixup.raise_a_day_late, 315_00),
+    (Mixup.breaks_paid, 344_00), (Mixup.minutes_as_decimals, 313_90),
+  ] {
+    typed = Money.units(if line == :holiday { 2 * cents } else { cents })
+    expect recognize(week, Payslip(week, none), line, typed) == :mixed_up([mixup])
+  }
 }
 
 test "two mix-ups at once are recognized" {

@@ -13,7 +13,7 @@ pub fn shift(day: Day, start: Int, end: Int, meal_break: Int, place: Place = :gr
 
 fn to_minutes(time: Int) -> Int { time / 100 * 60 + time % 100 }
 
-// Every rule in the manual makes a difference to this week.
+// Every rule in the manual makes a difference to this week, apart from those on days away.
 pub fn busy_week() -> Week {
   Week {
     shifts: [
@@ -47,8 +47,10 @@ pub fn away_week() -> Week {
   }
 }
 
-pub fn away_case(hinge: Mixup, is_faulty: Bool = true) -> Case {
-  Case { ..busy_case(hinge, is_faulty: is_faulty), week: away_week() }
+// A case on whichever of the two weeks this mix-up makes a difference to.
+pub fn sample_case(hinge: Mixup, is_faulty: Bool = true) -> Case {
+  week = if hinge.skill == :holidays { away_week() } else { busy_week() }
+  Case { ..busy_case(hinge, is_faulty: is_faulty), week }
 }
 
 pub fn busy_case(hinge: Mixup, is_faulty: Bool = true) -> Case {

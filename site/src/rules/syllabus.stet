@@ -29,6 +29,7 @@ pub table Skill | title: Str {
   taxable       | "What is taxed"
   bands         | "Tax bands"
   expenses      | "Refunds"
+  holidays      | "Holidays"
 }
 
 // A mix-up is one wrong way of reasoning. `line` is where a case plants it, though a trainee may
@@ -58,6 +59,9 @@ pub table Mixup          | skill: Skill | line: Line {
   expenses_taxed         | :expenses    | :expenses
   expenses_deducted      | :expenses    | :take_home
   expenses_left_out      | :expenses    | :take_home
+  holiday_in_basic       | :holidays    | :basic
+  holiday_past_eight     | :holidays    | :holiday
+  holiday_unpaid         | :holidays    | :holiday
 }
 
 Line is Json
@@ -74,7 +78,5 @@ pub fn Skill.mixups(self) -> List<Mixup> {
 
 test "every skill can be drilled, and no line is above suspicion" {
   expect Skill.all.all(skill => skill.mixups().size >= 2)
-  expect Line.all.all(
-    line => line is :holiday | :sick or Mixup.all.any(mixup => mixup.line == line)
-  )
+  expect Line.all.all(line => line == :sick or Mixup.all.any(mixup => mixup.line == line))
 }

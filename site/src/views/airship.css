@@ -20,6 +20,10 @@ svg {
   --paint: #d9503c;
 }
 
+.parasol {
+  --paint: #5fb8a5;
+}
+
 .engine {
   --paint: #aab6c4;
 }

@@ -7,6 +7,7 @@ table Part | skill: Skill | x: Int | y: Int {
   rigging  | :allowance   | 462    | 218
   fins     | :taxable     | 88     | 62
   pennant  | :expenses    | 390    | 26
+  parasol  | :holidays    | 206    | 26
   bow      | :hours       | 496    | 104
   fore     | :raises      | 378    | 92
   aft      | :overtime    | 258    | 92
@@ -19,6 +20,7 @@ table outline(part: Part) -> Literal {
   :rigging => "M270 194 300 226 324 196 356 226 388 195 412 226 450 188"
   :fins    => "M168 78 106 36H60L82 125 60 214H106L168 172Z"
   :pennant => "M366 54V14L308 24 366 35"
+  :parasol => "M222 36Q250 0 278 36ZM248 36V62H252V36"
   :bow     => "M430 59C510 70 565 95 565 125S510 180 430 191Q450 125 430 59Z"
   :fore    => "M310 54Q375 52 430 59Q450 125 430 191Q375 198 310 196Q330 125 310 54Z"
   :aft     => "M190 70Q250 55 310 54Q330 125 310 196Q250 195 190 180Q206 125 190 70Z"
@@ -35,6 +37,7 @@ table detail(part: Part) -> Literal {
   :stern               => "M196 94Q125 104 70 125Q125 146 196 156M70 125H198"
   :engine              => "M262 232V250M272 232V250"
   :gondola             => "M310 235h16v12h-16zM336 235h16v12h-16zM362 235h16v12h-16zM388 235h24l-8 12h-16z"
+  :parasol             => "M239 36Q242 24 250 18Q258 24 261 36"
   :rigging or :pennant => ""
 }
 

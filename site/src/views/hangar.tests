@@ -9,8 +9,8 @@ test "a mark shows on its skill's card and on its part of the airship" {
   tab.click("Hangar")
   expect shown(tab, ".skills li:has(.earned) :is(strong, small)") == "Tax bands | One case to go"
   expect tab.count(css(".earned")) == 1
-  expect tab.count(css(".ship .engine.marks-1")) == 1 and tab.count(css(".ship .marks-0")) == 8
-  expect shown(tab, ".tally p") == "0 of 9 mastered"
+  expect tab.count(css(".ship .engine.marks-1")) == 1 and tab.count(css(".ship .marks-0")) == 9
+  expect shown(tab, ".tally p") == "0 of 10 mastered"
 }
 
 test "a mix-up is listed under its own skill, and not the case's" {
@@ -34,9 +34,9 @@ test "a visit to the hangar leaves the desk as it was" {
 }
 
 test "the airship flies once the last skill is mastered" {
-  drill = after_solving(17)
+  drill = after_solving(19)
   tab = open_drill(drill)
-  expect shown(tab, ".tally p") == "8 of 9 mastered" and not tab.is_visible("See it fly")
+  expect shown(tab, ".tally p") == "9 of 10 mastered" and not tab.is_visible("See it fly")
 
   audit = drill.case.audit()
   match audit.faulty_line {
@@ -45,15 +45,15 @@ test "the airship flies once the last skill is mastered" {
   }
 
   tab.click("See it fly")
-  expect tab.is_visible("Certified airworthy") and tab.count(css(".ship .marks-2")) == 9
+  expect tab.is_visible("Certified airworthy") and tab.count(css(".ship .marks-2")) == 10
 
   tab.click("Desk")
   tab.click("Next case")
-  expect shown(tab, ".case-number") == "Case 19"
+  expect shown(tab, ".case-number") == "Case 21"
 }
 
 test "See it fly takes the focus into the hangar" {
-  tab = open_drill(after_solving(18))
+  tab = open_drill(after_solving(20))
   tab.press_in("See it fly", "enter")
   expect tab.is_visible("Certified airworthy") and tab.is_focused(css(".blueprint"))
 }

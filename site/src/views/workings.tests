@@ -2,7 +2,7 @@ import json
 import test_tabs { BrowserTab, css, open_tab }
 import ../helpers { correct, shown }
 import ../rules/drill { Drill }
-import ../rules/samples { busy_case, solve }
+import ../rules/samples { sample_case, solve }
 
 with test_tabs
 
@@ -34,7 +34,7 @@ test "for every mix-up, a row is marked just if its figures differ or the other 
   tab = open_tab("/")
   for mixup in Mixup.all {
     // The receipts come to the same as the allowance, so equal figures don't make two rows one.
-    var case = busy_case(mixup)
+    var case = sample_case(mixup)
     case.week.receipts = 29.00
     var drill = Drill(case)
     solve(edit drill)

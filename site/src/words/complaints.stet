@@ -106,5 +106,13 @@ fn pointed(skill: Skill, feels_short: Bool) -> List<Text> {
       "I claimed for a tin of varnish and seem to have made a profit on it.",
       "Thanks for refunding my receipts. It looks like more than I spent, though.",
     ]
+    (:holidays, true) => [
+      "I had a lovely time at the seaside, until I came home to this payslip.",
+      "I thought holidays were paid here. Why does my week look so thin?",
+    ]
+    (:holidays, false) => [
+      "I seem to earn more in a deck chair than I do at work. Can that be right?",
+      "My holiday has paid better than I expected. Should I take more of them?",
+    ]
   }
 }

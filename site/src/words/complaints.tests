@@ -1,11 +1,11 @@
 import ../rules/pacing { Purpose }
-import ../rules/samples { busy_case, shift }
+import ../rules/samples { busy_case, sample_case, shift }
 import ../rules/staff { Employee }
 import ../rules/syllabus { Mixup }
 import ../rules/week { Day }
 
 test "a complaint is the same whether or not the payslip is faulty" (hinge: Mixup) {
-  expect complaint(busy_case(hinge)) == complaint(busy_case(hinge, is_faulty: false))
+  expect complaint(sample_case(hinge)) == complaint(sample_case(hinge, is_faulty: false))
 }
 
 test "a complaint leans the way that the mix-up would move the money" {
@@ -94,6 +94,14 @@ fn fitting_complaints(hinge: Mixup) -> List<Text> {
       "I bought rivets with my own money, and I don't think I've had it all back.",
       "I handed in my receipts, but I still feel out of pocket.",
     ]
+    :holiday_unpaid => [
+      "I had a lovely time at the seaside, until I came home to this payslip.",
+      "I thought holidays were paid here. Why does my week look so thin?",
+    ]
+    :holiday_in_basic | :holiday_past_eight => [
+      "I seem to earn more in a deck chair than I do at work. Can that be right?",
+      "My holiday has paid better than I expected. Should I take more of them?",
+    ]
   }
 }
 
@@ -113,15 +121,16 @@ const vaguely_overpaid: List<Text> = [
   "My conscience is keeping me up. Was I overpaid this week?",
 ]
 
-// These add to the busy week's take-home pay, and the others take from it.
+// These add to their sample week's take-home pay, and the others take from it.
 const overpaying: List<Mixup> = [
   :breaks_paid, :raise_all_week, :overtime_doubled, :allowance_every_shift, :pension_on_basic,
-  :allowance_untaxed, :low_rate_throughout, :expenses_in_gross,
+  :allowance_untaxed, :low_rate_throughout, :expenses_in_gross, :holiday_in_basic,
+  :holiday_past_eight,
 ]
 
 test "whoever writes, about whichever mix-up, the complaint is one that fits it" {
   (hinge, purpose) = (each(Mixup.all), each(Purpose.all))
-  var case = busy_case(hinge)
+  var case = sample_case(hinge)
   case.plan.purpose = purpose
   fitting = match purpose {
     :introduction | :follow_up => fitting_complaints(hinge)

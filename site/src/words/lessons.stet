@@ -27,6 +27,9 @@ pub table what_was_done(mixup: Mixup) -> Str {
   :expenses_taxed         => "took tax out of the refund"
   :expenses_deducted      => "subtracted the refund instead of adding it"
   :expenses_left_out      => "left the refund out of take-home pay"
+  :holiday_in_basic       => "paid a holiday in basic pay as well"
+  :holiday_past_eight     => "paid a holiday’s rostered hours past 8"
+  :holiday_unpaid         => "left holidays unpaid"
 }
 
 pub table lesson(mixup: Mixup) -> Str {
@@ -54,4 +57,7 @@ pub table lesson(mixup: Mixup) -> Str {
   :expenses_taxed         => "A refund is the employee’s own money coming back, so it isn’t taxed."
   :expenses_deducted      => "Expenses are owed to the employee, so they add to take-home pay."
   :expenses_left_out      => "A refund isn’t in gross pay, so it has to be added at the end."
+  :holiday_in_basic       => "A holiday is paid once, on its own line. Basic pay is for days worked."
+  :holiday_past_eight     => "A holiday earns 8 hours at most, however many were rostered."
+  :holiday_unpaid         => "A holiday is paid time off, at that day’s full rate."
 }

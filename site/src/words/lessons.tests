@@ -1,14 +1,19 @@
 import ../rules/arithmetic { evaluate_money }
 import ../rules/audit { Audit }
-import ../rules/samples { busy_week }
+import ../rules/samples { away_week, busy_week }
 import ../rules/syllabus { Line }
+import ../rules/week { Week }
 
-// What she is told that she did, if she types this sum for a line of the busy week.
-fn diagnosis(line: Line, sum: Str) -> Text? {
-  verdict = Audit(busy_week(), none).judge(:correction(line, try evaluate_money(sum)))
+// What she is told that she did, if she types this sum for a line of a correct payslip.
+fn diagnose(week: Week, line: Line, sum: Str) -> Text? {
+  verdict = Audit(week, none).judge(:correction(line, try evaluate_money(sum)))
   :sound_line(:mixed_up(method)) = verdict else return none
   method.map(what_was_done).join(", and ")
 }
+
+fn diagnosis(line: Line, sum: Str) -> Text? { diagnose(busy_week(), line, sum) }
+
+fn away_diagnosis(line: Line, sum: Str) -> Text? { diagnose(away_week(), line, sum) }
 
 test diagnosis {
   :sunday, "4.5 x 22 x 1.5"          => "paid Sunday at time and a half"
@@ -35,6 +40,17 @@ test diagnosis {
   :expenses, "90% x 18.60"           => "took tax out of the refund"
   :take_home, "743.13 - 18.60"       => "subtracted the refund instead of adding it"
   :take_home, "928 - 44.95 - 139.92" => "left the refund out of take-home pay"
+}
+
+test away_diagnosis {
+  :basic, "320.00"         => "paid a holiday in basic pay as well"
+  :holiday, "190.00"       => "paid a holiday’s rostered hours past 8"
+  :holiday, "0.00"         => "left holidays unpaid"
+  :holiday, "176.00"       => "applied the raise to the whole week"
+  :sick, "147.50"          => "kept to the old rate after the raise"
+  :sick, "167.75"          => "counted break time as paid time"
+  :sick, "(6.45 + 8) x 11" => "read minutes as hundredths of an hour"
+  :pension, "27.03"        => "took pension from the aloft allowance too"
 }
 
 // Each lesson was read against the manual's rule. If you reword one, you have to do that again.
@@ -80,4 +96,9 @@ test lesson {
   :expenses_taxed         => "A refund is the employee’s own money coming back, so it isn’t taxed."
   :expenses_deducted      => "Expenses are owed to the employee, so they add to take-home pay."
   :expenses_left_out      => "A refund isn’t in gross pay, so it has to be added at the end."
+
+  // Rules D and 5: a holiday earns its first 8 rostered hours, and nothing on lines 1 to 4.
+  :holiday_in_basic       => "A holiday is paid once, on its own line. Basic pay is for days worked."
+  :holiday_past_eight     => "A holiday earns 8 hours at most, however many were rostered."
+  :holiday_unpaid         => "A holiday is paid time off, at that day’s full rate."
 }
