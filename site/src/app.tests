@@ -184,7 +184,7 @@ test "whatever another tab does, her draft and her tape go if the case does, and
 
 test "whichever of the desk's buttons she presses, something in view has the focus" {
   set_time_limit(120s)
-  drill = after_solving(20)
+  drill = after_solving(22)
   tab = open_drill(drill)
   for label in tab.texts(css("main button")) {
     tab.store(:local, "drill", json.encode(drill))

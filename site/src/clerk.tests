@@ -11,14 +11,14 @@ with test_tabs
 test "a clerk who only reads the screen solves a whole course unaided" {
   set_time_limit(120s)
   tab = open_tab("/")
-  for _ in 0..20 {
+  for _ in 0..22 {
     settle_case(tab)
     expect shown(tab, ".credit").starts_with("Unaided!")
     tab.click("Next case")
     wait(1s)  // Or her next press could be ignored as a double click.
   }
 
-  expect shown(tab, ".tally p") == "10 of 10 mastered"
+  expect shown(tab, ".tally p") == "11 of 11 mastered"
 }
 
 fn settle_case(tab: BrowserTab) {

@@ -2,7 +2,7 @@
 import json
 import test_tabs { BrowserTab, css, open_tab }
 import ./rules/drill { Drill }
-import ./rules/samples { busy_case, solve }
+import ./rules/samples { busy_case, sample_case, solve }
 import ./rules/syllabus { Line, Mixup }
 
 pub fn open_drill(drill: Drill) -> BrowserTab {
@@ -12,9 +12,9 @@ pub fn open_drill(drill: Drill) -> BrowserTab {
   tab
 }
 
-// Opens the page on the week in rules/samples.tests.
+// Opens the page on a week in rules/samples.tests.
 pub fn open_case(hinge: Mixup, is_faulty: Bool = true) -> BrowserTab {
-  open_drill(Drill(busy_case(hinge, is_faulty: is_faulty)))
+  open_drill(Drill(sample_case(hinge, is_faulty: is_faulty)))
 }
 
 pub fn correct(tab: BrowserTab, line: Line, amount: Str) {

@@ -7,12 +7,13 @@ import ./reasoning { is_unambiguous, tells_mixups_apart }
 import ./rulebook { has_one_shift_a_day }
 import ./staff { Employee }
 import ./syllabus { Line, Mixup, Skill }
-import ./week { Day, Place, Raise, Shift, Week }
+import ./week { Day, Place, Raise, Shift, Week, starts_sick }
 
 // How often a skill that the trainee has met turns up in a case that is about another.
 const side_issue_chance = 0.35
 
 const long_day_away_chance = 0.3
+const carried_spell_chance = 0.6
 
 // Deals a week that hinges on one mix-up. It may also call on the skills that she has `met`.
 // Its answer can't be copied from any of the weeks that she has just `seen`.
@@ -94,7 +95,21 @@ fn draw_week(edit rng: Rng, employee: Employee, topics: [Skill]) -> Week {
     pension_percent: employee.pension_percent,
     tax_code: employee.tax_code,
     receipts: if topics.has(:expenses) { Money.units(5 * rng.between(170, 960)) } else { 0 },
+    is_sick_since_last_week: can_carry_over(shifts) and rng.chance(carried_spell_chance),
   }
+}
+
+// A spell goes on from last week or across a day with no row, but a week never has both. A clerk
+// might then restart it at just one of them, and her amount wouldn't be recognized.
+fn can_carry_over(shifts: [Shift]) -> Bool {
+  for row in 1..shifts.size {
+    (earlier, later) = (shifts[row - 1], shifts[row])
+    if earlier.place == :sick and later.place == :sick and later.leaves_gap_after(earlier) {
+      return false
+    }
+  }
+
+  starts_sick(shifts)
 }
 
 fn draw_shifts(edit rng: Rng, topics: [Skill]) -> List<Shift> {
@@ -105,7 +120,12 @@ fn draw_shifts(edit rng: Rng, topics: [Skill]) -> List<Shift> {
   days = rng.sample(weekdays, day_count).sorted_by(day => Int(day))
   long_count = if topics.has(:overtime) { rng.between(1, 2) } else { 0 }
   long_days = rng.sample(days, long_count)
-  aloft_count = if topics.has(:allowance) { rng.between(2, day_count - 1) } else { 0 }
+  aloft_count = if topics.has(:allowance) {
+    rng.between(min(2, day_count - 1), day_count - 1)
+  } else {
+    0
+  }
+
   aloft_days = rng.sample(days, aloft_count)
   days_away = draw_days_away(edit rng, weekdays.filter(day => not days.has(day)), topics)
 
@@ -136,6 +156,7 @@ fn draw_days_away(edit rng: Rng, free: [Day], topics: [Skill]) -> Map<Day, Place
   for topic in Set.of(topics) {
     (place, wanted) = match topic {
       :holidays => (Place.holiday, rng.between(1, 2))
+      :sick_days => (Place.sick, rng.between(2, 3))
       else => continue
     }
 
@@ -150,6 +171,7 @@ fn draw_days_away(edit rng: Rng, free: [Day], topics: [Skill]) -> Map<Day, Place
 fn draw_weekday_count(edit rng: Rng, topics: [Skill]) -> Size {
   // Everyone has the same allowance, so only the number of shifts can give its cases fresh answers.
   if topics.first() == :allowance { return rng.between(4, 6) }
+  if topics.first() == :sick_days { return rng.between(2, 3) }
   if topics.has(:overtime) or topics.has(:bands) { return 5 }
   if topics.has(:raises) or topics.has(:allowance) { 4 } else { 3 }
 }

@@ -94,3 +94,31 @@ test "in a dealt week, any mix-up on any line is recognized as itself" (
     }
   }
 }
+
+// Writes Monday to Saturday with S for a sick day, W for any other row, and a dash for no row.
+fn sickness(week: Week) -> Text {
+  Day.all[..6]
+    .map(day => match week.shifts.first_where(row => row.day == day) {
+      some(row) => if row.place == :sick { "S" } else { "W" }
+      none => "-"
+    })
+    .join("")
+}
+
+fn has_raise_during_spell(week: Week) -> Bool {
+  raise = week.raise else return false
+  days = sickness(week)
+  days[..Int(raise.from)].replace("-", "").ends_with("S") and days[Int(raise.from)] == 'S'
+}
+
+test "weeks are dealt with two spells, a spell from last week, and a raise during a spell" {
+  set_time_limit(120s)
+  weeks = List.filled_by(60, seed => dealt(seed, :odile, :spell_restarted, Skill.all))
+  expect weeks.any(week => sickness(week).contains("SWS"))
+  expect weeks.any(has_raise_during_spell)
+
+  // Each has just one place where a spell could be restarted.
+  gaps = weeks.map(week => sickness(week).replace("--", "-").split_text("S-S").list().size - 1)
+  expect gaps.has(0) and gaps.has(1)
+  expect gaps == weeks.map(week => if week.is_sick_since_last_week { 0 } else { 1 })
+}

@@ -32,7 +32,11 @@ pub fn pension(week: Week, above: [Money], method: [Mixup]) -> List<Step> {
 
   (all, allowance, sick) =
     (amount_on(above, :gross), amount_on(above, :allowance), amount_on(above, :sick))
-  (label, pay) = if method.has(:pension_on_gross) {
+  (label, pay) = if method.has(:pension_on_gross) and method.has(:pension_on_sick_pay) {
+    ("All of gross pay", all)
+  } else if method.has(:pension_on_sick_pay) {
+    ("Gross pay less aloft allowance", all - allowance)
+  } else if method.has(:pension_on_gross) {
     ("Gross pay less sick pay", all - sick)
   } else if method.has(:pension_on_basic) {
     ("Basic pay alone", amount_on(above, :basic))

@@ -187,10 +187,10 @@ test "a follow-up that she passes unaided is always followed by its fault, but n
   expect plans.any(plan => not plan.is_faulty) == has_hint
 }
 
-test "a perfect course has 20 different mix-ups, each on its sender's own terms" (seed: u32) {
+test "a perfect course has 22 different mix-ups, each on its sender's own terms" (seed: u32) {
   set_time_limit(120s)
   var drill = Drill(Case.opening(seed))
-  for number in 1..=20 {
+  for number in 1..=22 {
     expect not drill.progress.is_complete()
     (week, sender) = (drill.case.week, drill.case.employee)
     expect (week.rate, week.pension_percent, week.tax_code)
@@ -200,7 +200,7 @@ test "a perfect course has 20 different mix-ups, each on its sender's own terms"
   }
 
   expect drill.progress.is_complete()
-  expect Set.of(drill.log.map(entry => entry.plan.hinge)).size == 20
+  expect Set.of(drill.log.map(entry => entry.plan.hinge)).size == 22
 }
 
 test "follow-ups on one mix-up have fresh shifts, and not just another rate" {

@@ -77,14 +77,15 @@ pub fn holiday(week: Week, method: [Mixup]) -> List<Step> {
 pub fn sick(week: Week, method: [Mixup]) -> List<Step> {
   claim if method.is_empty() { total_cents(result) == rulebook.sick(week) }
 
+  multiple: Multiple = if method.has(:sick_at_full_rate) { :plain } else { :half }
   var steps = List<Step>()
   for at, shift in week.shifts {
     if shift.place != :sick { continue }
     steps.push(
-      if begins_spell(week, at) {
+      if begins_spell(week, at, method) and not method.has(:waiting_day_paid) {
         unpaid(shift, "waiting day")
       } else {
-        standard_day(week, shift, :half, method)
+        standard_day(week, shift, multiple, method)
       }
     )
   }
@@ -92,8 +93,13 @@ pub fn sick(week: Week, method: [Mixup]) -> List<Step> {
   steps
 }
 
-fn begins_spell(week: Week, row: Int) -> Bool {
-  if row == 0 { not week.is_sick_since_last_week } else { week.shifts[row - 1].place != :sick }
+// A clerk who restarts spells thinks that a new week, or a day with no row, ends one too.
+fn begins_spell(week: Week, row: Int, method: [Mixup]) -> Bool {
+  restarts = method.has(:spell_restarted)
+  if row == 0 { return restarts or not week.is_sick_since_last_week }
+
+  previous = week.shifts[row - 1]
+  previous.place != :sick or (restarts and week.shifts[row].leaves_gap_after(previous))
 }
 
 // Pays a shift's first eight hours.

@@ -14,7 +14,7 @@ fn perfect_course(seed: Int) -> List<Plan> {
 
 test "a perfect course has two different cases for each skill, and some are correct" (seed: Int) {
   course = perfect_course(seed)
-  expect 2 <= course.count(plan => not plan.is_faulty) <= 10
+  expect 2 <= course.count(plan => not plan.is_faulty) <= 11
   for skill in Skill.all {
     plans = course.filter(plan => plan.hinge.skill == skill)
     expect plans.map(plan => plan.purpose) == [:introduction, :spot_check]

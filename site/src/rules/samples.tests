@@ -49,7 +49,7 @@ pub fn away_week() -> Week {
 
 // A case on whichever of the two weeks this mix-up makes a difference to.
 pub fn sample_case(hinge: Mixup, is_faulty: Bool = true) -> Case {
-  week = if hinge.skill == :holidays { away_week() } else { busy_week() }
+  week = if hinge.skill is :holidays | :sick_days { away_week() } else { busy_week() }
   Case { ..busy_case(hinge, is_faulty: is_faulty), week }
 }
 

@@ -30,6 +30,7 @@ pub table Skill | title: Str {
   bands         | "Tax bands"
   expenses      | "Refunds"
   holidays      | "Holidays"
+  sick_days     | "Sick days"
 }
 
 // A mix-up is one wrong way of reasoning. `line` is where a case plants it, though a trainee may
@@ -62,6 +63,10 @@ pub table Mixup          | skill: Skill | line: Line {
   holiday_in_basic       | :holidays    | :basic
   holiday_past_eight     | :holidays    | :holiday
   holiday_unpaid         | :holidays    | :holiday
+  waiting_day_paid       | :sick_days   | :sick
+  sick_at_full_rate      | :sick_days   | :sick
+  spell_restarted        | :sick_days   | :sick
+  pension_on_sick_pay    | :sick_days   | :pension
 }
 
 Line is Json
@@ -78,5 +83,5 @@ pub fn Skill.mixups(self) -> List<Mixup> {
 
 test "every skill can be drilled, and no line is above suspicion" {
   expect Skill.all.all(skill => skill.mixups().size >= 2)
-  expect Line.all.all(line => line == :sick or Mixup.all.any(mixup => mixup.line == line))
+  expect Line.all.all(line => Mixup.all.any(mixup => mixup.line == line))
 }

@@ -20,7 +20,7 @@ svg {
   --paint: #d9503c;
 }
 
-.parasol {
+:is(.parasol, .lifeboat) {
   --paint: #5fb8a5;
 }
 
@@ -59,7 +59,7 @@ svg {
   fill: var(--paint);
 }
 
-.marks-2.gondola .detail {
+.marks-2:is(.gondola, .lifeboat) .detail {
   fill: #fff6cf;
 }
 

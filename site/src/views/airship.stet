@@ -8,6 +8,7 @@ table Part | skill: Skill | x: Int | y: Int {
   fins     | :taxable     | 88     | 62
   pennant  | :expenses    | 390    | 26
   parasol  | :holidays    | 206    | 26
+  lifeboat | :sick_days   | 562    | 214
   bow      | :hours       | 496    | 104
   fore     | :raises      | 378    | 92
   aft      | :overtime    | 258    | 92
@@ -17,16 +18,17 @@ table Part | skill: Skill | x: Int | y: Int {
 }
 
 table outline(part: Part) -> Literal {
-  :rigging => "M270 194 300 226 324 196 356 226 388 195 412 226 450 188"
-  :fins    => "M168 78 106 36H60L82 125 60 214H106L168 172Z"
-  :pennant => "M366 54V14L308 24 366 35"
-  :parasol => "M222 36Q250 0 278 36ZM248 36V62H252V36"
-  :bow     => "M430 59C510 70 565 95 565 125S510 180 430 191Q450 125 430 59Z"
-  :fore    => "M310 54Q375 52 430 59Q450 125 430 191Q375 198 310 196Q330 125 310 54Z"
-  :aft     => "M190 70Q250 55 310 54Q330 125 310 196Q250 195 190 180Q206 125 190 70Z"
-  :stern   => "M70 125Q120 88 190 70Q206 125 190 180Q120 162 70 125Z"
-  :engine  => "M296 232H256Q240 234 234 241Q240 248 256 250H300Z"
-  :gondola => "M286 226H426Q420 258 390 260H314Q292 258 286 226Z"
+  :rigging  => "M270 194 300 226 324 196 356 226 388 195 412 226 450 188"
+  :fins     => "M168 78 106 36H60L82 125 60 214H106L168 172Z"
+  :pennant  => "M366 54V14L308 24 366 35"
+  :parasol  => "M222 36Q250 0 278 36ZM248 36V62H252V36"
+  :lifeboat => "M496 170V204M530 156V204M482 204H546Q538 224 522 224H502Q486 222 482 204Z"
+  :bow      => "M430 59C510 70 565 95 565 125S510 180 430 191Q450 125 430 59Z"
+  :fore     => "M310 54Q375 52 430 59Q450 125 430 191Q375 198 310 196Q330 125 310 54Z"
+  :aft      => "M190 70Q250 55 310 54Q330 125 310 196Q250 195 190 180Q206 125 190 70Z"
+  :stern    => "M70 125Q120 88 190 70Q206 125 190 180Q120 162 70 125Z"
+  :engine   => "M296 232H256Q240 234 234 241Q240 248 256 250H300Z"
+  :gondola  => "M286 226H426Q420 258 390 260H314Q292 258 286 226Z"
 }
 
 table detail(part: Part) -> Literal {
@@ -38,6 +40,7 @@ table detail(part: Part) -> Literal {
   :engine              => "M262 232V250M272 232V250"
   :gondola             => "M310 235h16v12h-16zM336 235h16v12h-16zM362 235h16v12h-16zM388 235h24l-8 12h-16z"
   :parasol             => "M239 36Q242 24 250 18Q258 24 261 36"
+  :lifeboat            => "M511 208h4v4h4v4h-4v4h-4v-4h-4v-4h4z"
   :rigging or :pennant => ""
 }
 

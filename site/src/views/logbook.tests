@@ -29,15 +29,15 @@ test "the newest case comes first" {
 }
 
 test "starting over asks first" {
-  tab = open_drill(after_solving(20))
+  tab = open_drill(after_solving(22))
   tab.click("Hangar")
   tab.click("Start over")
   tab.click("Cancel")
-  expect shown(tab, ".tally p") == "10 of 10 mastered"
+  expect shown(tab, ".tally p") == "11 of 11 mastered"
 
   tab.click("Start over")
   tab.click("Wipe everything")
-  expect shown(tab, ".tally p, .case-number") == "0 of 10 mastered | Case 1"
+  expect shown(tab, ".tally p, .case-number") == "0 of 11 mastered | Case 1"
 }
 
 test "starting over never opens with the usual answer, or the one that she has just seen" {

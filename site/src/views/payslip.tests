@@ -24,6 +24,24 @@ test "an overpayment is called one" {
   expect shown(tab, ".settlement") == "Odile was overpaid by $66.61."
 }
 
+test "a waiting day that was paid flows past the pension, and is worked out at nothing" {
+  tab = open_case(:waiting_day_paid)
+  expect tab.texts(css(".payslip .amount"))[5..].join(" ")
+    == "$237.25 $777.75 $26.30 $751.45 $100.44 $12.50 $663.51"
+  correct(tab, :gross, "702.75")
+  expect shown(tab, ".note h2") == "That’s a symptom. Look further up"
+  correct(tab, :pension, "30.05")
+  expect shown(tab, ".note h2") == "Pension is right as printed"
+
+  correct(tab, :sick, "162.25")
+  expect shown(tab, ".settlement") == "Odile was overpaid by $52.50."
+  expect tab.texts(css(".proper li")) == [
+    "Wed, waiting day $0.00",
+    "Fri 08:00–15:15 less 30 min 6.75 h × $22.00 × 0.5 = $74.25",
+    "Sat 08:00–17:30 less 30 min, first 8 h 8.00 h × $22.00 × 0.5 = $88.00",
+  ]
+}
+
 test "a correct payslip is passed, even with a correction half written" {
   tab = open_case(:sunday_as_overtime, is_faulty: false)
   tab.click(css(".line-tax"))

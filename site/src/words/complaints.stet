@@ -114,5 +114,13 @@ fn pointed(skill: Skill, feels_short: Bool) -> List<Text> {
       "I seem to earn more in a deck chair than I do at work. Can that be right?",
       "My holiday has paid better than I expected. Should I take more of them?",
     ]
+    (:sick_days, true) => [
+      "I know that being ill costs me, but should it have cost this much?",
+      "I was laid up with a fever, and this payslip hasn't made me feel any better.",
+    ]
+    (:sick_days, false) => [
+      "I was off sick, and I lost less than I'd feared. Is that right?",
+      "Lying in bed with a cold has paid rather well. Will you want some of it back?",
+    ]
   }
 }

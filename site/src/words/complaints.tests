@@ -102,6 +102,14 @@ fn fitting_complaints(hinge: Mixup) -> List<Text> {
       "I seem to earn more in a deck chair than I do at work. Can that be right?",
       "My holiday has paid better than I expected. Should I take more of them?",
     ]
+    :spell_restarted | :pension_on_sick_pay => [
+      "I know that being ill costs me, but should it have cost this much?",
+      "I was laid up with a fever, and this payslip hasn't made me feel any better.",
+    ]
+    :waiting_day_paid | :sick_at_full_rate => [
+      "I was off sick, and I lost less than I'd feared. Is that right?",
+      "Lying in bed with a cold has paid rather well. Will you want some of it back?",
+    ]
   }
 }
 
@@ -125,7 +133,7 @@ const vaguely_overpaid: List<Text> = [
 const overpaying: List<Mixup> = [
   :breaks_paid, :raise_all_week, :overtime_doubled, :allowance_every_shift, :pension_on_basic,
   :allowance_untaxed, :low_rate_throughout, :expenses_in_gross, :holiday_in_basic,
-  :holiday_past_eight,
+  :holiday_past_eight, :waiting_day_paid, :sick_at_full_rate,
 ]
 
 test "whoever writes, about whichever mix-up, the complaint is one that fits it" {

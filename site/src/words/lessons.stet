@@ -30,6 +30,10 @@ pub table what_was_done(mixup: Mixup) -> Str {
   :holiday_in_basic       => "paid a holiday in basic pay as well"
   :holiday_past_eight     => "paid a holiday’s rostered hours past 8"
   :holiday_unpaid         => "left holidays unpaid"
+  :waiting_day_paid       => "paid for a waiting day"
+  :sick_at_full_rate      => "paid sick days at the full rate"
+  :spell_restarted        => "started a new spell where the old one goes on"
+  :pension_on_sick_pay    => "took pension from sick pay too"
 }
 
 pub table lesson(mixup: Mixup) -> Str {
@@ -60,4 +64,8 @@ pub table lesson(mixup: Mixup) -> Str {
   :holiday_in_basic       => "A holiday is paid once, on its own line. Basic pay is for days worked."
   :holiday_past_eight     => "A holiday earns 8 hours at most, however many were rostered."
   :holiday_unpaid         => "A holiday is paid time off, at that day’s full rate."
+  :waiting_day_paid       => "The first day of each spell is a waiting day, and earns nothing."
+  :sick_at_full_rate      => "A sick day earns half that day’s rate."
+  :spell_restarted        => "Only work or a holiday ends a spell. A day with no row doesn’t, and nor does a new week."
+  :pension_on_sick_pay    => "Sick pay is taxed, but the pension leaves it out."
 }

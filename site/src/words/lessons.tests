@@ -47,10 +47,15 @@ test away_diagnosis {
   :holiday, "190.00"       => "paid a holiday’s rostered hours past 8"
   :holiday, "0.00"         => "left holidays unpaid"
   :holiday, "176.00"       => "applied the raise to the whole week"
+  :sick, "237.25"          => "paid for a waiting day"
+  :sick, "324.50"          => "paid sick days at the full rate"
+  :sick, "88.00"           => "started a new spell where the old one goes on"
   :sick, "147.50"          => "kept to the old rate after the raise"
   :sick, "167.75"          => "counted break time as paid time"
   :sick, "(6.45 + 8) x 11" => "read minutes as hundredths of an hour"
+  :pension, "34.41"        => "took pension from sick pay too"
   :pension, "27.03"        => "took pension from the aloft allowance too"
+  :pension, "5% x 702.75"  => "took pension from the aloft allowance too, and took pension from sick pay too"
 }
 
 // Each lesson was read against the manual's rule. If you reword one, you have to do that again.
@@ -101,4 +106,10 @@ test lesson {
   :holiday_in_basic       => "A holiday is paid once, on its own line. Basic pay is for days worked."
   :holiday_past_eight     => "A holiday earns 8 hours at most, however many were rostered."
   :holiday_unpaid         => "A holiday is paid time off, at that day’s full rate."
+
+  // Rules 6 and 8: half the rate after each spell's first day, with no pension taken.
+  :waiting_day_paid       => "The first day of each spell is a waiting day, and earns nothing."
+  :sick_at_full_rate      => "A sick day earns half that day’s rate."
+  :spell_restarted        => "Only work or a holiday ends a spell. A day with no row doesn’t, and nor does a new week."
+  :pension_on_sick_pay    => "Sick pay is taxed, but the pension leaves it out."
 }
