@@ -60,7 +60,8 @@ pub fn tax(week: Week, above: [Money], method: [Mixup]) -> List<Step> {
   claim if method.is_empty() { total_cents(result) == rulebook.tax(week, above) }
 
   tax_free: Money = if method.has(:nothing_tax_free) { 0 } else { week.tax_code.tax_free }
-  var bands = fill_bands(amount_on(above, :taxable), tax_free)
+  taxed: Line = if method.has(:tax_on_gross) { :gross } else { :taxable }
+  var bands = fill_bands(amount_on(above, taxed), tax_free)
   if method.has(:top_rate_throughout) and bands.top > 0 {
     bands = Bands { ..bands, low: 0, top: bands.low + bands.top }
   } else if method.has(:low_rate_throughout) {

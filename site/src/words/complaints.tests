@@ -70,7 +70,7 @@ fn fitting_complaints(hinge: Mixup) -> List<Text> {
       "It was a big week, yet hardly anything extra went into my pension.",
       "I'm saving for a cottage. Is enough going into my pension?",
     ]
-    :pension_taxed | :pension_taken_twice => [
+    :pension_taxed | :pension_taken_twice | :tax_on_gross => [
       "They told me the pension would save me money. It seems to be costing me extra.",
       "Between the pension and the tax, I feel I've paid for something twice.",
     ]
