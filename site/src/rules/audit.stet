@@ -1,9 +1,10 @@
 // Marks a trainee's answer, by comparing the printed payslip with the correct one.
 import json { Json }
+import ./misstep { Misstep }
 import ./money { Money }
 import ./payslip { Payslip, can_be_worked_out }
 import ./reasoning { Reasoning, recognize }
-import ./syllabus { Line, Mixup }
+import ./syllabus { Line }
 import ./week { Week }
 
 pub type Answer = no_fault | correction(line: Line, amount: Money)
@@ -35,21 +36,30 @@ pub type Audit {
     if @is_out(line) { @faulty_line is some(faulty) and Int(faulty) <= Int(line) }
   }
 
-pub fn Audit.new(week: Week, fault: Mixup?) -> Audit {
+pub fn Audit.new(week: Week, fault: Misstep?) -> Audit {
   claim result.week == week and result.correct == Payslip(week, none)
   claim result.faulty_line
-    == if fault is some(mixup) and hinges_on(week, mixup) { some(mixup.line) } else { none }
+    == if fault is some(misstep) and hinges_on(week, misstep) {
+      some(misstep.mixup.line)
+    } else {
+      none
+    }
 
-  // The fault is that very mix-up, so the debrief names the method that made it.
-  claim if fault is some(mixup) {
-    result.printed.amount(mixup.line) == result.printed.rework(week, mixup.line, [mixup])
+  // The fault is that very misstep, so the debrief names the method that made it.
+  claim if fault is some(misstep) {
+    result.printed.amount(misstep.mixup.line)
+      == result.printed.rework(week, misstep.mixup.line, [misstep])
   }
 
   printed = Payslip(week, fault)
   correct = Payslip(week, none)
-  proof if fault is some(mixup) { can_be_worked_out(week, printed, correct, mixup.line) }
-  if fault is some(mixup) and printed.amount(mixup.line) != printed.rework(week, mixup.line, []) {
-    return Audit { week, printed, correct, faulty_line: mixup.line }
+  proof if fault is some(misstep) {
+    can_be_worked_out(week, printed, correct, misstep.mixup.line)
+  }
+
+  if fault is some(misstep)
+      and printed.amount(misstep.mixup.line) != printed.rework(week, misstep.mixup.line, []) {
+    return Audit { week, printed, correct, faulty_line: misstep.mixup.line }
   }
 
   Audit { week, printed: correct, correct, faulty_line: none }
@@ -95,9 +105,9 @@ pub fn Audit.judge(self, answer: Answer) -> Verdict {
   }
 }
 
-// Making this mix-up would change the money on its line.
-pub spec fn hinges_on(week: Week, mixup: Mixup) -> Bool {
+// Making this misstep would change the money on its line.
+pub spec fn hinges_on(week: Week, misstep: Misstep) -> Bool {
   opaque
   correct = Payslip(week, none)
-  correct.rework(week, mixup.line, [mixup]) != correct.amount(mixup.line)
+  correct.rework(week, misstep.mixup.line, [misstep]) != correct.amount(misstep.mixup.line)
 }

@@ -1,6 +1,6 @@
 import ./samples { busy_week }
 
-fn short_sunday() -> Audit { Audit(busy_week(), :sunday_as_overtime) }
+fn short_sunday() -> Audit { Audit(busy_week(), Misstep(:sunday_as_overtime)) }
 
 test "only the first wrong line, to the cent, solves a faulty payslip" {
   expect short_sunday().judge(:correction(:sunday, 198.00)) == :solved
@@ -18,7 +18,7 @@ test "a later line that the fault doesn't reach is sound" {
     == :sound_line(:mixed_up([:allowance_once]))
 
   // The pension leaves the allowance out, so a wrong allowance passes it by.
-  expect not Audit(busy_week(), :allowance_once).is_out(:pension)
+  expect not Audit(busy_week(), Misstep(:allowance_once)).is_out(:pension)
 }
 
 test "a correct payslip has to be called correct" {
@@ -28,5 +28,6 @@ test "a correct payslip has to be called correct" {
 }
 
 test "a mix-up that changes nothing is no fault" {
-  expect Audit(Week { ..busy_week(), raise: none }, :raise_all_week).judge(:no_fault) == :solved
+  expect Audit(Week { ..busy_week(), raise: none }, Misstep(:raise_all_week)).judge(:no_fault)
+    == :solved
 }

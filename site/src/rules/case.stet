@@ -2,7 +2,8 @@
 import json { Json }
 import random
 import ./audit { Answer, Audit, Verdict, hinges_on }
-import ./dealer { deal_week, is_clear }
+import ./dealer { can_show, deal_week, is_clear }
+import ./misstep { Misstep }
 import ./pacing { Plan, opening_plan, plan_next }
 import ./payslip { Payslip }
 import ./progress { Progress }
@@ -25,7 +26,7 @@ pub fn Case.opening(seed: Int, seen: [Week] = []) -> Case {
   Case {
     plan: opening_plan,
     employee: :odile,
-    week: deal_week(edit rng, :odile, opening_plan.hinge, [], seen),
+    week: deal_week(edit rng, :odile, Misstep(opening_plan.hinge), [], seen),
   }
 }
 
@@ -47,15 +48,22 @@ pub fn Case.next(
   // Short steps round the staff list keep anyone from writing again soon.
   employee = Employee.all[(Int(@employee) + rng.between(1, 3)) % Employee.all.size]
   met = Skill.all.filter(skill => past.any(earlier => earlier.hinge.skill == skill))
-  Case { plan, employee, week: deal_week(edit rng, employee, plan.hinge, met, [copy @week]) }
+  Case {
+    plan,
+    employee,
+    week: deal_week(edit rng, employee, Misstep(plan.hinge), met, [copy @week]),
+  }
 }
+
+// The way in which this case's payslip makes its mix-up, or would if it were faulty.
+pub fn Case.misstep(self) -> Misstep { Misstep(@plan.hinge) }
 
 pub fn Case.audit(self) -> Audit {
   claim result.week == @week
   claim if not @plan.is_faulty { result.faulty_line is none }
   claim if @plan.is_faulty and @is_as_planned() { result.faulty_line == @plan.hinge.line }
 
-  Audit(@week, if @plan.is_faulty { @plan.hinge } else { none })
+  Audit(@week, if @plan.is_faulty { @misstep() } else { none })
 }
 
 pub fn Case.judge_all(self, answers: [Answer]) -> List<Attempt> {
@@ -113,9 +121,12 @@ fn Case.mistakes_in(self, answer: Answer, verdict: Verdict) -> List<Mixup> {
 // no two mix-ups look alike in it. It is also of the kind that the proofs about the manual cover.
 pub spec fn Case.is_as_planned(self) -> Bool {
   is_covered = has_one_shift_a_day(@week.shifts) and @week.receipts >= 0
-  is_covered and is_clear(@week, @plan.hinge) and every mixup: Mixup {
-    if mixup.skill == @plan.hinge.skill { hinges_on(@week, mixup) }
-  }
+  is_covered
+    and hinges_on(@week, @misstep())
+    and is_clear(@week, @misstep())
+    and every mixup: Mixup {
+      if mixup.skill == @plan.hinge.skill { can_show(@week, mixup) }
+    }
 }
 
 // The right amount for this case's line isn't the one that she was shown for an `earlier` week.

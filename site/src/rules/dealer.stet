@@ -1,6 +1,7 @@
 // Invents fresh cases. Weeks are drawn at random, and one is only dealt if it passes `is_fair`.
 import random { Rng }
 import ./audit { Audit, hinges_on }
+import ./misstep { Misstep, ways_to_make }
 import ./money { Money }
 import ./payslip { Payslip }
 import ./reasoning { is_unambiguous, tells_mixups_apart }
@@ -15,29 +16,29 @@ const side_issue_chance = 0.35
 const long_day_away_chance = 0.3
 const carried_spell_chance = 0.6
 
-// Deals a week that hinges on one mix-up. It may also call on the skills that she has `met`.
+// Deals a week that hinges on one misstep. It may also call on the skills that she has `met`.
 // Its answer can't be copied from any of the weeks that she has just `seen`.
 pub fn deal_week(
   edit rng: Rng,
   employee: Employee,
-  hinge: Mixup,
+  hinge: Misstep,
   met: [Skill],
   seen: [Week],
 ) -> Week {
   claim every mixup: Mixup {
-    if mixup.skill == hinge.skill { hinges_on(result, mixup) }
+    if mixup.skill == hinge.mixup.skill { can_show(result, mixup) }
   }
 
-  claim is_clear(result, hinge)
+  claim hinges_on(result, hinge) and is_clear(result, hinge)
   claim result.receipts >= 0 and has_one_shift_a_day(result.shifts)
   claim every earlier in seen {
-    right_amount(result, hinge.line) != right_amount(earlier, hinge.line)
+    right_amount(result, hinge.mixup.line) != right_amount(earlier, hinge.mixup.line)
   }
 
-  known = seen.map(earlier => right_amount(earlier, hinge.line))
+  known = seen.map(earlier => right_amount(earlier, hinge.mixup.line))
   loop {
-    week = draw_week(edit rng, employee, choose_topics(edit rng, hinge.skill, met))
-    if not known.has(right_amount(week, hinge.line)) and is_fair(week, hinge) { return week }
+    week = draw_week(edit rng, employee, choose_topics(edit rng, hinge.mixup.skill, met))
+    if not known.has(right_amount(week, hinge.mixup.line)) and is_fair(week, hinge) { return week }
   }
 }
 
@@ -46,19 +47,21 @@ fn right_amount(week: Week, line: Line) -> Money { Payslip(week, none).amount(li
 // In a fair week, every wrong reading of the rule in question shows in the money, and a wrong
 // amount points to just one of them. That has to hold whether or not the fault is planted, so that
 // the week itself says nothing about which it is.
-fn is_fair(week: Week, hinge: Mixup) -> Bool {
+fn is_fair(week: Week, hinge: Misstep) -> Bool {
   claim every mixup: Mixup {
-    if result and mixup.skill == hinge.skill { hinges_on(week, mixup) }
+    if result and mixup.skill == hinge.mixup.skill { can_show(week, mixup) }
   }
 
-  claim if result { is_clear(week, hinge) }
+  claim if result { hinges_on(week, hinge) and is_clear(week, hinge) }
 
   audit = Audit(week, hinge)
-  shows_every_reading = hinge.skill.mixups().all(
-    mixup => audit.correct.rework(week, mixup.line, [mixup]) != audit.correct.amount(mixup.line)
+  shows_every_reading = hinge.mixup.skill.mixups().all(
+    mixup => ways_to_make(mixup)
+      .any(way => audit.correct.rework(week, mixup.line, [way]) != audit.correct.amount(mixup.line))
   )
 
-  shows_every_reading
+  audit.faulty_line is not none
+    and shows_every_reading
     and Line.all.all(
       line => is_unambiguous(week, audit.correct, line)
         and is_unambiguous(week, audit.printed, line)
@@ -193,8 +196,13 @@ pub fn pick<T: Copy>(edit rng: Rng, choices: [T]) -> T {
   choices[rng.below(choices.size)]
 }
 
+// Some way of making this mix-up would change the money on its line.
+pub spec fn can_show(week: Week, mixup: Mixup) -> Bool {
+  any misstep: Misstep { misstep.mixup == mixup and hinges_on(week, misstep) }
+}
+
 // A wrong amount points to one mix-up, on any line, and whether or not the fault is planted.
-pub spec fn is_clear(week: Week, hinge: Mixup) -> Bool {
+pub spec fn is_clear(week: Week, hinge: Misstep) -> Bool {
   opaque
   audit = Audit(week, hinge)
   every line: Line {

@@ -2,9 +2,10 @@
 //
 // Each line is worked out from the amounts that are printed `above` it, right or wrong. That is how
 // one fault flows down a payslip.
+import ./misstep { Misstep, makes }
 import ./money { Money, percent_of }
 import ./rulebook
-import ./syllabus { Line, Mixup }
+import ./syllabus { Line }
 import ./week { Week }
 import ./working { Step, total, total_cents }
 
@@ -12,7 +13,7 @@ pub const low_band: Money = 400.00
 pub const low_percent = 10
 pub const top_percent = 30
 
-pub fn gross(week: Week, above: [Money], method: [Mixup]) -> List<Step> {
+pub fn gross(week: Week, above: [Money], method: [Misstep]) -> List<Step> {
   claim if method.is_empty() { total_cents(result) == rulebook.gross(above) }
 
   var steps: List<Step> = [
@@ -23,22 +24,22 @@ pub fn gross(week: Week, above: [Money], method: [Mixup]) -> List<Step> {
     add(above, :holiday),
     add(above, :sick),
   ]
-  if method.has(:expenses_in_gross) { steps.push(receipts(week)) }
+  if makes(method, :expenses_in_gross) { steps.push(receipts(week)) }
   steps
 }
 
-pub fn pension(week: Week, above: [Money], method: [Mixup]) -> List<Step> {
+pub fn pension(week: Week, above: [Money], method: [Misstep]) -> List<Step> {
   claim if method.is_empty() { total_cents(result) == rulebook.pension(week, above) }
 
   (all, allowance, sick) =
     (amount_on(above, :gross), amount_on(above, :allowance), amount_on(above, :sick))
-  (label, pay) = if method.has(:pension_on_gross) and method.has(:pension_on_sick_pay) {
+  (label, pay) = if makes(method, :pension_on_gross) and makes(method, :pension_on_sick_pay) {
     ("All of gross pay", all)
-  } else if method.has(:pension_on_sick_pay) {
+  } else if makes(method, :pension_on_sick_pay) {
     ("Gross pay less aloft allowance", all - allowance)
-  } else if method.has(:pension_on_gross) {
+  } else if makes(method, :pension_on_gross) {
     ("Gross pay less sick pay", all - sick)
-  } else if method.has(:pension_on_basic) {
+  } else if makes(method, :pension_on_basic) {
     ("Basic pay alone", amount_on(above, :basic))
   } else {
     ("Gross pay less aloft allowance and sick pay", all - allowance - sick)
@@ -47,24 +48,24 @@ pub fn pension(week: Week, above: [Money], method: [Mixup]) -> List<Step> {
   [Step { label, sum: :share(week.pension_percent, pay) }]
 }
 
-pub fn taxable(above: [Money], method: [Mixup]) -> List<Step> {
+pub fn taxable(above: [Money], method: [Misstep]) -> List<Step> {
   claim if method.is_empty() { total_cents(result) == rulebook.taxable(above) }
 
   var steps: List<Step> = [add(above, :gross)]
-  if not method.has(:pension_taxed) { steps.push(subtract(above, :pension)) }
-  if method.has(:allowance_untaxed) { steps.push(subtract(above, :allowance)) }
+  if not makes(method, :pension_taxed) { steps.push(subtract(above, :pension)) }
+  if makes(method, :allowance_untaxed) { steps.push(subtract(above, :allowance)) }
   steps
 }
 
-pub fn tax(week: Week, above: [Money], method: [Mixup]) -> List<Step> {
+pub fn tax(week: Week, above: [Money], method: [Misstep]) -> List<Step> {
   claim if method.is_empty() { total_cents(result) == rulebook.tax(week, above) }
 
-  tax_free: Money = if method.has(:nothing_tax_free) { 0 } else { week.tax_code.tax_free }
-  taxed: Line = if method.has(:tax_on_gross) { :gross } else { :taxable }
+  tax_free: Money = if makes(method, :nothing_tax_free) { 0 } else { week.tax_code.tax_free }
+  taxed: Line = if makes(method, :tax_on_gross) { :gross } else { :taxable }
   var bands = fill_bands(amount_on(above, taxed), tax_free)
-  if method.has(:top_rate_throughout) and bands.top > 0 {
+  if makes(method, :top_rate_throughout) and bands.top > 0 {
     bands = Bands { ..bands, low: 0, top: bands.low + bands.top }
-  } else if method.has(:low_rate_throughout) {
+  } else if makes(method, :low_rate_throughout) {
     bands = Bands { ..bands, low: bands.low + bands.top, top: 0 }
   }
 
@@ -75,11 +76,11 @@ pub fn tax(week: Week, above: [Money], method: [Mixup]) -> List<Step> {
   ]
 }
 
-pub fn expenses(week: Week, method: [Mixup]) -> List<Step> {
+pub fn expenses(week: Week, method: [Misstep]) -> List<Step> {
   claim if method.is_empty() { total_cents(result) == week.receipts.units }
 
   var steps: List<Step> = [receipts(week)]
-  if method.has(:expenses_taxed) {
+  if makes(method, :expenses_taxed) {
     withheld = percent_of(low_percent, week.receipts)
     steps.push(Step { label: "Tax at {low_percent}%", sum: :minus(withheld) })
   }
@@ -87,14 +88,14 @@ pub fn expenses(week: Week, method: [Mixup]) -> List<Step> {
   steps
 }
 
-pub fn take_home(above: [Money], method: [Mixup]) -> List<Step> {
+pub fn take_home(above: [Money], method: [Misstep]) -> List<Step> {
   claim if method.is_empty() { total_cents(result) == rulebook.take_home(above) }
 
-  start: Line = if method.has(:pension_taken_twice) { :taxable } else { :gross }
+  start: Line = if makes(method, :pension_taken_twice) { :taxable } else { :gross }
   var steps: List<Step> = [add(above, start), subtract(above, :pension), subtract(above, :tax)]
-  if method.has(:expenses_deducted) {
+  if makes(method, :expenses_deducted) {
     steps.push(subtract(above, :expenses))
-  } else if not method.has(:expenses_left_out) {
+  } else if not makes(method, :expenses_left_out) {
     steps.push(add(above, :expenses))
   }
 

@@ -1,3 +1,4 @@
+import ./misstep { Misstep }
 import ./money { Money }
 import ./samples { busy_case, busy_week, solve }
 import ./syllabus { Line, Skill }
@@ -238,7 +239,7 @@ test "nobody writes twice in four cases" (seeds: [Int; 3]) {
   expect senders.size == 4
 }
 
-type Move = hint | pass | guess(Line, Mixup) | solve | move_on(Int)
+type Move = hint | pass | guess(Line, Misstep) | solve | move_on(Int)
 
 test "whatever she has done, she has no more marks than unaided cases, and can still finish" (
   seed: Int,
@@ -250,8 +251,8 @@ test "whatever she has done, she has no more marks than unaided cases, and can s
     match move {
       :hint => drill.take_hint()
       :pass => _ = drill.answer(:no_fault)
-      :guess(line, mixup) => {
-        amount = drill.case.audit().printed.rework(drill.case.week, line, [mixup])
+      :guess(line, misstep) => {
+        amount = drill.case.audit().printed.rework(drill.case.week, line, [misstep])
         _ = drill.answer(:correction(line, amount))
       }
       :solve => solve(edit drill)

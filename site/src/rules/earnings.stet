@@ -1,9 +1,9 @@
 // How the timesheet becomes the first six lines of a payslip.
 //
-// A `method` lists the mix-ups to make along the way, so the proper method is the empty list.
+// A `method` lists the missteps to make along the way, so the proper method is the empty list.
+import ./misstep { Misstep, makes }
 import ./money { Money }
 import ./rulebook
-import ./syllabus { Mixup }
 import ./week { Day, Hours, Shift, Week, clock_time, to_hours }
 import ./working { Multiple, Step, Sum, total_cents }
 
@@ -15,18 +15,18 @@ const standard_minutes = standard_hours * 60
 // Many employers pay overtime after a 40-hour week, and so trainees expect this one to.
 const customary_week_minutes = 40 * 60
 
-pub fn basic(week: Week, method: [Mixup]) -> List<Step> {
+pub fn basic(week: Week, method: [Misstep]) -> List<Step> {
   claim if method.is_empty() { total_cents(result) == rulebook.basic(week) }
 
-  if method.has(:overtime_by_week) { return basic_by_week(week, method) }
+  if makes(method, :overtime_by_week) { return basic_by_week(week, method) }
 
   basic_shifts(week, method).map(shift => standard_day(week, shift, :plain, method))
 }
 
-pub fn overtime(week: Week, method: [Mixup]) -> List<Step> {
+pub fn overtime(week: Week, method: [Misstep]) -> List<Step> {
   claim if method.is_empty() { total_cents(result) == rulebook.overtime(week) }
 
-  if method.has(:overtime_by_week) { return overtime_by_week(week, method) }
+  if makes(method, :overtime_by_week) { return overtime_by_week(week, method) }
 
   long_shifts = weekday_shifts(week).filter(shift => paid_minutes(shift, method) > standard_minutes)
   long_shifts.map(shift => {
@@ -39,50 +39,50 @@ pub fn overtime(week: Week, method: [Mixup]) -> List<Step> {
   })
 }
 
-pub fn sunday(week: Week, method: [Mixup]) -> List<Step> {
+pub fn sunday(week: Week, method: [Misstep]) -> List<Step> {
   claim if method.is_empty() { total_cents(result) == rulebook.sunday(week) }
 
   sundays = week.shifts.filter(shift => shift.day == :sunday)
   sundays.map(shift => whole_day(week, shift, sunday_multiple(method), method))
 }
 
-pub fn allowance(week: Week, method: [Mixup]) -> List<Step> {
+pub fn allowance(week: Week, method: [Misstep]) -> List<Step> {
   claim if method.is_empty() { total_cents(result) == rulebook.allowance(week) }
 
   aloft = week.shifts.filter(shift => shift.place == :aloft)
   if aloft.is_empty() { return [] }
-  if method.has(:allowance_once) {
+  if makes(method, :allowance_once) {
     return [Step { label: "Once for the week", sum: :plus(aloft_allowance) }]
   }
 
-  earning = if method.has(:allowance_every_shift) { worked_shifts(week) } else { aloft }
+  earning = if makes(method, :allowance_every_shift) { worked_shifts(week) } else { aloft }
   earning.map(shift => {
     place = if shift.place == :aloft { "aloft" } else { "on the ground" }
     Step { label: "{shift.day.short}, {place}", sum: :plus(aloft_allowance), day: shift.day }
   })
 }
 
-pub fn holiday(week: Week, method: [Mixup]) -> List<Step> {
+pub fn holiday(week: Week, method: [Misstep]) -> List<Step> {
   claim if method.is_empty() { total_cents(result) == rulebook.holiday(week) }
 
   holidays = week.shifts.filter(shift => shift.place == :holiday)
-  if method.has(:holiday_unpaid) { return holidays.map(shift => unpaid(shift, "not worked")) }
-  if method.has(:holiday_past_eight) {
+  if makes(method, :holiday_unpaid) { return holidays.map(shift => unpaid(shift, "not worked")) }
+  if makes(method, :holiday_past_eight) {
     return holidays.map(shift => whole_day(week, shift, :plain, method))
   }
 
   holidays.map(shift => standard_day(week, shift, :plain, method))
 }
 
-pub fn sick(week: Week, method: [Mixup]) -> List<Step> {
+pub fn sick(week: Week, method: [Misstep]) -> List<Step> {
   claim if method.is_empty() { total_cents(result) == rulebook.sick(week) }
 
-  multiple: Multiple = if method.has(:sick_at_full_rate) { :plain } else { :half }
+  multiple: Multiple = if makes(method, :sick_at_full_rate) { :plain } else { :half }
   var steps = List<Step>()
   for at, shift in week.shifts {
     if shift.place != :sick { continue }
     steps.push(
-      if begins_spell(week, at, method) and not method.has(:waiting_day_paid) {
+      if begins_spell(week, at, method) and not makes(method, :waiting_day_paid) {
         unpaid(shift, "waiting day")
       } else {
         standard_day(week, shift, multiple, method)
@@ -94,8 +94,8 @@ pub fn sick(week: Week, method: [Mixup]) -> List<Step> {
 }
 
 // A clerk who restarts spells thinks that a new week, or a day with no row, ends one too.
-fn begins_spell(week: Week, row: Int, method: [Mixup]) -> Bool {
-  restarts = method.has(:spell_restarted)
+fn begins_spell(week: Week, row: Int, method: [Misstep]) -> Bool {
+  restarts = makes(method, :spell_restarted)
   if row == 0 { return restarts or not week.is_sick_since_last_week }
 
   previous = week.shifts[row - 1]
@@ -103,7 +103,7 @@ fn begins_spell(week: Week, row: Int, method: [Mixup]) -> Bool {
 }
 
 // Pays a shift's first eight hours.
-fn standard_day(week: Week, shift: Shift, multiple: Multiple, method: [Mixup]) -> Step {
+fn standard_day(week: Week, shift: Shift, multiple: Multiple, method: [Misstep]) -> Step {
   minutes = paid_minutes(shift, method)
   cap = if minutes > standard_minutes { ", first {standard_hours} h" } else { "" }
   Step {
@@ -113,7 +113,7 @@ fn standard_day(week: Week, shift: Shift, multiple: Multiple, method: [Mixup]) -
   }
 }
 
-fn whole_day(week: Week, shift: Shift, multiple: Multiple, method: [Mixup]) -> Step {
+fn whole_day(week: Week, shift: Shift, multiple: Multiple, method: [Misstep]) -> Step {
   Step {
     label: describe(shift, method),
     sum: pay(week, shift.day, paid_minutes(shift, method), multiple, method),
@@ -125,7 +125,7 @@ fn unpaid(shift: Shift, reason: Str) -> Step {
   Step { label: "{shift.day.short}, {reason}", sum: :plus(0), day: shift.day }
 }
 
-fn pay(week: Week, day: Day, minutes: Int, multiple: Multiple, method: [Mixup]) -> Sum {
+fn pay(week: Week, day: Day, minutes: Int, multiple: Multiple, method: [Misstep]) -> Sum {
   claim if method.is_empty() and minutes % 15 == 0 {
     result.cents() == rulebook.pay(week, day, minutes, multiple.percent)
   }
@@ -138,7 +138,7 @@ fn basic_part(minutes: Int) -> Int { min(minutes, standard_minutes) }
 fn overtime_part(minutes: Int) -> Int { max(minutes - standard_minutes, 0) }
 
 // To a clerk who counts overtime by the week, a long day is all basic pay until the week is full.
-fn basic_by_week(week: Week, method: [Mixup]) -> List<Step> {
+fn basic_by_week(week: Week, method: [Misstep]) -> List<Step> {
   var steps = List<Step>(), room = customary_week_minutes
   for shift in basic_shifts(week, method) {
     worked = paid_minutes(shift, method)
@@ -155,7 +155,7 @@ fn basic_by_week(week: Week, method: [Mixup]) -> List<Step> {
   steps
 }
 
-fn overtime_by_week(week: Week, method: [Mixup]) -> List<Step> {
+fn overtime_by_week(week: Week, method: [Misstep]) -> List<Step> {
   minutes = weekday_shifts(week).sum(shift => paid_minutes(shift, method))
   extra = max(minutes - customary_week_minutes, 0)
   [
@@ -172,42 +172,42 @@ fn weekday_shifts(week: Week) -> List<Shift> {
   week.shifts.filter(shift => shift.place.is_worked and shift.day != :sunday)
 }
 
-fn basic_shifts(week: Week, method: [Mixup]) -> List<Shift> {
-  if not method.has(:holiday_in_basic) { return weekday_shifts(week) }
+fn basic_shifts(week: Week, method: [Misstep]) -> List<Shift> {
+  if not makes(method, :holiday_in_basic) { return weekday_shifts(week) }
   week.shifts.filter(shift => shift.place != :sick and shift.day != :sunday)
 }
 
-fn paid_minutes(shift: Shift, method: [Mixup]) -> Int {
-  if method.has(:breaks_paid) { shift.end - shift.start } else { shift.paid_minutes() }
+fn paid_minutes(shift: Shift, method: [Misstep]) -> Int {
+  if makes(method, :breaks_paid) { shift.end - shift.start } else { shift.paid_minutes() }
 }
 
-fn read_hours(minutes: Int, method: [Mixup]) -> Hours {
-  if method.has(:minutes_as_decimals) { return Hours.units(minutes / 60 * 100 + minutes % 60) }
+fn read_hours(minutes: Int, method: [Misstep]) -> Hours {
+  if makes(method, :minutes_as_decimals) { return Hours.units(minutes / 60 * 100 + minutes % 60) }
   to_hours(minutes)
 }
 
-fn rate_on(week: Week, day: Day, method: [Mixup]) -> Money {
+fn rate_on(week: Week, day: Day, method: [Misstep]) -> Money {
   raise = week.raise else return week.rate
-  if method.has(:raise_all_week) { return raise.rate }
-  if method.has(:raise_ignored) { return week.rate }
-  if method.has(:raise_a_day_late) and day == raise.from { return week.rate }
+  if makes(method, :raise_all_week) { return raise.rate }
+  if makes(method, :raise_ignored) { return week.rate }
+  if makes(method, :raise_a_day_late) and day == raise.from { return week.rate }
   week.rate_on(day)
 }
 
-fn overtime_multiple(method: [Mixup]) -> Multiple {
-  if method.has(:overtime_at_plain_rate) { return :plain }
-  if method.has(:overtime_doubled) { return :double }
+fn overtime_multiple(method: [Misstep]) -> Multiple {
+  if makes(method, :overtime_at_plain_rate) { return :plain }
+  if makes(method, :overtime_doubled) { return :double }
   :time_and_a_half
 }
 
-fn sunday_multiple(method: [Mixup]) -> Multiple {
-  if method.has(:sunday_as_weekday) { return :plain }
-  if method.has(:sunday_as_overtime) { return :time_and_a_half }
+fn sunday_multiple(method: [Misstep]) -> Multiple {
+  if makes(method, :sunday_as_weekday) { return :plain }
+  if makes(method, :sunday_as_overtime) { return :time_and_a_half }
   :double
 }
 
-fn describe(shift: Shift, method: [Mixup]) -> Text {
+fn describe(shift: Shift, method: [Misstep]) -> Text {
   times = "{shift.day.short} {clock_time(shift.start)}–{clock_time(shift.end)}"
-  if shift.meal_break == 0 or method.has(:breaks_paid) { return times }
+  if shift.meal_break == 0 or makes(method, :breaks_paid) { return times }
   "{times} less {shift.meal_break} min"
 }

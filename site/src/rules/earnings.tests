@@ -1,4 +1,5 @@
 import ./samples { away_week, busy_week, shift }
+import ./syllabus { Mixup }
 import ./working { total }
 
 test "basic pay has each day's first eight hours, at that day's rate" {
@@ -6,26 +7,26 @@ test "basic pay has each day's first eight hours, at that day's rate" {
 }
 
 test "each way of getting basic pay wrong has its own amount" {
-  expect total(basic(busy_week(), [:breaks_paid])) == 644.50
-  expect total(basic(busy_week(), [:minutes_as_decimals])) == 617.00
-  expect total(basic(busy_week(), [:raise_all_week])) == 654.50
-  expect total(basic(busy_week(), [:raise_ignored])) == 595.00
-  expect total(basic(busy_week(), [:raise_a_day_late])) == 607.00
+  expect total(basic(busy_week(), [Misstep(:breaks_paid)])) == 644.50
+  expect total(basic(busy_week(), [Misstep(:minutes_as_decimals)])) == 617.00
+  expect total(basic(busy_week(), [Misstep(:raise_all_week)])) == 654.50
+  expect total(basic(busy_week(), [Misstep(:raise_ignored)])) == 595.00
+  expect total(basic(busy_week(), [Misstep(:raise_a_day_late)])) == 607.00
 }
 
 test "overtime goes by the day, at time and a half" {
   expect overtime(busy_week(), []).map(step => step.sum.amount()) == [45.00, 33.00]
-  expect total(overtime(busy_week(), [:overtime_by_week])) == 0
-  expect total(overtime(busy_week(), [:overtime_at_plain_rate])) == 52.00
-  expect total(overtime(busy_week(), [:overtime_doubled])) == 104.00
+  expect total(overtime(busy_week(), [Misstep(:overtime_by_week)])) == 0
+  expect total(overtime(busy_week(), [Misstep(:overtime_at_plain_rate)])) == 52.00
+  expect total(overtime(busy_week(), [Misstep(:overtime_doubled)])) == 104.00
 }
 
 test "counting overtime by the week lets a short day cancel part of the long ones" {
   long_days = Day.all[..4].map(day => shift(day, 700, 1700, 0))
   week = Week { ..busy_week(), raise: none, shifts: long_days + [shift(:friday, 700, 1000, 0)] }
   expect total(overtime(week, [])) == 240.00
-  expect total(overtime(week, [:overtime_by_week])) == 90.00
-  expect total(basic(week, [:overtime_by_week])) == 800.00
+  expect total(overtime(week, [Misstep(:overtime_by_week)])) == 90.00
+  expect total(basic(week, [Misstep(:overtime_by_week)])) == 800.00
 }
 
 test "a day of exactly eight paid hours has no overtime" {
@@ -35,8 +36,8 @@ test "a day of exactly eight paid hours has no overtime" {
 
 test "Sunday is double time" {
   expect total(sunday(busy_week(), [])) == 198.00
-  expect total(sunday(busy_week(), [:sunday_as_overtime])) == 148.50
-  expect total(sunday(busy_week(), [:sunday_as_weekday])) == 99.00
+  expect total(sunday(busy_week(), [Misstep(:sunday_as_overtime)])) == 148.50
+  expect total(sunday(busy_week(), [Misstep(:sunday_as_weekday)])) == 99.00
 }
 
 test "a long Sunday is neither basic pay nor overtime" {
@@ -47,12 +48,12 @@ test "a long Sunday is neither basic pay nor overtime" {
 
 test "the allowance is paid for each shift aloft" {
   expect total(allowance(busy_week(), [])) == 29.00
-  expect total(allowance(busy_week(), [:allowance_once])) == 14.50
-  expect total(allowance(busy_week(), [:allowance_every_shift])) == 72.50
+  expect total(allowance(busy_week(), [Misstep(:allowance_once)])) == 14.50
+  expect total(allowance(busy_week(), [Misstep(:allowance_every_shift)])) == 72.50
 }
 
 test "even a clerk who pays the allowance on the ground doesn't pay it for a day away" {
-  expect total(allowance(away_week(), [:allowance_every_shift])) == 29.00
+  expect total(allowance(away_week(), [Misstep(:allowance_every_shift)])) == 29.00
 }
 
 test "work or a holiday ends a spell, and only the first can have begun last week" {
@@ -82,7 +83,9 @@ test "each hour worked is paid on just one line, unless the mix-up is in countin
   holidays =
     to_hours(shifts.filter(row => row.place == :holiday).sum(row => min(row.paid_minutes(), 480)))
   for mixup in Mixup.all.filter(mixup => mixup.skill != :hours) {
-    steps = basic(week, [mixup]) + overtime(week, [mixup]) + sunday(week, [mixup])
+    steps = basic(week, [Misstep(mixup)])
+      + overtime(week, [Misstep(mixup)])
+      + sunday(week, [Misstep(mixup)])
     paid = steps.sum(step => if step.sum is :time(hours, _, _) { hours } else { 0 })
     expect paid == if mixup == :holiday_in_basic { worked + holidays } else { worked }
   }

@@ -1,9 +1,10 @@
 // Runs the payroll for one week, with at most one fault.
 import ./deductions
 import ./earnings
+import ./misstep { Misstep }
 import ./money { Money }
 import ./rulebook
-import ./syllabus { Line, Mixup }
+import ./syllabus { Line }
 import ./week { Week }
 import ./working { Step, total, total_cents }
 
@@ -11,10 +12,13 @@ pub type Payslip { pub readonly amounts: List<Money> } where amounts.size == Lin
 
 // The fault is made on its own line and on no other. So every other line is just what the manual
 // makes of the lines that are printed above it.
-pub fn Payslip.new(week: Week, fault: Mixup?) -> Payslip {
-  claim every line: Line { fault?.line == line or result.follows_manual(week, line) }
-  claim if fault is some(mixup) {
-    result.amount(mixup.line) == result.rework(week, mixup.line, [mixup])
+pub fn Payslip.new(week: Week, fault: Misstep?) -> Payslip {
+  claim every line: Line {
+    fault?.mixup.line == line or result.follows_manual(week, line)
+  }
+
+  claim if fault is some(misstep) {
+    result.amount(misstep.mixup.line) == result.rework(week, misstep.mixup.line, [misstep])
   }
 
   var amounts = List<Money>()
@@ -23,7 +27,9 @@ pub fn Payslip.new(week: Week, fault: Mixup?) -> Payslip {
   }
 
   payslip = Payslip { amounts }
-  prove every line: Line { fault?.line == line or payslip.follows_manual(week, line) } by {
+  prove every line: Line {
+    fault?.mixup.line == line or payslip.follows_manual(week, line)
+  } by {
     unfold payslip.follows_manual(week, line)
   }
 
@@ -33,21 +39,21 @@ pub fn Payslip.new(week: Week, fault: Mixup?) -> Payslip {
 pub fn Payslip.amount(self, line: Line) -> Money { @amounts[Int(line)] }
 
 // What someone who used `method` would write down for a line, taking the lines above it on trust.
-pub fn Payslip.working(self, week: Week, line: Line, method: [Mixup]) -> List<Step> {
+pub fn Payslip.working(self, week: Week, line: Line, method: [Misstep]) -> List<Step> {
   work_out(week, line, @amounts[..Int(line)], method)
 }
 
-pub fn Payslip.rework(self, week: Week, line: Line, method: [Mixup]) -> Money {
+pub fn Payslip.rework(self, week: Week, line: Line, method: [Misstep]) -> Money {
   claim if method.is_empty() { result.units == @due(week, line) }
 
   total(@working(week, line, method))
 }
 
-fn method_for(line: Line, fault: Mixup?) -> List<Mixup> {
-  if fault is some(mixup) and mixup.line == line { [mixup] } else { [] }
+fn method_for(line: Line, fault: Misstep?) -> List<Misstep> {
+  if fault is some(misstep) and misstep.mixup.line == line { [misstep] } else { [] }
 }
 
-fn work_out(week: Week, line: Line, above: [Money], method: [Mixup]) -> List<Step> {
+fn work_out(week: Week, line: Line, above: [Money], method: [Misstep]) -> List<Step> {
   claim if method.is_empty() and above.size >= Int(line) {
     total_cents(result) == rulebook.due(week, line, above)
   }

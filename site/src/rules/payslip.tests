@@ -1,8 +1,9 @@
 import ./pencil { by_pencil }
 import ./samples { away_week, busy_week, shift }
+import ./syllabus { Mixup }
 import ./week { Day, Percent, Raise, Shift, TaxCode, starts_sick }
 
-fn faulty_line(fault: Mixup) -> Money { Payslip(busy_week(), fault).amount(fault.line) }
+fn faulty_line(fault: Mixup) -> Money { Payslip(busy_week(), Misstep(fault)).amount(fault.line) }
 
 test "a correct payslip" {
   expect Payslip(busy_week(), none).amounts
@@ -15,7 +16,7 @@ test "a correct payslip with days away" {
 }
 
 test "a fault flows through pension, tax and take-home pay" {
-  expect Payslip(busy_week(), :sunday_as_overtime).amounts
+  expect Payslip(busy_week(), Misstep(:sunday_as_overtime)).amounts
     == [623.00, 78.00, 148.50, 29.00, 0, 0, 878.50, 42.48, 836.02, 125.81, 18.60, 728.81]
 }
 
@@ -35,8 +36,8 @@ test "each mix-up below the earnings gives the amount that it would on paper" {
 }
 
 test "a wrong taxable pay reaches take-home pay only through the tax" {
-  expect Payslip(busy_week(), :pension_taxed).amount(:take_home) == 748.25
-  expect Payslip(busy_week(), :allowance_untaxed).amount(:take_home) == 770.43
+  expect Payslip(busy_week(), Misstep(:pension_taxed)).amount(:take_home) == 748.25
+  expect Payslip(busy_week(), Misstep(:allowance_untaxed)).amount(:take_home) == 770.43
 }
 
 test "a short week stays in the free tank or the low one" {
@@ -45,7 +46,7 @@ test "a short week stays in the free tank or the low one" {
 
   day = Week { ..busy_week(), shifts: [shift(:monday, 800, 1600, 0)] }
   expect Payslip(day, none).amount(:tax) == 0.20
-  expect Payslip(day, :top_rate_throughout).amount(:tax) == 0.20
+  expect Payslip(day, Misstep(:top_rate_throughout)).amount(:tax) == 0.20
 }
 
 test "a week with no shifts still refunds its receipts" {

@@ -3,7 +3,7 @@ import ./week { Day, Place, Raise, Shift }
 
 // This payslip has 148.50 for Sunday, where it should have 198.00.
 fn reasoning(line: Line, typed: Money) -> Reasoning {
-  recognize(busy_week(), Payslip(busy_week(), :sunday_as_overtime), line, typed)
+  recognize(busy_week(), Payslip(busy_week(), Misstep(:sunday_as_overtime)), line, typed)
 }
 
 test "a raise that is applied to the whole week is recognized" {
@@ -75,5 +75,5 @@ test "a week is ambiguous if a mix-up gives the size of the correction" {
   shifts[0].place = :ground
   week = Week { ..busy_week(), shifts }
   expect is_unambiguous(week, Payslip(week, none), :allowance)
-  expect not is_unambiguous(week, Payslip(week, :allowance_every_shift), :allowance)
+  expect not is_unambiguous(week, Payslip(week, Misstep(:allowance_every_shift)), :allowance)
 }

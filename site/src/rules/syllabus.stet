@@ -67,7 +67,7 @@ pub table Mixup          | skill: Skill | line: Line {
   sick_at_full_rate      | :sick_days   | :sick
   spell_restarted        | :sick_days   | :sick
   pension_on_sick_pay    | :sick_days   | :pension
-  tax_on_gross | :taxable | :tax
+  tax_on_gross           | :taxable     | :tax
 }
 
 Line is Json

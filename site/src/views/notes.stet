@@ -4,7 +4,7 @@ import ./workings { Comparison }
 import ../rules/audit { Answer, Audit }
 import ../rules/drill { Drill }
 import ../rules/money { Money, dollars }
-import ../rules/reasoning { Reasoning }
+import ../rules/reasoning { Reasoning, fitting_methods }
 import ../rules/syllabus { Line }
 import ../words/lessons { what_was_done }
 
@@ -61,8 +61,9 @@ view SlipWarning(line: Line) {
 
 view Diagnosis(audit: Audit, line: Line, amount: Money, reasoning: Reasoning) {
   <p class="diagnosis">{explain(line, amount, reasoning)}</p>
-  if reasoning is :mixed_up(method) {
-    <Comparison audit={audit} line={line} method={method} title="Your method"/>
+  if reasoning is :mixed_up(mixups) {
+    methods = fitting_methods(audit.week, audit.printed, line, amount, mixups)
+    <Comparison audit={audit} line={line} method={methods[0]} title="Your method"/>
   }
 }
 
@@ -86,7 +87,12 @@ view Debrief(drill: Drill, audit: Audit) {
       <p class="diagnosis">
         "This payslip would look wrong to a clerk who {what_was_done(hinge)}."
       </p>
-      <Comparison audit={audit} line={hinge.line} method={[hinge]} title="The tempting method"/>
+      <Comparison
+        audit={audit}
+        line={hinge.line}
+        method={[drill.case.misstep()]}
+        title="The tempting method"
+      />
     } else {
       title = if drill.work.wrong_answers.has(:no_fault) {
         "The method that you passed"
@@ -95,7 +101,7 @@ view Debrief(drill: Drill, audit: Audit) {
       }
       <h2>"What went wrong"</h2>
       <p class="diagnosis">"The payslip {what_was_done(hinge)}."</p>
-      <Comparison audit={audit} line={hinge.line} method={[hinge]} title={title}/>
+      <Comparison audit={audit} line={hinge.line} method={[drill.case.misstep()]} title={title}/>
     }
   </section>
 }

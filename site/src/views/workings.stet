@@ -1,12 +1,13 @@
 // Shows the sums behind a line, and sets a wrong method beside the proper one.
 import icons { Icon }
 import ../rules/audit { Audit }
+import ../rules/misstep { Misstep }
 import ../rules/money { dollars }
-import ../rules/syllabus { Line, Mixup }
+import ../rules/syllabus { Line }
 import ../rules/working { Step, Sum, total }
 import ../words/lessons { lesson }
 
-pub view Comparison(audit: Audit, line: Line, method: [Mixup], title: Str) {
+pub view Comparison(audit: Audit, line: Line, method: [Misstep], title: Str) {
   wrong = audit.printed.working(audit.week, line, method)
   proper = audit.printed.working(audit.week, line, [])
 
@@ -14,8 +15,8 @@ pub view Comparison(audit: Audit, line: Line, method: [Mixup], title: Str) {
     <Working class="wrong" title={title} line={line} steps={wrong} against={proper}/>
     <Working class="proper" title="The manual’s method" line={line} steps={proper} against={wrong}/>
   </div>
-  for mixup in method {
-    <p class="lesson"><Icon name={icons.wrench}/>{lesson(mixup)}</p>
+  for misstep in method key misstep.mixup {
+    <p class="lesson"><Icon name={icons.wrench}/>{lesson(misstep.mixup)}</p>
   }
 }
 

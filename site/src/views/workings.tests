@@ -3,6 +3,7 @@ import test_tabs { BrowserTab, css, open_tab }
 import ../helpers { correct, shown }
 import ../rules/drill { Drill }
 import ../rules/samples { sample_case, solve }
+import ../rules/syllabus { Mixup }
 
 with test_tabs
 

@@ -5,7 +5,7 @@ import ../rules/syllabus { Skill }
 
 // A complaint never looks at whether the payslip really is faulty, so it can't give that away.
 pub fn complaint(case: Case) -> Text {
-  feels_short = Audit(case.week, case.plan.hinge).change(:take_home) > 0
+  feels_short = Audit(case.week, case.misstep()).change(:take_home) > 0
   choices = if case.plan.purpose == :spot_check {
     vague(feels_short)
   } else {

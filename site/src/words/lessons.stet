@@ -34,7 +34,7 @@ pub table what_was_done(mixup: Mixup) -> Str {
   :sick_at_full_rate      => "paid sick days at the full rate"
   :spell_restarted        => "started a new spell where the old one goes on"
   :pension_on_sick_pay    => "took pension from sick pay too"
-  :tax_on_gross => "worked out the tax on gross pay"
+  :tax_on_gross           => "worked out the tax on gross pay"
 }
 
 pub table lesson(mixup: Mixup) -> Str {
@@ -69,5 +69,5 @@ pub table lesson(mixup: Mixup) -> Str {
   :sick_at_full_rate      => "A sick day earns half that day’s rate."
   :spell_restarted        => "Only work or a holiday ends a spell. A day with no row doesn’t, and nor does a new week."
   :pension_on_sick_pay    => "Sick pay is taxed, but the pension leaves it out."
-  :tax_on_gross => "Tax is worked out on taxable pay, which has already lost the pension."
+  :tax_on_gross           => "Tax is worked out on taxable pay, which has already lost the pension."
 }

@@ -56,7 +56,7 @@ test away_diagnosis {
   :pension, "34.41"        => "took pension from sick pay too"
   :pension, "27.03"        => "took pension from the aloft allowance too"
   :pension, "5% x 702.75"  => "took pension from the aloft allowance too, and took pension from sick pay too"
-  :tax, "85.83" => "worked out the tax on gross pay"
+  :tax, "85.83"            => "worked out the tax on gross pay"
 }
 
 // Each lesson was read against the manual's rule. If you reword one, you have to do that again.
@@ -96,7 +96,7 @@ test lesson {
   :top_rate_throughout    => "Only the overflow pays the top rate. The low tank keeps its own."
   :low_rate_throughout    => "The low tank holds only so much. What spills over pays the top rate."
   :nothing_tax_free       => "The free tank fills first, and the tax code says how big it is."
-  :tax_on_gross => "Tax is worked out on taxable pay, which has already lost the pension."
+  :tax_on_gross           => "Tax is worked out on taxable pay, which has already lost the pension."
 
   // Rules 7, 11 and 12: receipts are refunded in full, and only added to take-home pay.
   :expenses_in_gross      => "A refund isn’t earnings. It joins at the end, after pension and tax."
