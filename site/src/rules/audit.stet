@@ -3,8 +3,8 @@ import json { Json }
 import ./misstep { Misstep }
 import ./money { Money }
 import ./payslip { Payslip, can_be_worked_out }
-import ./reasoning { Reasoning, recognize }
-import ./syllabus { Line }
+import ./reasoning { Reasoning, fitting_methods, recognize }
+import ./syllabus { Line, Mixup }
 import ./week { Week }
 
 pub type Answer = no_fault | correction(line: Line, amount: Money)
@@ -69,6 +69,15 @@ pub fn Audit.is_out(self, line: Line) -> Bool { @printed.amount(line) != @correc
 
 // How much the correction adds to a line.
 pub fn Audit.change(self, line: Line) -> Money { @correct.amount(line) - @printed.amount(line) }
+
+pub fn Audit.methods_behind(
+  self,
+  line: Line,
+  amount: Money,
+  mixups: [Mixup],
+) -> List<List<Misstep>> {
+  fitting_methods(@week, @printed, line, amount, mixups)
+}
 
 pub fn Audit.judge(self, answer: Answer) -> Verdict {
   // Whether she is right depends only on what she can see: the week, the manual and the payslip.

@@ -2,8 +2,8 @@
 import json { Json }
 import random
 import ./audit { Answer, Audit, Verdict, hinges_on }
-import ./dealer { can_show, deal_week, is_clear }
-import ./misstep { Misstep }
+import ./dealer { can_show, deal_week, is_clear, pick_misstep }
+import ./misstep { Detail, Misstep, takes_detail }
 import ./pacing { Plan, opening_plan, plan_next }
 import ./payslip { Payslip }
 import ./progress { Progress }
@@ -12,7 +12,8 @@ import ./staff { Employee }
 import ./syllabus { Mixup, Skill }
 import ./week { Week }
 
-pub data Case { plan: Plan, employee: Employee, week: Week }
+pub data Case { plan: Plan, employee: Employee, week: Week, detail: Detail? = none }
+  where takes_detail(plan.hinge, detail)
 
 Case is Json
 
@@ -48,15 +49,13 @@ pub fn Case.next(
   // Short steps round the staff list keep anyone from writing again soon.
   employee = Employee.all[(Int(@employee) + rng.between(1, 3)) % Employee.all.size]
   met = Skill.all.filter(skill => past.any(earlier => earlier.hinge.skill == skill))
-  Case {
-    plan,
-    employee,
-    week: deal_week(edit rng, employee, Misstep(plan.hinge), met, [copy @week]),
-  }
+  misstep = pick_misstep(edit rng, employee, plan.hinge)
+  week = deal_week(edit rng, employee, misstep, met, [copy @week])
+  Case { plan, employee, week, detail: misstep.detail }
 }
 
 // The way in which this case's payslip makes its mix-up, or would if it were faulty.
-pub fn Case.misstep(self) -> Misstep { Misstep(@plan.hinge) }
+pub fn Case.misstep(self) -> Misstep { Misstep(@plan.hinge, @detail) }
 
 pub fn Case.audit(self) -> Audit {
   claim result.week == @week

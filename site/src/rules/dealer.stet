@@ -16,6 +16,18 @@ const side_issue_chance = 0.35
 const long_day_away_chance = 0.3
 const carried_spell_chance = 0.6
 
+// Chooses which shift or tax code a case is about, if its mix-up has that choice.
+pub fn pick_misstep(edit rng: Rng, employee: Employee, mixup: Mixup) -> Misstep {
+  claim result.mixup == mixup and is_wrong_for(employee, result)
+
+  pick(edit rng, ways_to_make(mixup).filter(way => is_wrong_for(employee, way)))
+}
+
+// No week can hinge on using the employee's own tax code.
+pub fn is_wrong_for(employee: Employee, misstep: Misstep) -> Bool {
+  misstep.detail != some(:code(employee.tax_code))
+}
+
 // Deals a week that hinges on one misstep. It may also call on the skills that she has `met`.
 // Its answer can't be copied from any of the weeks that she has just `seen`.
 pub fn deal_week(
@@ -25,6 +37,8 @@ pub fn deal_week(
   met: [Skill],
   seen: [Week],
 ) -> Week {
+  require is_wrong_for(employee, hinge)
+
   claim every mixup: Mixup {
     if mixup.skill == hinge.mixup.skill { can_show(result, mixup) }
   }

@@ -8,10 +8,19 @@ fn dealt(seed: Int, employee: Employee, hinge: Misstep, met: [Skill], seen: [Wee
   deal_week(edit rng, employee, hinge, met, seen)
 }
 
+fn missteps_for(employee: Employee) -> List<Misstep> {
+  Mixup.all.flat_map(ways_to_make).filter(misstep => is_wrong_for(employee, misstep))
+}
+
+fn picked(seed: Int, employee: Employee, mixup: Mixup) -> Misstep {
+  var rng = random.new(seed)
+  pick_misstep(edit rng, employee, mixup)
+}
+
 test "every mix-up can be dealt for every employee, and is recognized when it is made" {
   set_time_limit(120s)
   for employee in Employee.all {
-    for seed, hinge in Mixup.all.flat_map(ways_to_make) {
+    for seed, hinge in missteps_for(employee) {
       week = dealt(seed, employee, hinge, [])
       faulty = Audit(week, hinge)
       expect faulty.faulty_line == hinge.mixup.line
@@ -42,22 +51,26 @@ test "a week is unfair if two wrong readings give the same amount" {
 test "in a dealt week, every wrong reading of the rule reaches take-home pay" (
   seed: Int,
   employee: Employee,
-  hinge: Misstep,
+  mixup: Mixup,
   met: List<Skill>,
 ) {
   set_time_limit(120s)
-  week = dealt(seed, employee, hinge, met)
-  expect hinge.mixup.skill.mixups()
-    .flat_map(ways_to_make)
-    .all(misstep => Audit(week, misstep).is_out(:take_home))
+  week = dealt(seed, employee, picked(seed, employee, mixup), met)
+  for misstep in missteps_for(employee).filter(way => way.mixup.skill == mixup.skill) {
+    // Only a day that was worked has a shift to leave out.
+    can_be_made = misstep.detail is not some(:day(_))
+      or week.shifts.any(row => misstep.detail == some(:day(row.day)) and row.place.is_worked)
+    expect Audit(week, misstep).is_out(:take_home) == can_be_made
+  }
 }
 
 test "a dealt week is paid as a clerk with a pencil would pay it" (
   seed: Int,
   employee: Employee,
-  hinge: Misstep,
+  mixup: Mixup,
 ) {
   set_time_limit(120s)
+  hinge = picked(seed, employee, mixup)
   audit = Audit(dealt(seed, employee, hinge, Skill.all), hinge)
   expect audit.correct.amounts == by_pencil(audit.week)
   expect audit.printed.amounts.all(amount => amount >= 0)
@@ -72,7 +85,7 @@ test "weeks that hinge on the same mix-up are all different" {
 // The dealer would draw forever if it ran out of answers. Starting over rules out two.
 test "every mix-up can be dealt with a third answer, even with no side issues to vary it" {
   set_time_limit(120s)
-  for seed, hinge in Mixup.all.flat_map(ways_to_make) {
+  for seed, hinge in missteps_for(:odile) {
     var seen = List<Week>()
     for _ in 0..3 { seen.push(dealt(seed, :odile, hinge, [], seen: seen)) }
     expect Set.of(seen.map(week => by_pencil(week)[Int(hinge.mixup.line)])).size == 3
@@ -82,10 +95,11 @@ test "every mix-up can be dealt with a third answer, even with no side issues to
 test "in a dealt week, any mix-up on any line is recognized as itself" (
   seed: Int,
   employee: Employee,
-  hinge: Misstep,
+  mixup: Mixup,
   is_faulty: Bool,
 ) {
   set_time_limit(120s)
+  hinge = picked(seed, employee, mixup)
   week = dealt(seed, employee, hinge, Skill.all)
   printed = Audit(week, if is_faulty { hinge } else { none }).printed
   for line in Line.all {

@@ -6,7 +6,7 @@ import ./misstep { Misstep, makes }
 import ./money { Money, percent_of }
 import ./rulebook
 import ./syllabus { Line }
-import ./week { Week }
+import ./week { TaxCode, Week }
 import ./working { Step, total, total_cents }
 
 pub const low_band: Money = 400.00
@@ -60,7 +60,8 @@ pub fn taxable(above: [Money], method: [Misstep]) -> List<Step> {
 pub fn tax(week: Week, above: [Money], method: [Misstep]) -> List<Step> {
   claim if method.is_empty() { total_cents(result) == rulebook.tax(week, above) }
 
-  tax_free: Money = if makes(method, :nothing_tax_free) { 0 } else { week.tax_code.tax_free }
+  code = tax_code(week, method)
+  tax_free: Money = if makes(method, :nothing_tax_free) { 0 } else { code.tax_free }
   taxed: Line = if makes(method, :tax_on_gross) { :gross } else { :taxable }
   var bands = fill_bands(amount_on(above, taxed), tax_free)
   if makes(method, :top_rate_throughout) and bands.top > 0 {
@@ -70,7 +71,7 @@ pub fn tax(week: Week, above: [Money], method: [Misstep]) -> List<Step> {
   }
 
   [
-    Step { label: "Free tank, code {week.tax_code.title}", sum: :share(0, bands.free) },
+    Step { label: "Free tank, code {code.title}", sum: :share(0, bands.free) },
     Step { label: "Low tank", sum: :share(low_percent, bands.low) },
     Step { label: "Overflow", sum: :share(top_percent, bands.top) },
   ]
@@ -100,6 +101,14 @@ pub fn take_home(above: [Money], method: [Misstep]) -> List<Step> {
   }
 
   steps
+}
+
+fn tax_code(week: Week, method: [Misstep]) -> TaxCode {
+  for misstep in method {
+    if misstep.detail is some(:code(code)) { return code }
+  }
+
+  week.tax_code
 }
 
 // The manual draws these as tanks, each of which spills into the next.

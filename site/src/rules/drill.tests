@@ -1,4 +1,4 @@
-import ./misstep { Misstep }
+import ./misstep { Detail, Misstep }
 import ./money { Money }
 import ./samples { busy_case, busy_week, solve }
 import ./syllabus { Line, Skill }
@@ -153,6 +153,23 @@ test "her own mix-up comes back on fresh weeks until she repairs it unaided" {
   repair_follow_up(edit drill, 4)
   drill.move_on(4)
   expect drill.case.plan.hinge.skill != :raises
+}
+
+test "the shift or code that is planted varies, and a repair of any one clears the follow-up" {
+  set_time_limit(120s)
+  (mixup, ways) = each((Mixup.shift_left_out, 6), (Mixup.wrong_tax_code, 3))
+  var before = Drill(busy_case(mixup)), planted = Set<Detail?>()
+  _ = before.answer(:no_fault)
+  solve(edit before)
+  for seed in 0..30 {
+    var drill = copy before
+    drill.move_on(seed)
+    repair_follow_up(edit drill, seed)
+    expect drill.case.plan.hinge == mixup and drill.progress.follow_ups.is_empty()
+    _ = planted.add(drill.case.detail)
+  }
+
+  expect planted.size == ways
 }
 
 test "of two mix-ups in one case, the later is followed up first, and each only once" {

@@ -173,8 +173,12 @@ fn weekday_shifts(week: Week) -> List<Shift> {
 }
 
 fn basic_shifts(week: Week, method: [Misstep]) -> List<Shift> {
-  if not makes(method, :holiday_in_basic) { return weekday_shifts(week) }
-  week.shifts.filter(shift => shift.place != :sick and shift.day != :sunday)
+  week.shifts.filter(shift => match shift.place {
+    :ground | :aloft =>
+      shift.day != :sunday and not method.has(Misstep(:shift_left_out, :day(shift.day)))
+    :holiday => makes(method, :holiday_in_basic)
+    :sick => false
+  })
 }
 
 fn paid_minutes(shift: Shift, method: [Misstep]) -> Int {

@@ -1,3 +1,4 @@
+import ./misstep { ways_to_make }
 import ./samples { away_week, busy_week, shift }
 import ./syllabus { Mixup }
 import ./working { total }
@@ -82,11 +83,9 @@ test "each hour worked is paid on just one line, unless the mix-up is in countin
     to_hours(shifts.filter(row => row.place is :ground | :aloft).sum(row => row.paid_minutes()))
   holidays =
     to_hours(shifts.filter(row => row.place == :holiday).sum(row => min(row.paid_minutes(), 480)))
-  for mixup in Mixup.all.filter(mixup => mixup.skill != :hours) {
-    steps = basic(week, [Misstep(mixup)])
-      + overtime(week, [Misstep(mixup)])
-      + sunday(week, [Misstep(mixup)])
+  for misstep in Mixup.all.filter(mixup => mixup.skill != :hours).flat_map(ways_to_make) {
+    steps = basic(week, [misstep]) + overtime(week, [misstep]) + sunday(week, [misstep])
     paid = steps.sum(step => if step.sum is :time(hours, _, _) { hours } else { 0 })
-    expect paid == if mixup == :holiday_in_basic { worked + holidays } else { worked }
+    expect paid == if misstep.mixup == :holiday_in_basic { worked + holidays } else { worked }
   }
 }

@@ -63,6 +63,12 @@ test "a week is ambiguous if two mix-ups give the same amount" {
   expect not is_unambiguous(week, Payslip(week, none), :basic)
 }
 
+test "a week isn't ambiguous just because two shifts pay the same" {
+  shifts = Day.all[..3].map(day => shift(day, 800, 1600, 0))
+  week = Week { ..busy_week(), shifts, raise: none }
+  expect is_unambiguous(week, Payslip(week, none), :basic)
+}
+
 test "a week is ambiguous if a mix-up could be taken for a slip in rounding" {
   (cents, is_clear) = each((20, false), (30, true))
   week = Week { ..busy_week(), receipts: Money.units(cents) }

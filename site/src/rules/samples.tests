@@ -2,6 +2,7 @@
 import ./audit { Answer }
 import ./case { Case }
 import ./drill { Drill }
+import ./misstep { ways_to_make }
 import ./pacing { Plan }
 import ./syllabus { Mixup }
 import ./week { Day, Place, Raise, Shift, Week }
@@ -58,6 +59,7 @@ pub fn busy_case(hinge: Mixup, is_faulty: Bool = true) -> Case {
     plan: Plan { hinge, purpose: :introduction, is_faulty },
     employee: :odile,
     week: busy_week(),
+    detail: ways_to_make(hinge)[0].detail,  // If it has one, that is Monday or Wren.
   }
 }
 

@@ -35,6 +35,9 @@ pub table Skill | title: Str {
 
 // A mix-up is one wrong way of reasoning. `line` is where a case plants it, though a trainee may
 // make it elsewhere too, as when she pays for a break on a Sunday.
+//
+// New rows go at the end. In a case that was saved before them, one may give the same amount as an
+// older mix-up, and the first that fits is the one that is named.
 pub table Mixup          | skill: Skill | line: Line {
   sunday_as_overtime     | :sundays     | :sunday
   sunday_as_weekday      | :sundays     | :sunday
@@ -67,7 +70,9 @@ pub table Mixup          | skill: Skill | line: Line {
   sick_at_full_rate      | :sick_days   | :sick
   spell_restarted        | :sick_days   | :sick
   pension_on_sick_pay    | :sick_days   | :pension
+  shift_left_out         | :hours       | :basic
   tax_on_gross           | :taxable     | :tax
+  wrong_tax_code         | :bands       | :tax
 }
 
 Line is Json

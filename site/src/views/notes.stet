@@ -4,7 +4,7 @@ import ./workings { Comparison }
 import ../rules/audit { Answer, Audit }
 import ../rules/drill { Drill }
 import ../rules/money { Money, dollars }
-import ../rules/reasoning { Reasoning, fitting_methods }
+import ../rules/reasoning { Reasoning }
 import ../rules/syllabus { Line }
 import ../words/lessons { what_was_done }
 
@@ -60,18 +60,20 @@ view SlipWarning(line: Line) {
 }
 
 view Diagnosis(audit: Audit, line: Line, amount: Money, reasoning: Reasoning) {
-  <p class="diagnosis">{explain(line, amount, reasoning)}</p>
+  <p class="diagnosis">{explain(audit, line, amount, reasoning)}</p>
   if reasoning is :mixed_up(mixups) {
-    methods = fitting_methods(audit.week, audit.printed, line, amount, mixups)
+    methods = audit.methods_behind(line, amount, mixups)
     <Comparison audit={audit} line={line} method={methods[0]} title="Your method"/>
   }
 }
 
-fn explain(line: Line, amount: Money, reasoning: Reasoning) -> Text {
+fn explain(audit: Audit, line: Line, amount: Money, reasoning: Reasoning) -> Text {
   typed = dollars(amount)
   match reasoning {
-    :mixed_up(method) =>
-      "It looks as if you {method.map(what_was_done).join(", and ")}. That gives exactly {typed}."
+    :mixed_up(mixups) => {
+      done = what_was_done(mixups, audit.methods_behind(line, amount, mixups))
+      "It looks as if you {done}. That gives exactly {typed}."
+    }
     :typed_the_difference => "{typed} is how far out it is. Type what the whole line should be."
     :rounded_wrongly => "{typed} is very close to the right amount. Rule C says how to round."
     :unknown => "No common mix-up gives {typed}. Go over your sums with rule {line.number()}."
@@ -79,20 +81,15 @@ fn explain(line: Line, amount: Money, reasoning: Reasoning) -> Text {
 }
 
 view Debrief(drill: Drill, audit: Audit) {
-  hinge = drill.case.plan.hinge
+  (hinge, misstep) = (drill.case.plan.hinge, drill.case.misstep())
+  amount = audit.printed.rework(audit.week, hinge.line, [misstep])
+  done = what_was_done([hinge], audit.methods_behind(hinge.line, amount, [hinge]))
 
   <section class="paper note" aria-label="Debrief">
     if audit.faulty_line is none {
       <h2>"The trap in this one"</h2>
-      <p class="diagnosis">
-        "This payslip would look wrong to a clerk who {what_was_done(hinge)}."
-      </p>
-      <Comparison
-        audit={audit}
-        line={hinge.line}
-        method={[drill.case.misstep()]}
-        title="The tempting method"
-      />
+      <p class="diagnosis">"This payslip would look wrong to a clerk who {done}."</p>
+      <Comparison audit={audit} line={hinge.line} method={[misstep]} title="The tempting method"/>
     } else {
       title = if drill.work.wrong_answers.has(:no_fault) {
         "The method that you passed"
@@ -100,8 +97,8 @@ view Debrief(drill: Drill, audit: Audit) {
         "The payslip’s method"
       }
       <h2>"What went wrong"</h2>
-      <p class="diagnosis">"The payslip {what_was_done(hinge)}."</p>
-      <Comparison audit={audit} line={hinge.line} method={[drill.case.misstep()]} title={title}/>
+      <p class="diagnosis">"The payslip {done}."</p>
+      <Comparison audit={audit} line={hinge.line} method={[misstep]} title={title}/>
     }
   </section>
 }

@@ -1,5 +1,6 @@
-import test_tabs { css }
-import ../helpers { correct, open_case, shown }
+import test_tabs { css, open_tab }
+import ../helpers { correct, open_case, open_drill, shown }
+import ../rules/samples { busy_case, shift }
 
 with test_tabs
 
@@ -90,4 +91,45 @@ test "she is warned from her slip until her second unexplained amount, and at no
     correct(tab, line, amount)
     expect (amount, tab.is_visible(css(".slip"))) == (amount, is_warned)
   }
+}
+
+test "a shift that she leaves out is named, marked and followed up" {
+  set_time_limit(120s)
+  tab = open_tab("/")
+  for (amount, day) in [("239.20", "Monday"), ("257.60", "Wednesday"), ("276.00", "Friday")] {
+    correct(tab, :basic, amount)
+    expect shown(tab, ".diagnosis")
+      == "It looks as if you left the shift on {day} out of basic pay. That gives exactly ${amount}."
+    expect tab.texts(css(".differs")).map(row => row.first_bytes(3)) == [day[..3]]
+  }
+
+  correct(tab, :sunday, "202.40")
+  tab.click("Hangar")
+  expect tab.texts(css(".skills small"))[1] == "1 mix-up to put right"
+  tab.click("Desk")
+  tab.click("Next case")
+  expect tab.is_visible("Follow-up: Paid hours")
+  for _ in 0..2 { tab.press_in(css(".hint"), "enter") }
+  expect tab.has_text(css("#hints"), "tick off each row")
+}
+
+test "if several shifts pay the same, each of their days is named" {
+  var case = busy_case(:shift_left_out, is_faulty: false)
+  case.week.raise = none
+  case.week.shifts[0] = shift(:monday, 800, 1630, 30)
+  tab = open_drill(Drill(case))
+  correct(tab, :basic, "22 x 20")
+  expect tab.has_text(css(".diagnosis"), "you left the shift on Monday, Tuesday or Thursday out")
+  tab.click("This payslip is correct")
+  expect tab.has_text(css(".diagnosis"), "who left the shift on Monday, Tuesday or Thursday out")
+}
+
+test "her wrong tax code is named, and so is the payslip's" {
+  tab = open_case(:wrong_tax_code)
+  correct(tab, :tax, "40 + 30% x (883.05 - 620)")
+  expect shown(tab, ".diagnosis")
+    == "It looks as if you used the tax code Albatross. That gives exactly $118.92."
+  expect tab.texts(css(".wrong .differs"))[0] == "Free tank, code Albatross 0% of $220.00 = $0.00"
+  correct(tab, :tax, "139.92")
+  expect shown(tab, ".diagnosis") == "The payslip used the tax code Wren."
 }

@@ -1,7 +1,7 @@
 // What employees write to the payroll office.
 import ../rules/audit { Audit }
 import ../rules/case { Case }
-import ../rules/syllabus { Skill }
+import ../rules/syllabus { Mixup }
 
 // A complaint never looks at whether the payslip really is faulty, so it can't give that away.
 pub fn complaint(case: Case) -> Text {
@@ -9,7 +9,7 @@ pub fn complaint(case: Case) -> Text {
   choices = if case.plan.purpose == :spot_check {
     vague(feels_short)
   } else {
-    pointed(case.plan.hinge.skill, feels_short)
+    pointed(case.plan.hinge, feels_short)
   }
 
   choices[Int(case.employee) % choices.size]
@@ -35,12 +35,16 @@ fn vague(feels_short: Bool) -> List<Text> {
   ]
 }
 
-fn pointed(skill: Skill, feels_short: Bool) -> List<Text> {
-  match (skill, feels_short) {
+fn pointed(hinge: Mixup, feels_short: Bool) -> List<Text> {
+  match (hinge.skill, feels_short) {
     (:sundays, _) => [
       "I worked Sunday and my pay looks short.",
       "I missed a roast dinner to come in on Sunday. Is that really all it was worth?",
       "The foreman swore Sunday would be worth my while. It doesn't look it.",
+    ]
+    (:hours, _) if hinge == :shift_left_out => [
+      "I could swear I came in more often than this. Has a whole day gone missing?",
+      "My pay is short by about a day's work. Did all my clock cards reach you?",
     ]
     (:hours, true) => [
       "I kept some odd hours this week, and I think a few minutes have gone missing.",

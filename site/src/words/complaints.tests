@@ -38,6 +38,10 @@ fn fitting_complaints(hinge: Mixup) -> List<Text> {
       "I kept some odd hours this week, and I think a few minutes have gone missing.",
       "I count every quarter hour I'm here. Does the payroll office?",
     ]
+    :shift_left_out => [
+      "I could swear I came in more often than this. Has a whole day gone missing?",
+      "My pay is short by about a day's work. Did all my clock cards reach you?",
+    ]
     :raise_all_week => [
       "I knew I had a raise coming, but is it meant to be this much already?",
       "First payslip since my raise, and it's better than I'd worked out. Too good?",
@@ -78,7 +82,7 @@ fn fitting_complaints(hinge: Mixup) -> List<Text> {
       "Has all my pay been shown to the tax office? I don't want a letter from them.",
       "I earned a few extras this week, and the tax barely moved. Is that allowed?",
     ]
-    :top_rate_throughout | :nothing_tax_free => [
+    :top_rate_throughout | :nothing_tax_free | :wrong_tax_code => [
       "I did a full week and the tax has eaten it. Was it worth coming in?",
       "Have you seen my tax? Am I paying for the whole island?",
     ]
@@ -153,4 +157,9 @@ test "counting overtime by the week overpays when it moves those hours to after 
   var case = busy_case(:overtime_by_week)
   case.week.shifts = Day.all[..5].map(day => shift(day, 800, 1700, 0))
   expect fitting_complaints(:overtime_doubled).has(complaint(case))
+}
+
+test "a wrong tax code overpays when its free tank is the bigger" {
+  case = Case { ..busy_case(:wrong_tax_code), detail: :code(:albatross) }
+  expect fitting_complaints(:low_rate_throughout).has(complaint(case))
 }

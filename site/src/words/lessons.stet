@@ -1,40 +1,67 @@
 // How each mix-up is explained.
+import ../rules/misstep { Detail, Misstep, ways_to_make }
 import ../rules/syllabus { Mixup }
 
-// These follow a subject, such as "You" or "The payslip".
-pub table what_was_done(mixup: Mixup) -> Str {
-  :sunday_as_overtime     => "paid Sunday at time and a half"
-  :sunday_as_weekday      => "paid Sunday like any other day"
-  :breaks_paid            => "counted break time as paid time"
-  :minutes_as_decimals    => "read minutes as hundredths of an hour"
-  :raise_all_week         => "applied the raise to the whole week"
-  :raise_ignored          => "kept to the old rate after the raise"
-  :raise_a_day_late       => "started the raise a day late"
-  :overtime_by_week       => "counted overtime only past 40 hours in the week"
-  :overtime_at_plain_rate => "paid overtime at the plain rate"
-  :overtime_doubled       => "paid overtime at double time"
-  :allowance_once         => "paid the aloft allowance once for the week"
-  :allowance_every_shift  => "paid the aloft allowance for shifts on the ground"
-  :pension_on_gross       => "took pension from the aloft allowance too"
-  :pension_on_basic       => "took pension from basic pay alone"
-  :pension_taxed          => "left the pension in taxable pay"
-  :allowance_untaxed      => "treated the aloft allowance as free of tax"
-  :pension_taken_twice    => "took the pension off a second time"
-  :top_rate_throughout    => "charged the top rate on all the taxed pay"
-  :low_rate_throughout    => "charged the low rate on the overflow too"
-  :nothing_tax_free       => "taxed the pay from its very first dollar"
-  :expenses_in_gross      => "counted the refund as part of gross pay"
-  :expenses_taxed         => "took tax out of the refund"
-  :expenses_deducted      => "subtracted the refund instead of adding it"
-  :expenses_left_out      => "left the refund out of take-home pay"
-  :holiday_in_basic       => "paid a holiday in basic pay as well"
-  :holiday_past_eight     => "paid a holiday’s rostered hours past 8"
-  :holiday_unpaid         => "left holidays unpaid"
-  :waiting_day_paid       => "paid for a waiting day"
-  :sick_at_full_rate      => "paid sick days at the full rate"
-  :spell_restarted        => "started a new spell where the old one goes on"
-  :pension_on_sick_pay    => "took pension from sick pay too"
-  :tax_on_gross           => "worked out the tax on gross pay"
+// This follows a subject, such as "You" or "The payslip". The `methods` are the ways of making
+// these mix-ups that fit an amount, and each day or tax code in them is named.
+pub fn what_was_done(mixups: [Mixup], methods: [List<Misstep>]) -> Text {
+  missteps = methods.flat_map(method => method)
+  deeds = mixups.map(mixup => {
+    details = ways_to_make(mixup).filter(way => missteps.has(way)).filter_map(way => way.detail)
+    deed(mixup, one_of(details.map(title)))
+  })
+
+  deeds.join(", and ")
+}
+
+fn one_of(names: [Text]) -> Text {
+  if names.size <= 2 { names.join(" or ") } else { "{names[0]}, {one_of(names[1..])}" }
+}
+
+fn title(detail: Detail) -> Text {
+  match detail {
+    :day(day) => day.title
+    :code(code) => code.title
+  }
+}
+
+fn deed(mixup: Mixup, which: Str) -> Text {
+  match mixup {
+    :sunday_as_overtime => "paid Sunday at time and a half"
+    :sunday_as_weekday => "paid Sunday like any other day"
+    :breaks_paid => "counted break time as paid time"
+    :minutes_as_decimals => "read minutes as hundredths of an hour"
+    :raise_all_week => "applied the raise to the whole week"
+    :raise_ignored => "kept to the old rate after the raise"
+    :raise_a_day_late => "started the raise a day late"
+    :overtime_by_week => "counted overtime only past 40 hours in the week"
+    :overtime_at_plain_rate => "paid overtime at the plain rate"
+    :overtime_doubled => "paid overtime at double time"
+    :allowance_once => "paid the aloft allowance once for the week"
+    :allowance_every_shift => "paid the aloft allowance for shifts on the ground"
+    :pension_on_gross => "took pension from the aloft allowance too"
+    :pension_on_basic => "took pension from basic pay alone"
+    :pension_taxed => "left the pension in taxable pay"
+    :allowance_untaxed => "treated the aloft allowance as free of tax"
+    :pension_taken_twice => "took the pension off a second time"
+    :top_rate_throughout => "charged the top rate on all the taxed pay"
+    :low_rate_throughout => "charged the low rate on the overflow too"
+    :nothing_tax_free => "taxed the pay from its very first dollar"
+    :expenses_in_gross => "counted the refund as part of gross pay"
+    :expenses_taxed => "took tax out of the refund"
+    :expenses_deducted => "subtracted the refund instead of adding it"
+    :expenses_left_out => "left the refund out of take-home pay"
+    :holiday_in_basic => "paid a holiday in basic pay as well"
+    :holiday_past_eight => "paid a holiday’s rostered hours past 8"
+    :holiday_unpaid => "left holidays unpaid"
+    :waiting_day_paid => "paid for a waiting day"
+    :sick_at_full_rate => "paid sick days at the full rate"
+    :spell_restarted => "started a new spell where the old one goes on"
+    :pension_on_sick_pay => "took pension from sick pay too"
+    :shift_left_out => "left the shift on {which} out of basic pay"
+    :tax_on_gross => "worked out the tax on gross pay"
+    :wrong_tax_code => "used the tax code {which}"
+  }
 }
 
 pub table lesson(mixup: Mixup) -> Str {
@@ -69,5 +96,7 @@ pub table lesson(mixup: Mixup) -> Str {
   :sick_at_full_rate      => "A sick day earns half that day’s rate."
   :spell_restarted        => "Only work or a holiday ends a spell. A day with no row doesn’t, and nor does a new week."
   :pension_on_sick_pay    => "Sick pay is taxed, but the pension leaves it out."
+  :shift_left_out         => "Every shift worked from Monday to Saturday earns basic pay, so tick off each row."
   :tax_on_gross           => "Tax is worked out on taxable pay, which has already lost the pension."
+  :wrong_tax_code         => "Use the code on the timesheet. Each code has a free tank of its own size."
 }

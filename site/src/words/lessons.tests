@@ -1,14 +1,15 @@
 import ../rules/arithmetic { evaluate_money }
 import ../rules/audit { Audit }
+import ../rules/reasoning { fitting_methods }
 import ../rules/samples { away_week, busy_week }
 import ../rules/syllabus { Line }
 import ../rules/week { Week }
 
 // What she is told that she did, if she types this sum for a line of a correct payslip.
 fn diagnose(week: Week, line: Line, sum: Str) -> Text? {
-  verdict = Audit(week, none).judge(:correction(line, try evaluate_money(sum)))
-  :sound_line(:mixed_up(method)) = verdict else return none
-  method.map(what_was_done).join(", and ")
+  (audit, amount) = (Audit(week, none), try evaluate_money(sum))
+  :sound_line(:mixed_up(mixups)) = audit.judge(:correction(line, amount)) else return none
+  what_was_done(mixups, fitting_methods(week, audit.printed, line, amount, mixups))
 }
 
 fn diagnosis(line: Line, sum: Str) -> Text? { diagnose(busy_week(), line, sum) }
@@ -23,6 +24,8 @@ test diagnosis {
   :basic, "29.75 x 22"               => "applied the raise to the whole week"
   :basic, "29.75 x 20"               => "kept to the old rate after the raise"
   :basic, "23.75 x 20 + 6 x 22"      => "started the raise a day late"
+  :basic, "623 - 176"                => "left the shift on Thursday out of basic pay"
+  :basic, "21.75 x 20"               => "kept to the old rate after the raise, and left the shift on Tuesday or Thursday out of basic pay"
   :overtime, "0"                     => "counted overtime only past 40 hours in the week"
   :overtime, "1.5 x 20 + 22"         => "paid overtime at the plain rate"
   :overtime, "(1.5 x 20 + 22) x 2"   => "paid overtime at double time"
@@ -57,6 +60,10 @@ test away_diagnosis {
   :pension, "27.03"        => "took pension from the aloft allowance too"
   :pension, "5% x 702.75"  => "took pension from the aloft allowance too, and took pension from sick pay too"
   :tax, "85.83"            => "worked out the tax on gross pay"
+  :tax, "92.94"            => "used the tax code Wren"
+  :tax, "56.94"            => "used the tax code Albatross"
+  :tax, "100.83"           => "worked out the tax on gross pay, and used the tax code Wren"
+  :basic, "0.00"           => "left the shift on Monday out of basic pay"
 }
 
 // Each lesson was read against the manual's rule. If you reword one, you have to do that again.
@@ -68,6 +75,9 @@ test lesson {
   // Rule A: In to Out, less the break, and 30 min is 0.50 h.
   :breaks_paid            => "Breaks are unpaid, so take them off before you count the hours."
   :minutes_as_decimals    => "An hour has 60 minutes, so 7 h 30 min is 7.50 hours and not 7.30."
+
+  // Rule 1: each day worked, Monday to Saturday.
+  :shift_left_out         => "Every shift worked from Monday to Saturday earns basic pay, so tick off each row."
 
   // Rule B: the new rate covers the day that is named, and every day after it.
   :raise_all_week         => "A raise never reaches back. The days before it keep the old rate."
@@ -97,6 +107,7 @@ test lesson {
   :low_rate_throughout    => "The low tank holds only so much. What spills over pays the top rate."
   :nothing_tax_free       => "The free tank fills first, and the tax code says how big it is."
   :tax_on_gross           => "Tax is worked out on taxable pay, which has already lost the pension."
+  :wrong_tax_code         => "Use the code on the timesheet. Each code has a free tank of its own size."
 
   // Rules 7, 11 and 12: receipts are refunded in full, and only added to take-home pay.
   :expenses_in_gross      => "A refund isn’t earnings. It joins at the end, after pension and tax."
