@@ -72,7 +72,7 @@ li div {
 }
 
 .part-number {
-  width: 1.3rem;
+  width: 1.8rem;
   color: var(--muted-foreground);
   font: 700 1.5rem var(--font-heading);
 }
