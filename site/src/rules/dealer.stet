@@ -14,7 +14,7 @@ import ./week { Day, Place, Raise, Shift, Week, starts_sick }
 const side_issue_chance = 0.35
 
 const long_day_away_chance = 0.3
-const carried_spell_chance = 0.6
+const carried_spell_chance = 0.4
 
 // Chooses which shift or tax code a case is about, if its mix-up has that choice.
 pub fn pick_misstep(edit rng: Rng, employee: Employee, mixup: Mixup) -> Misstep {
@@ -90,6 +90,9 @@ fn choose_topics(edit rng: Rng, skill: Skill, met: [Skill]) -> List<Skill> {
   if skill is :pension | :taxable { topics.push(:allowance) }
   if skill == :pension { topics.push(pick(edit rng, [Skill.sundays, Skill.overtime])) }
 
+  // Many weeks with a raise during a spell are unfair, so they have to be drawn more often.
+  if skill == :sick_days and rng.chance(0.5) { topics.push(:raises) }
+
   for other in met {
     if rng.chance(side_issue_chance) { topics.push(other) }
   }
@@ -101,7 +104,9 @@ fn draw_week(edit rng: Rng, employee: Employee, topics: [Skill]) -> Week {
   shifts = draw_shifts(edit rng, topics)
   var raise: Raise? = none
   if topics.has(:raises) {
-    from = shifts[rng.between(1, 2)].day
+    // A case about the raise itself needs it to start on a day worked.
+    in_spell = if topics.first() == :raises { none } else { rng.choice(days_into_spells(shifts)) }
+    from = in_spell else shifts[rng.between(1, 2)].day
     raise = Raise { from, rate: employee.rate + Money.units(40 * rng.between(2, 6)) }
   }
 
@@ -119,14 +124,16 @@ fn draw_week(edit rng: Rng, employee: Employee, topics: [Skill]) -> Week {
 // A spell goes on from last week or across a day with no row, but a week never has both. A clerk
 // might then restart it at just one of them, and her amount wouldn't be recognized.
 fn can_carry_over(shifts: [Shift]) -> Bool {
-  for row in 1..shifts.size {
-    (earlier, later) = (shifts[row - 1], shifts[row])
-    if earlier.place == :sick and later.place == :sick and later.leaves_gap_after(earlier) {
-      return false
-    }
-  }
+  starts_sick(shifts) and days_into_spells(shifts).all(day => shifts.any(row => row.day == day))
+}
 
-  starts_sick(shifts)
+// Returns the days that each spell runs through after its first row, whether or not they have rows.
+fn days_into_spells(shifts: [Shift]) -> List<Day> {
+  Day.all.filter(day => {
+    earlier = shifts.last_where(row => Int(row.day) < Int(day))
+    later = shifts.first_where(row => Int(row.day) >= Int(day))
+    earlier?.place == :sick and later?.place == :sick
+  })
 }
 
 fn draw_shifts(edit rng: Rng, topics: [Skill]) -> List<Shift> {
@@ -188,7 +195,7 @@ fn draw_days_away(edit rng: Rng, free: [Day], topics: [Skill]) -> Map<Day, Place
 fn draw_weekday_count(edit rng: Rng, topics: [Skill]) -> Size {
   // Everyone has the same allowance, so only the number of shifts can give its cases fresh answers.
   if topics.first() == :allowance { return rng.between(4, 6) }
-  if topics.first() == :sick_days { return rng.between(2, 3) }
+  if topics.first() == :sick_days { return 2 }
   if topics.has(:overtime) or topics.has(:bands) { return 5 }
   if topics.has(:raises) or topics.has(:allowance) { 4 } else { 3 }
 }

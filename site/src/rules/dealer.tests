@@ -124,14 +124,15 @@ fn sickness(week: Week) -> Text {
 fn has_raise_during_spell(week: Week) -> Bool {
   raise = week.raise else return false
   days = sickness(week)
-  days[..Int(raise.from)].replace("-", "").ends_with("S") and days[Int(raise.from)] == 'S'
+  days[..Int(raise.from)].replace("-", "").ends_with("S") and days[Int(raise.from)..].replace("-", "").starts_with("S")
 }
 
-test "weeks are dealt with two spells, a spell from last week, and a raise during a spell" {
+test "weeks are often dealt with two spells, a spell from last week, and a raise during a spell" {
   set_time_limit(120s)
   weeks = List.filled_by(60, seed => dealt(seed, :odile, Misstep(:spell_restarted), Skill.all))
-  expect weeks.any(week => sickness(week).contains("SWS"))
-  expect weeks.any(has_raise_during_spell)
+  expect weeks.count(week => sickness(week).contains("SWS")) >= 10
+  expect weeks.count(week => week.is_sick_since_last_week) >= 10
+  expect weeks.count(has_raise_during_spell) >= 10
 
   // Each has just one place where a spell could be restarted.
   gaps = weeks.map(week => sickness(week).replace("--", "-").split_text("S-S").list().size - 1)

@@ -99,7 +99,8 @@ fn begins_spell(week: Week, row: Int, method: [Misstep]) -> Bool {
   if row == 0 { return restarts or not week.is_sick_since_last_week }
 
   previous = week.shifts[row - 1]
-  previous.place != :sick or (restarts and week.shifts[row].leaves_gap_after(previous))
+  is_after_gap = Int(week.shifts[row].day) > Int(previous.day) + 1
+  previous.place != :sick or (restarts and is_after_gap)
 }
 
 // Pays a shift's first eight hours.

@@ -72,8 +72,6 @@ pub Shift is Json {
 
 pub fn Shift.paid_minutes(self) -> Int { @end - @start - @meal_break }
 
-pub fn Shift.leaves_gap_after(self, earlier: Shift) -> Bool { Int(@day) > Int(earlier.day) + 1 }
-
 pub fn starts_sick(shifts: [Shift]) -> Bool { shifts.first()?.place == :sick }
 
 pub fn Week.rate_on(self, day: Day) -> Money {
