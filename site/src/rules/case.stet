@@ -7,7 +7,7 @@ import ./misstep { Detail, Misstep, takes_detail }
 import ./pacing { Plan, opening_plan, plan_next }
 import ./payslip { Payslip }
 import ./progress { Progress }
-import ./rulebook { has_one_shift_a_day }
+import ./rulebook { is_in_day_order }
 import ./staff { Employee }
 import ./syllabus { Mixup, Skill }
 import ./week { Week }
@@ -24,11 +24,7 @@ pub fn Case.opening(seed: Int, seen: [Week] = []) -> Case {
   claim every earlier in seen { result.is_fresh_after(earlier) }
 
   var rng = random.new(seed)
-  Case {
-    plan: opening_plan,
-    employee: :odile,
-    week: deal_week(edit rng, :odile, Misstep(opening_plan.hinge), [], seen),
-  }
+  deal_case(edit rng, opening_plan, :odile, Misstep(opening_plan.hinge), [], seen)
 }
 
 pub fn Case.next(
@@ -50,7 +46,23 @@ pub fn Case.next(
   employee = Employee.all[(Int(@employee) + rng.between(1, 3)) % Employee.all.size]
   met = Skill.all.filter(skill => past.any(earlier => earlier.hinge.skill == skill))
   misstep = pick_misstep(edit rng, employee, plan.hinge)
-  week = deal_week(edit rng, employee, misstep, met, [copy @week])
+  deal_case(edit rng, plan, employee, misstep, met, [copy @week])
+}
+
+fn deal_case(
+  edit rng: random.Rng,
+  plan: Plan,
+  employee: Employee,
+  misstep: Misstep,
+  met: [Skill],
+  seen: [Week],
+) -> Case {
+  require misstep.mixup == plan.hinge
+
+  claim result.plan == plan and result.is_as_planned()
+  claim every earlier in seen { result.is_fresh_after(earlier) }
+
+  week = deal_week(edit rng, employee, misstep, met, seen)
   Case { plan, employee, week, detail: misstep.detail }
 }
 
@@ -119,7 +131,7 @@ fn Case.mistakes_in(self, answer: Answer, verdict: Verdict) -> List<Mixup> {
 // The week hinges on the planned mix-up, and on every other wrong reading of the same rule, and
 // no two mix-ups look alike in it. It is also of the kind that the proofs about the manual cover.
 pub spec fn Case.is_as_planned(self) -> Bool {
-  is_covered = has_one_shift_a_day(@week.shifts) and @week.receipts >= 0
+  is_covered = is_in_day_order(@week.shifts) and @week.receipts >= 0
   is_covered
     and hinges_on(@week, @misstep())
     and is_clear(@week, @misstep())

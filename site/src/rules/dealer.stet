@@ -5,7 +5,7 @@ import ./misstep { Misstep, ways_to_make }
 import ./money { Money }
 import ./payslip { Payslip }
 import ./reasoning { is_unambiguous, tells_mixups_apart }
-import ./rulebook { has_one_shift_a_day }
+import ./rulebook { is_in_day_order }
 import ./staff { Employee }
 import ./syllabus { Line, Mixup, Skill }
 import ./week { Day, Place, Raise, Shift, Week, starts_sick }
@@ -44,7 +44,7 @@ pub fn deal_week(
   }
 
   claim hinges_on(result, hinge) and is_clear(result, hinge)
-  claim result.receipts >= 0 and has_one_shift_a_day(result.shifts)
+  claim result.receipts >= 0 and is_in_day_order(result.shifts)
   claim every earlier in seen {
     right_amount(result, hinge.mixup.line) != right_amount(earlier, hinge.mixup.line)
   }
@@ -69,17 +69,27 @@ fn is_fair(week: Week, hinge: Misstep) -> Bool {
   claim if result { hinges_on(week, hinge) and is_clear(week, hinge) }
 
   audit = Audit(week, hinge)
-  shows_every_reading = hinge.mixup.skill.mixups().all(
-    mixup => ways_to_make(mixup)
-      .any(way => audit.correct.rework(week, mixup.line, [way]) != audit.correct.amount(mixup.line))
-  )
-
+  shows_every_reading = hinge.mixup.skill.mixups().all(mixup => shows(week, audit.correct, mixup))
   audit.faulty_line is not none
     and shows_every_reading
     and Line.all.all(
       line => is_unambiguous(week, audit.correct, line)
         and is_unambiguous(week, audit.printed, line)
     )
+}
+
+fn shows(week: Week, correct: Payslip, mixup: Mixup) -> Bool {
+  claim if result and correct == Payslip(week, none) { can_show(week, mixup) }
+
+  for way in ways_to_make(mixup) {
+    if correct.rework(week, mixup.line, [way]) != correct.amount(mixup.line) {
+      prove way.mixup == mixup
+      prove if correct == Payslip(week, none) { hinges_on(week, way) }
+      return true
+    }
+  }
+
+  false
 }
 
 // The case's own skill comes first.
@@ -137,7 +147,7 @@ fn days_into_spells(shifts: [Shift]) -> List<Day> {
 }
 
 fn draw_shifts(edit rng: Rng, topics: [Skill]) -> List<Shift> {
-  claim has_one_shift_a_day(result)
+  claim is_in_day_order(result)
 
   weekdays = Day.all[..Int(Day.sunday)]
   day_count = draw_weekday_count(edit rng, topics)

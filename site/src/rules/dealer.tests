@@ -1,4 +1,5 @@
 import random
+import ./misstep { all_missteps }
 import ./pencil { by_pencil }
 import ./reasoning { recognize }
 import ./samples { busy_week, shift }
@@ -9,7 +10,7 @@ fn dealt(seed: Int, employee: Employee, hinge: Misstep, met: [Skill], seen: [Wee
 }
 
 fn missteps_for(employee: Employee) -> List<Misstep> {
-  Mixup.all.flat_map(ways_to_make).filter(misstep => is_wrong_for(employee, misstep))
+  all_missteps().filter(misstep => is_wrong_for(employee, misstep))
 }
 
 fn picked(seed: Int, employee: Employee, mixup: Mixup) -> Misstep {
@@ -103,7 +104,7 @@ test "in a dealt week, any mix-up on any line is recognized as itself" (
   week = dealt(seed, employee, hinge, Skill.all)
   printed = Audit(week, if is_faulty { hinge } else { none }).printed
   for line in Line.all {
-    for misstep in Mixup.all.flat_map(ways_to_make) {
+    for misstep in all_missteps() {
       typed = printed.rework(week, line, [misstep])
       if typed == printed.rework(week, line, []) { continue }
       expect recognize(week, printed, line, typed) == :mixed_up([misstep.mixup])
@@ -124,7 +125,8 @@ fn sickness(week: Week) -> Text {
 fn has_raise_during_spell(week: Week) -> Bool {
   raise = week.raise else return false
   days = sickness(week)
-  days[..Int(raise.from)].replace("-", "").ends_with("S") and days[Int(raise.from)..].replace("-", "").starts_with("S")
+  days[..Int(raise.from)].replace("-", "").ends_with("S")
+    and days[Int(raise.from)..].replace("-", "").starts_with("S")
 }
 
 test "weeks are often dealt with two spells, a spell from last week, and a raise during a spell" {

@@ -17,6 +17,11 @@ const customary_week_minutes = 40 * 60
 
 pub fn basic(week: Week, method: [Misstep]) -> List<Step> {
   claim if method.is_empty() { total_cents(result) == rulebook.basic(week) }
+  claim if method.is_empty() {
+    every step in result {
+      any shift in week.shifts { shift.place.is_worked and step.day == shift.day }
+    }
+  }
 
   if makes(method, :overtime_by_week) { return basic_by_week(week, method) }
 
@@ -76,6 +81,9 @@ pub fn holiday(week: Week, method: [Misstep]) -> List<Step> {
 
 pub fn sick(week: Week, method: [Misstep]) -> List<Step> {
   claim if method.is_empty() { total_cents(result) == rulebook.sick(week) }
+  claim every step in result {
+    any shift in week.shifts { shift.place == :sick and step.day == shift.day }
+  }
 
   multiple: Multiple = if makes(method, :sick_at_full_rate) { :plain } else { :half }
   var steps = List<Step>()
@@ -215,4 +223,26 @@ fn describe(shift: Shift, method: [Misstep]) -> Text {
   times = "{shift.day.short} {clock_time(shift.start)}–{clock_time(shift.end)}"
   if shift.meal_break == 0 or makes(method, :breaks_paid) { return times }
   "{times} less {shift.meal_break} min"
+}
+
+// On a correct payslip, a day is paid as work, as a holiday or as a sick day, and never as two.
+pub proof fn no_day_is_paid_twice(week: Week, row: Shift) {
+  require rulebook.is_in_day_order(week.shifts) and week.shifts.has(row)
+
+  claim if row.place is :holiday | :sick {
+    leaves_out(basic(week, []), row.day)
+      and leaves_out(overtime(week, []), row.day)
+      and leaves_out(sunday(week, []), row.day)
+      and leaves_out(allowance(week, []), row.day)
+  }
+
+  claim row.place == :holiday or leaves_out(holiday(week, []), row.day)
+  claim row.place == :sick or leaves_out(sick(week, []), row.day)
+
+  prove every shift in week.shifts { shift.day != row.day or shift.place == row.place }
+}
+
+// Each step is for some other day.
+spec fn leaves_out(steps: [Step], day: Day) -> Bool {
+  every step in steps { step.day is some(paid) and paid != day }
 }

@@ -35,6 +35,19 @@ pub fn ways_to_make(mixup: Mixup) -> List<Misstep> {
   }
 }
 
+pub fn all_missteps() -> List<Misstep> {
+  claim every misstep: Misstep { result.has(misstep) }
+
+  var missteps = List<Misstep>()
+  for at, mixup in Mixup.all {
+    invariant every misstep: Misstep { Int(misstep.mixup) >= at or missteps.has(misstep) }
+
+    missteps.extend(ways_to_make(mixup))
+  }
+
+  missteps
+}
+
 pub fn makes(method: [Misstep], mixup: Mixup) -> Bool {
   method.any(misstep => misstep.mixup == mixup)
 }

@@ -1,5 +1,5 @@
 // Works backward from a wrong amount to the thinking that produced it.
-import ./misstep { Misstep, makes, ways_to_make }
+import ./misstep { Misstep, all_missteps, makes, ways_to_make }
 import ./money { Money }
 import ./payslip { Payslip }
 import ./syllabus { Line, Mixup }
@@ -13,13 +13,17 @@ pub type Reasoning = mixed_up(List<Mixup>) | typed_the_difference | rounded_wron
 pub fn recognize(week: Week, printed: Payslip, line: Line, typed: Money) -> Reasoning {
   // Mix-ups are only called hers if some way of making them gives her number to the cent.
   claim if result is :mixed_up(mixups) {
-    not fitting_methods(week, printed, line, typed, mixups).is_empty()
+    if fitting_methods(week, printed, line, typed, mixups) returns methods {
+      not methods.is_empty()
+    }
   }
 
-  // If any one mix-up gives her wrong number, one is named.
+  // If any one mix-up gives her wrong number, one that does is named.
   claim every misstep: Misstep {
     if printed.rework(week, line, [misstep]) == typed and typed.units != printed.due(week, line) {
-      result is :mixed_up(mixups) and mixups.size == 1
+      result is :mixed_up(mixups) and any named: Misstep {
+        mixups == [named.mixup] and printed.rework(week, line, [named]) == typed
+      }
     }
   }
 
@@ -61,12 +65,14 @@ pub fn fitting_methods(
 }
 
 fn methods_for(mixups: [Mixup]) -> List<List<Misstep>> {
-  match mixups {
-    [only] => ways_to_make(only).map(misstep => [misstep])
-    [first, second] =>
-      ways_to_make(first).flat_map(one => ways_to_make(second).map(other => [one, other]))
-    else => panic("at most two mix-ups are named at once")
+  claim every method in result { is_way_to_make(method, mixups) }
+  claim every misstep: Misstep {
+    if mixups == [misstep.mixup] { result.has([misstep]) }
   }
+
+  if mixups.is_empty() { return [[]] }
+  rests = methods_for(mixups[1..])
+  ways_to_make(mixups[0]).flat_map(first => rests.map(rest => [first] + rest))
 }
 
 spec fn is_way_to_make(method: [Misstep], mixups: [Mixup]) -> Bool {
@@ -113,7 +119,7 @@ fn missteps_that_matter(week: Week, printed: Payslip, line: Line) -> List<Misste
   }
 
   right = printed.rework(week, line, [])
-  Mixup.all.flat_map(ways_to_make).filter(misstep => printed.rework(week, line, [misstep]) != right)
+  all_missteps().filter(misstep => printed.rework(week, line, [misstep]) != right)
 }
 
 // Mix-ups of the same skill are rival readings of one rule, so they aren't paired.

@@ -5,10 +5,10 @@ import ./syllabus { Line }
 import ./week { Day, Shift, TaxCode, Week }
 
 // The manual counts hours by the day, and these formulas count them by the shift. So they only say
-// what it says of a week that has at most one shift a day.
-pub spec fn has_one_shift_a_day(shifts: [Shift]) -> Bool {
+// what it says of a week that has at most one shift a day, in the order of the days.
+pub spec fn is_in_day_order(shifts: [Shift]) -> Bool {
   every later in 0..shifts.size {
-    every earlier in 0..later { shifts[earlier].day != shifts[later].day }
+    every earlier in 0..later { Int(shifts[earlier].day) < Int(shifts[later].day) }
   }
 }
 
@@ -151,4 +151,28 @@ pub proof fn earning_more_never_costs(pay: Size, extra: Size, free: Size) {
 pub proof fn earnings_are_never_negative(week: Week) {
   claim basic(week) >= 0 and overtime(week) >= 0 and sunday(week) >= 0 and allowance(week) >= 0
   claim holiday(week) >= 0 and sick(week) >= 0
+}
+
+// These are the formulas from before there were days away. The other lines' haven't changed.
+pub proof fn a_week_with_no_day_away_pays_as_before(week: Week, lines: [Money]) {
+  require every shift in week.shifts { not is_away(shift) }
+  require lines.size == Line.all.size
+  require cents(lines, :holiday) == holiday(week) and cents(lines, :sick) == sick(week)
+
+  spec weekdays = week.shifts.filter(shift => shift.day != :sunday)
+  claim holiday(week) == 0 and sick(week) == 0
+  claim basic(week)
+    == weekdays.sum(shift => pay(week, shift.day, min(paid_minutes(shift), 480), 100))
+  claim overtime(week) == weekdays
+    .filter(shift => paid_minutes(shift) > 480)
+    .sum(shift => pay(week, shift.day, paid_minutes(shift) - 480, 150))
+  claim gross(lines)
+    == cents(lines, :basic)
+      + cents(lines, :overtime)
+      + cents(lines, :sunday)
+      + cents(lines, :allowance)
+  claim pension(week, lines)
+    == ((cents(lines, :gross) - cents(lines, :allowance)) * week.pension_percent + 50).floor_div(
+      100
+    )
 }

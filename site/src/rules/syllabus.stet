@@ -84,6 +84,8 @@ pub fn Line.number(self) -> Int { Int(self) + 1 }
 pub fn Skill.mixups(self) -> List<Mixup> {
   claim every mixup: Mixup { result.has(mixup) == (mixup.skill == self) }
 
+  proof filter_is(Mixup.all, mixup => mixup.skill == self)
+  prove every mixup: Mixup { Mixup.all.has(mixup) }
   Mixup.all.filter(mixup => mixup.skill == self)
 }
 
