@@ -82,11 +82,7 @@ fn shows(week: Week, correct: Payslip, mixup: Mixup) -> Bool {
   claim if result and correct == Payslip(week, none) { can_show(week, mixup) }
 
   for way in ways_to_make(mixup) {
-    if correct.rework(week, mixup.line, [way]) != correct.amount(mixup.line) {
-      prove way.mixup == mixup
-      prove if correct == Payslip(week, none) { hinges_on(week, way) }
-      return true
-    }
+    if correct.rework(week, mixup.line, [way]) != correct.amount(mixup.line) { return true }
   }
 
   false

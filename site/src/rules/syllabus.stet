@@ -85,7 +85,6 @@ pub fn Skill.mixups(self) -> List<Mixup> {
   claim every mixup: Mixup { result.has(mixup) == (mixup.skill == self) }
 
   proof filter_is(Mixup.all, mixup => mixup.skill == self)
-  prove every mixup: Mixup { Mixup.all.has(mixup) }
   Mixup.all.filter(mixup => mixup.skill == self)
 }
 
