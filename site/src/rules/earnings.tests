@@ -71,6 +71,10 @@ test "work or a holiday ends a spell, and only the first can have begun last wee
   expect sick(week, []).map(step => step.sum.amount()) == [monday, 0, 0, 36.80]
   expect total(sick(week, [])) == if is_sick_since_last_week { 110.40 } else { 36.80 }
   expect total(basic(week, [])) == 147.20 and total(holiday(week, [])) == 147.20
+
+  // A clerk who misreads the rule does so for every spell.
+  expect total(sick(week, [Misstep(:spell_restarted)])) == 36.80
+  expect total(sick(week, [Misstep(:waiting_day_paid)])) == 257.60
 }
 
 // A clerk who misreads a rule still pays each hour somewhere. If a mix-up's sums didn't, they
