@@ -5,7 +5,8 @@ import ./case { Attempt, Case, is_only_a_slip }
 import ./pacing { Plan }
 import ./progress { Progress }
 import ./staff { Employee }
-import ./syllabus { Mixup }
+import ./syllabus { Line, Mixup }
+import ./working { Step, total_cents }
 
 pub const hint_count = 3
 
@@ -14,10 +15,16 @@ pub type Ending = unaided | helped | retried
 
 pub data Entry { plan: Plan, employee: Employee, ending: Ending, mistakes: List<Mixup> }
 
-pub data Work { hints_taken: Size = 0, wrong_answers: List<Answer> = [], is_closed: Bool = false }
-  where hints_taken <= hint_count
+pub data Work {
+  hints_taken: Size = 0,
+  has_seen_working: Bool = false,  // She looked at a line's working while the case was open.
+  wrong_answers: List<Answer> = [],
+  is_closed: Bool = false,
+} where hints_taken <= hint_count
 
-pub fn Work.is_unaided(self) -> Bool { @hints_taken == 0 and @wrong_answers.is_empty() }
+pub fn Work.is_unaided(self) -> Bool {
+  @hints_taken == 0 and not @has_seen_working and @wrong_answers.is_empty()
+}
 
 pub type Drill {
   pub readonly case: Case,
@@ -30,6 +37,7 @@ pub type Drill {
     if not old @work.is_closed {
       identical(@case, old @case)
         and @work.hints_taken >= old @work.hints_taken
+        and (@work.has_seen_working or not old @work.has_seen_working)
         and @work.wrong_answers.size >= old @work.wrong_answers.size
     }
   }
@@ -42,7 +50,7 @@ pub type Drill {
     if old @work.is_closed or not @work.is_closed {
       identical(@progress, old @progress)
     } else {
-      @work.hints_taken == 0 and @work.wrong_answers.is_empty()
+      @work.hints_taken == 0 and not @work.has_seen_working and @work.wrong_answers.is_empty()
         or @progress.is_no_further_than(old @progress)
     }
   }
@@ -53,6 +61,7 @@ pub type Drill {
         not old @work.is_closed
           and @work.is_closed
           and @work.hints_taken == 0
+          and not @work.has_seen_working
           and @work.wrong_answers.is_empty()
           and @case.plan.hinge == mixup
           and @case.audit().faulty_line is not none
@@ -96,6 +105,39 @@ pub fn Drill.take_hint(edit self) {
   if not @work.is_closed and @work.hints_taken < hint_count { @work.hints_taken += 1 }
 }
 
+// On an open case, any line's working tells her whether that line is right. So looking is help, as
+// a hint is, though it uses up none of the hints.
+pub fn Drill.look_at_working(edit self) {
+  claim @work.is_closed or @work.has_seen_working
+  claim if old @work.is_closed { identical(self, old self) }
+
+  // Amounts come from the case and mix-ups from her wrong answers, and looking changes neither.
+  claim identical(@case, old @case)
+    and identical(@progress, old @progress)
+    and identical(@log, old @log)
+    and @work == Work { ..old @work, has_seen_working: @work.has_seen_working }
+
+  if not @work.is_closed { @work.has_seen_working = true }
+}
+
+// The manual's method for a line, from the amounts that are on her desk. An open case only gives it
+// once `look_at_working` has recorded the help.
+pub fn Drill.working(self, line: Line) -> List<Step>? {
+  claim (result is not none) == (@work.is_closed or @work.has_seen_working)
+  claim if result is some(steps) {
+    if @work.is_closed {
+      total_cents(steps) == @case.audit().correct.amount(line).units
+    } else {
+      total_cents(steps) == @case.audit().printed.due(@case.week, line)
+    }
+  }
+
+  if not @work.is_closed and not @work.has_seen_working { return none }
+  audit = @case.audit()
+  payslip = if @work.is_closed { audit.correct } else { audit.printed }
+  payslip.working(@case.week, line, [])
+}
+
 pub fn Drill.answer(edit self, answer: Answer) -> Verdict {
   // The audit of the case on her desk decides, and only the right answer closes it.
   claim result == @case.audit().judge(answer)
@@ -108,6 +150,7 @@ pub fn Drill.answer(edit self, answer: Answer) -> Verdict {
   // Only a right first answer with no hints earns a mark or clears a follow-up, and only once.
   claim if result != :solved
       or old @work.hints_taken > 0
+      or old @work.has_seen_working
       or old @work.wrong_answers.size > 0
       or old @work.is_closed {
     @progress.is_no_further_than(old @progress)
@@ -136,6 +179,7 @@ pub fn Drill.answer(edit self, answer: Answer) -> Verdict {
   claim if was_open
       and result == :solved
       and @work.hints_taken == 0
+      and not @work.has_seen_working
       and @work.wrong_answers.is_empty() {
     @progress.is_credited_with(@case.plan.hinge, answer is :correction(_, _), old @progress)
   }

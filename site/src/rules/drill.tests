@@ -1,8 +1,10 @@
 import ./misstep { Detail, Misstep }
 import ./money { Money }
-import ./samples { busy_case, busy_week, solve }
-import ./syllabus { Line, Skill }
+import ./pencil { by_pencil }
+import ./samples { busy_case, busy_week, sample_case, solve }
+import ./syllabus { Skill }
 import ./week { Shift, Week }
+import ./working { total }
 
 fn short_sunday() -> Drill { Drill(busy_case(:sunday_as_overtime)) }
 
@@ -34,6 +36,46 @@ test "an answer after a hint earns nothing" {
   expect drill.progress == Progress() and drill.ending() == :helped
 }
 
+test "an open case only gives a working as help, which earns nothing and clears no follow-up" {
+  var drill = Drill(busy_case(:sunday_as_overtime, is_faulty: each(true, false)))
+  if each(true, false) { drill.progress.note_mistake(:sunday_as_overtime) }
+  before = copy drill.progress
+  expect drill.working(:sunday) is none
+
+  drill.look_at_working()
+  expect drill.working(:sunday).map(steps => total(steps)) == 198.00
+  solve(edit drill)
+  expect drill.progress == before and drill.ending() == :helped and not drill.owes_repair()
+
+  drill.move_on(0)
+  expect drill.working(:sunday) is none and drill.work.is_unaided()
+}
+
+test "looking at a closed case's working changes nothing" {
+  var drill = short_sunday()
+  solve(edit drill)
+  before = copy drill
+  drill.look_at_working()
+  expect drill == before
+}
+
+fn working_totals(drill: Drill) -> List<Money> {
+  Line.all.map(line => total(drill.working(line) else panic("no working")))
+}
+
+test "workings disagree with an open payslip only at its fault, and never with a closed one" {
+  fault = each(Mixup.all)
+  var drill = Drill(sample_case(fault))
+  right = by_pencil(drill.case.week)
+  var expected = copy drill.case.audit().printed.amounts
+  expected[Int(fault.line)] = right[Int(fault.line)]
+
+  drill.look_at_working()
+  expect working_totals(drill) == expected
+  solve(edit drill)
+  expect working_totals(drill) == right
+}
+
 test "picking a knock-on line is help, and not a mistake" {
   var drill = short_sunday()
   expect drill.answer(:correction(:pension, 31.15)) == :knock_on
@@ -52,11 +94,20 @@ fn short_sunday_with_marks() -> Drill {
   Drill { ..short_sunday(), progress }
 }
 
-type Stumble = hint | knock_on | mixed_up_knock_on | rounding | difference | typo | another_line
+type Stumble =
+  | hint
+  | working
+  | knock_on
+  | mixed_up_knock_on
+  | rounding
+  | difference
+  | typo
+  | another_line
 
 fn stumble(edit drill: Drill, kind: Stumble) {
   match kind {
     :hint => drill.take_hint()
+    :working => drill.look_at_working()
     :knock_on => expect drill.answer(:correction(:pension, 1.23)) == :knock_on
     :mixed_up_knock_on => expect drill.answer(:correction(:pension, 31.15)) == :knock_on
     :rounding => _ = drill.answer(:correction(:sunday, 198.01))
@@ -256,7 +307,7 @@ test "nobody writes twice in four cases" (seeds: [Int; 3]) {
   expect senders.size == 4
 }
 
-type Move = hint | pass | guess(Line, Misstep) | solve | move_on(Int)
+type Move = hint | working | pass | guess(Line, Misstep) | solve | move_on(Int)
 
 test "whatever she has done, she has no more marks than unaided cases, and can still finish" (
   seed: Int,
@@ -267,6 +318,7 @@ test "whatever she has done, she has no more marks than unaided cases, and can s
   for move in moves {
     match move {
       :hint => drill.take_hint()
+      :working => drill.look_at_working()
       :pass => _ = drill.answer(:no_fault)
       :guess(line, misstep) => {
         amount = drill.case.audit().printed.rework(drill.case.week, line, [misstep])
