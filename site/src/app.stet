@@ -6,7 +6,7 @@ import ./views/airship { Airship }
 import ./views/hangar { Hangar }
 import ./views/message { Message }
 import ./views/notes { Notes }
-import ./views/payslip { PayslipPaper }
+import ./views/payslip { PayslipPaper, WorkingKey }
 import ./views/shelf { Shelf }
 import ./views/timesheet { Timesheet }
 
@@ -82,6 +82,7 @@ view Workbench() {
       <div class="pile">
         <Timesheet week={desk.drill.case.week}/>
         <AddingMachine/>
+        <WorkingKey/>
       </div>
       <PayslipPaper/>
     </div>

@@ -23,11 +23,15 @@ pub var picked: Line? = none
 pub var typed = ""
 pub var problem = ""
 
-// A draft lasts as long as its case, whichever tab moves on.
-task drop_old_draft {
+// The line whose working is open.
+pub var explained: Line? = none
+
+// A draft and an open working last as long as their case, whichever tab moves on.
+task clear_desk {
   restart on @drill.case
 
   clear_draft()
+  @explained = none
 }
 
 pub fn pick(line: Line) {
@@ -63,6 +67,14 @@ pub fn take_hint() {
   Window.focus("hints")
   Window.scroll_into_view("hints")
 }
+
+pub fn open_working(line: Line) {
+  @saved.change(it => it.look_at_working())
+  @explained = line
+  Window.scroll_into_view("row-{line.name}")
+}
+
+pub fn close_working() { @explained = none }
 
 pub fn next_case() {
   seed = fresh_seed()

@@ -19,7 +19,9 @@ pub view Hints(audit: Audit, hinge: Mixup, taken: Int) {
         <li>"Here is that line, worked out. Does the payslip agree?"</li>
       }
     </ol>
-    if taken >= 3 { <ProperWorking audit={audit} line={line}/> }
+    if taken >= 3 {
+      <ProperWorking line={line} steps={audit.printed.working(audit.week, line, [])}/>
+    }
     <p class="muted">"A case that is solved with hints doesn’t count toward mastery."</p>
   </section>
 }

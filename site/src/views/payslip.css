@@ -1,5 +1,14 @@
 .payslip {
+  --margin: 1rem;
+  --pipe: calc(var(--margin) + 0.75rem - 2px);
+  --explain-width: 2.5rem;
+
   scroll-margin: 1rem;
+}
+
+.payslip-row {
+  position: relative;
+  scroll-margin: 0.5rem;
 }
 
 .line {
@@ -8,7 +17,7 @@
   gap: 0.6rem;
   align-items: center;
   min-height: 2.2rem;
-  padding: 0 1rem;
+  padding: 0 var(--explain-width) 0 var(--margin);
   font-weight: 400;
 }
 
@@ -31,10 +40,10 @@
 }
 
 /* The line numbers are valves on one pipe, down which a correction flows. */
-.line::before {
+:is(.line, .working)::before {
   content: "";
   position: absolute;
-  inset: 0 auto 0 calc(1.75rem - 2px);
+  inset: 0 auto 0 var(--pipe);
   width: 4px;
   background: var(--rule);
 }
@@ -80,6 +89,53 @@ button.line[aria-pressed="true"] {
   color: #111;
 }
 
+/* This lies over the end of its line, so it adds nothing to the payslip's height. */
+.explain {
+  position: absolute;
+  inset: 0 0 auto auto;
+  display: grid;
+  place-items: center;
+  width: var(--explain-width);
+  height: 2.2rem;
+  min-height: 0;
+  padding: 0;
+  border-radius: 0;
+  color: var(--muted-foreground);
+  cursor: pointer;
+}
+
+.line-take_home + .explain {
+  height: 2.6rem;
+}
+
+.explain:is(:hover, [aria-expanded="true"]) {
+  color: var(--success);
+}
+
+.working {
+  position: relative;
+  padding: 0.2rem var(--margin) 0.6rem calc(var(--margin) + 2.1rem);
+}
+
+.line-take_home ~ .working::before {
+  content: none;
+}
+
+.downstream ~ .working::before {
+  z-index: 1;
+  bottom: -1.1rem;
+  background: var(--flow);
+}
+
+.working-key {
+  display: flex;
+  gap: 0.6rem;
+  align-items: center;
+  padding-inline: 0.9rem;
+  font-size: 0.82rem;
+  line-height: 1.35;
+}
+
 /* Each rule below gives a line's final look, and its animation starts once the flow has reached it. */
 .downstream {
   --ink: var(--flow);
@@ -93,7 +149,7 @@ button.line[aria-pressed="true"] {
   content: "";
   position: absolute;
   z-index: 1;
-  inset: 50% auto -50% calc(1.75rem - 2px);
+  inset: 50% auto -50% var(--pipe);
   width: 4px;
   background: var(--flow);
   transform-origin: top;
@@ -150,14 +206,34 @@ del {
   flex: none;
 }
 
-@media (width < 26rem) {
+/* If a title has to wrap, its two rows still fit in the line. */
+.changed .title {
+  line-height: 1.1;
+}
+
+@media (width < 28rem) {
+  .payslip {
+    --margin: 0.25rem;
+    --explain-width: 1.75rem;
+  }
+
   .changed {
     column-gap: 0.35rem;
   }
 
   .changed .title {
     padding-inline-start: 0.25rem;
-    line-height: 1.1;
+  }
+
+  /* The longest sums need the whole width, so the working covers the pipe. */
+  .working {
+    padding-inline-start: var(--margin);
+  }
+
+  .working > :global(section) {
+    position: relative;
+    z-index: 2;
+    background: var(--paper);
   }
 }
 

@@ -1,6 +1,8 @@
 // The payslip: first as lines to pick from, and then with the correction flowing down it.
+import icons { Icon }
 import ./answer_form { AnswerForm }
 import ./outcome { Outcome }
+import ./workings { ProperWorking }
 import ../desk
 import ../rules/audit { Audit }
 import ../rules/money { dollars, signed_dollars }
@@ -12,14 +14,47 @@ const flow_ms_per_line = 260
 pub view PayslipPaper() {
   <section class="paper payslip" id="payslip" aria-label="Payslip">
     <header><h2>"Payslip"</h2><small>"One fault at most, and maybe none"</small></header>
+    for line in Line.all { <Row line={line}/> }
     if desk.drill.work.is_closed {
-      for line in Line.all { <SettledLine audit={desk.audit} line={line}/> }
       <Outcome drill={desk.drill} audit={desk.audit} on.next={desk.next_case()}/>
     } else {
-      for line in Line.all { <OpenLine line={line}/> }
       <AnswerForm/>
     }
   </section>
+}
+
+// This warns her of what a working costs. It is off the payslip, which has no room for it.
+pub view WorkingKey() {
+  <p class="working-key" id="working-key">
+    <Icon name={icons.sigma}/>
+    "Opens a payslip line’s working. Until the case is closed, that counts as a hint and earns no mark."
+  </p>
+}
+
+// A line, the button for its working, and that working if it is open.
+view Row(line: Line) {
+  live working = if desk.explained == line { desk.drill.working(line) } else { none }
+  live is_open = @working is not none
+
+  <div class="payslip-row" id="row-{line.name}">
+    if desk.drill.work.is_closed {
+      <SettledLine audit={desk.audit} line={line}/>
+    } else {
+      <OpenLine line={line}/>
+    }
+    <button
+      class="plain explain"
+      aria-expanded={@is_open}
+      aria-describedby="working-key"
+      on.click={if @is_open { desk.close_working() } else { desk.open_working(line) }}
+    >
+      <Icon name={if @is_open { icons.x } else { icons.sigma }}/>
+      <span class="sr-only">"Working for {line.title}"</span>
+    </button>
+    if @working is some(steps) {
+      <div class="working"><ProperWorking line={line} steps={steps}/></div>
+    }
+  </div>
 }
 
 view OpenLine(line: Line) {

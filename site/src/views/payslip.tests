@@ -1,5 +1,5 @@
-import test_tabs { css, open_tab }
-import ../helpers { correct, open_case, shown }
+import test_tabs { BrowserTab, css, open_tab }
+import ../helpers { after_solving, correct, open_case, open_drill, shown, start_over }
 
 with test_tabs
 
@@ -123,4 +123,138 @@ test "the correction reaches each line later than the one above" {
   for (line, delay) in [("sunday", " 0ms"), ("pension", " 1300ms"), ("take_home", " 2340ms")] {
     expect (tab.attribute(css(".line-{line}"), "style") else "").contains(delay)
   }
+}
+
+// Returns the rows and total of each working that is open on the payslip.
+fn read_working(tab: BrowserTab) -> List<Text> { tab.texts(css(".working :is(li, .total)")) }
+
+test "a repaired payslip's workings open one at a time, until the next case" {
+  tab = open_tab("/")
+  correct(tab, :sunday, "202.40")
+  tab.click("Working for Tax")
+  expect read_working(tab) == [
+    "Free tank, code Heron 0% of $150.00 = $0.00",
+    "Low tank 10% of $400.00 = $40.00",
+    "Overflow 30% of $9.36 = $2.81",
+    "Tax $42.81",
+  ]
+  expect tab.count(css(".working .differs")) == 0
+
+  tab.click("Working for Take-home pay")
+  expect read_working(tab) == [
+    "Gross pay $588.80",
+    "Pension −$29.44",
+    "Tax −$42.81",
+    "Expenses $0.00",
+    "Take-home pay $516.55",
+  ]
+
+  tab.click("Working for Overtime")
+  expect read_working(tab) == ["Nothing on the timesheet earns this.", "Overtime $0.00"]
+  expect shown(tab, ".credit") == "Unaided! Sunday work: 1 mark of 2."
+
+  tab.click("Next case")
+  expect read_working(tab).is_empty() and tab.is_visible("Hint (no credit)")
+}
+
+test "a working keeps her draft and her tape, and changes with the repair" {
+  tab = open_tab("/")
+  tab.type("Sum to work out", "5.5 x 18.40")
+  tab.press("enter")
+  correct(tab, :sunday, "220.40")
+  tab.type("Sunday pay should be", "202.4")
+  amounts = shown(tab, ".payslip .amount")
+
+  before: List<Text> = [
+    "Gross pay less aloft allowance and sick pay 5% of $538.20 = $26.91",
+    "Pension $26.91",
+  ]
+  for is_open in [true, false, true] {
+    tab.click("Working for Pension")
+    expect if is_open { read_working(tab) == before } else { read_working(tab).is_empty() }
+    expect tab.value("Sunday pay should be") == "202.4" and shown(tab, ".tape b") == "101.2"
+    expect shown(tab, ".payslip .amount") == amounts
+  }
+
+  tab.click("Fix it")
+  expect read_working(tab)
+    == ["Gross pay less aloft allowance and sick pay 5% of $588.80 = $29.44", "Pension $29.44"]
+  expect shown(tab, ".credit") == "Solved after a wrong answer, so it earns no mark."
+}
+
+test "the workings follow a repair of sick pay, and the debrief is as it was" {
+  tab = open_case(:waiting_day_paid)
+  correct(tab, :sick, "162.25")
+  tab.click("Working for Gross pay")
+  expect read_working(tab) == [
+    "Basic pay $160.00", "Overtime $30.00", "Sunday pay $176.00", "Aloft allowance $14.50",
+    "Holiday pay $160.00", "Sick pay $162.25", "Gross pay $702.75",
+  ]
+
+  tab.click("Working for Pension")
+  expect read_working(tab)
+    == ["Gross pay less aloft allowance and sick pay 5% of $526.00 = $26.30", "Pension $26.30"]
+
+  tab.click("Working for Tax")
+  expect read_working(tab) == [
+    "Free tank, code Heron 0% of $150.00 = $0.00",
+    "Low tank 10% of $400.00 = $40.00",
+    "Overflow 30% of $126.45 = $37.94",
+    "Tax $77.94",
+  ]
+  expect shown(tab, ".comparison .total") == "Sick pay $237.25 | Sick pay $162.25"
+}
+
+test "a payslip that she has passed has workings for its days away" {
+  tab = open_case(:waiting_day_paid, is_faulty: false)
+  tab.click("This payslip is correct")
+  tab.click("Working for Sick pay")
+  expect read_working(tab) == [
+    "Wed, waiting day $0.00",
+    "Fri 08:00–15:15 less 30 min 6.75 h × $22.00 × 0.5 = $74.25",
+    "Sat 08:00–17:30 less 30 min, first 8 h 8.00 h × $22.00 × 0.5 = $88.00",
+    "Sick pay $162.25",
+  ]
+
+  tab.click("Working for Holiday pay")
+  expect read_working(tab)
+    == ["Tue 08:00–18:30 less 60 min, first 8 h 8.00 h × $20.00 = $160.00", "Holiday pay $160.00"]
+}
+
+test "any line's working is help on an open case, even after a reload or in another tab" {
+  tab = open_tab("/")
+  expect tab.has_text(css(".working-key"), "counts as a hint and earns no mark")
+  looker = if each(true, false) { tab } else { open_tab("/") }
+  looker.click(each("Working for Sunday pay", "Working for Expenses"))
+  looker.reload()
+  expect tab.is_visible("Hint (3 left)") and tab.count(css("#hints")) == 0
+
+  correct(tab, :sunday, "202.40")
+  expect shown(tab, ".credit") == "Solved with help, so it earns no mark and costs none."
+}
+
+test "a new case closes the working, whichever tab begins it" {
+  tab = open_drill(after_solving(1))
+  mover = if each(true, false) { tab } else { open_tab("/") }
+  tab.click("Working for Tax")
+  expect tab.count(css(".working")) == 1
+
+  start_over(mover)
+  expect tab.count(css(".working")) == 0 and tab.is_visible("Hint (no credit)")
+
+  // Nor does it come back once the new case's workings may be shown.
+  open_tab("/").click("Working for Pension")
+  expect tab.count(css(".working")) == 0
+}
+
+test "the keyboard opens and closes a working, and keeps its place" {
+  tab = open_tab("/")
+  tab.press_in(css(".line-sunday"), "tab")
+  tab.press("enter")
+  expect shown(tab, ".working .total") == "Sunday pay $202.40"
+  expect tab.attribute("Working for Sunday pay", "aria-expanded") == "true"
+
+  tab.press("space")
+  expect read_working(tab).is_empty() and tab.is_focused("Working for Sunday pay")
+  expect tab.attribute("Working for Sunday pay", "aria-expanded") == "false"
 }

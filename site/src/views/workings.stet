@@ -20,9 +20,7 @@ pub view Comparison(audit: Audit, line: Line, method: [Misstep], title: Str) {
   }
 }
 
-pub view ProperWorking(audit: Audit, line: Line) {
-  steps = audit.printed.working(audit.week, line, [])
-
+pub view ProperWorking(line: Line, steps: [Step]) {
   <Working class="proper" title="The manual’s method" line={line} steps={steps} against={steps}/>
 }
 
