@@ -1,5 +1,8 @@
-import test_tabs { BrowserTab, css, open_tab }
+import test_tabs { BrowserTab, css, open_tab, wait }
 import ../helpers { after_solving, correct, open_case, open_drill, shown, start_over }
+import ../rules/drill { Drill }
+import ../rules/samples { sample_case, shift, solve }
+import ../rules/week { Day }
 
 with test_tabs
 
@@ -257,4 +260,61 @@ test "the keyboard opens and closes a working, and keeps its place" {
   tab.press("space")
   expect read_working(tab).is_empty() and tab.is_focused("Working for Sunday pay")
   expect tab.attribute("Working for Sunday pay", "aria-expanded") == "false"
+}
+
+// Opens a working from a button that is only just on screen, so that the page has to scroll.
+fn expect_comes_into_view(tab: BrowserTab, line: Line, bottom: F64) {
+  button = "Working for {line.title}"
+  tab.focus(button)
+  start = tab.bounding_box(button)
+  tab.scroll_by(button, 0.0, start.y + start.height - bottom)
+  wait(1s)
+  tab.press("enter")
+  wait(1s)
+
+  working = tab.bounding_box(css(".working"))
+  expect tab.bounding_box(button).y >= 0.0 and working.y + working.height <= bottom
+  for part in ["html", ".working ul"] { expect not tab.overflows_horizontally(css(part)) }
+}
+
+test "on a phone, a working comes into view above the manual's bar, with no sideways scrolling" {
+  set_time_limit(120s)
+  tab = open_case(:waiting_day_paid, is_faulty: false)
+  tab.resize(390, 740)
+  tab.click("This payslip is correct")
+  wait(1s)
+  for line in [Line.sick, :holiday] {
+    expect_comes_into_view(tab, line, tab.bounding_box("Manual").y)
+  }
+}
+
+// Seven long days aloft make the longest workings, and amounts of over $1,000.
+fn longest_drill() -> Drill {
+  var case = sample_case(:raise_ignored)
+  case.week.shifts = Day.all.map(day => shift(day, 700, 1900, 45, place: :aloft))
+  Drill(case)
+}
+
+test "the longest workings come into view on a small phone and a laptop" {
+  set_time_limit(120s)
+  (width, height, bottom) = each((360, 640, 596.0), (1366, 768, 768.0))
+  tab = open_drill(longest_drill())
+  tab.resize(width, height)
+  for line in [Line.overtime, :sunday, :tax, :take_home] {
+    expect_comes_into_view(tab, line, bottom)
+  }
+}
+
+test "the buttons for the workings add nothing to the payslip's height on a laptop" {
+  set_time_limit(120s)
+  var drill = longest_drill()
+  if each(false, true) { solve(edit drill) }
+  tab = open_drill(drill)
+  for width in [1152, 1366] {
+    tab.resize(width, 768)
+
+    // Eleven lines of 2.2rem and one of 2.6rem, as there were before it had those buttons.
+    expect tab.bounding_boxes(css(".payslip-row")).sum(row => row.height) <= 428.8
+    expect tab.bounding_box(css(".payslip")).height <= 608.0
+  }
 }
