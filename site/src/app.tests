@@ -95,6 +95,18 @@ test "an older save's shifts are still on the ground or aloft" {
   }
 }
 
+test "a case that was saved before she could open a working can still earn its mark" {
+  save =
+    json.encode(Drill(sample_case(:sunday_as_overtime))).replace(`"has_seen_working":false,`, "")
+  expect not save.contains("working")
+
+  tab = open_tab("/")
+  tab.store(:local, "drill", save)
+  tab.reload()
+  correct(tab, :sunday, "198")
+  expect shown(tab, ".credit") == "Unaided! Sunday work: 1 mark of 2."
+}
+
 test "a save that can't be read gives a fresh start" {
   tab = open_tab("/")
   tab.store(:local, "drill", `{"case": 7}`)
