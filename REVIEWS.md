@@ -62,3 +62,57 @@ I found no wrong payslip or working, no panic and no slow step. There are three 
   360 px up. On a phone held sideways, a six-shift working's total is below the fold.
 - Opening a working also ends the notice about an unreadable save. README.md names only a hint or
   an answer.
+
+## 2027-01-08, a second review, of 2634867
+
+The code is the same as above, so those three bugs stand. I tried the released page in Chromium,
+where that review didn't look:
+
+- 160 saves that I made by playing four older builds. Each kept its payslip, case number and count
+  of mastered skills, and played on. An old tab that was left open couldn't overwrite a newer save.
+  Progress survived a restart of the browser, and two spoiled saves were both kept.
+- 476 deals, 14 for each mix-up. Each had the planned fault or none, by my own payroll, and no deal
+  took over 20 ms. Four perfect courses each took 22 cases.
+- Double clicks or taps on the desk's buttons at eight laptop, tablet and phone sizes, and where the
+  feedback, hints and tape land at ten.
+- Odd sums on the adding machine, paging the logbook and then starting over, turning a tablet with
+  the manual open, dark mode and high contrast.
+
+I found no wrong payslip, lost progress or panic. Bug 1 reaches further than was thought, and there
+is one new bug, which does little harm.
+
+### Bugs, worst first
+
+- **More on bug 1: one typo also becomes a mix-up by keyboard, and on a tablet.**
+  - Input: in a new drill, pick Sunday pay and type 220.40. Press Enter twice, about 0.1 s apart
+    (1366 × 650 or 390 × 660). Or double-tap "Fix it" at 820 × 1100, and then send 202.40.
+  - Right: one slip and its warning, as for bug 1.
+  - Seen: two wrong answers are saved each time. After the two Enters, the feedback has no warning.
+    On the tablet, the case ends with "Next is a fresh case on “Sunday work”."
+- **Bug 4: in high contrast, the line that she picks can't be read.**
+  - Input: turn on forced colors, as a Windows contrast theme does (I used Chromium's emulation),
+    and pick Sunday pay in the opening case.
+  - Right: "Sunday pay" and $151.80 stay readable, as the other eleven lines do. It is the amount
+    that she is checking, and SPEC.md has her solve the case from what is on screen.
+  - Seen: both are white on pale yellow in a light theme, a contrast of about 1.1 to 1, and black on
+    dark olive in a dark one, about 2 to 1.
+
+### For the owner to decide
+
+- **Should minutes as hundredths be recognized in the week's total?** It is only recognized shift
+  by shift. With shifts of 5 h 30, 7 h 30 and 5 h 30 at $21.60, `18.30 x 21.60` for Basic pay gets
+  "No common mix-up gives $395.28". That passes as a slip, with no lesson and no follow-up. Adding
+  up first went unrecognized in 16 of 21 dealt weeks. So did subtracting clock times as decimals, as
+  in `(15.00 - 8.30 - 1) x 18.40 x 2` for the opening Sunday.
+- **What should `588.80 - 5%` come to?** The adding machine says 588.75, with no warning. A desk
+  calculator says 559.36, which is the opening case's right Taxable pay. The answer box reads sums in
+  the same way.
+
+### Smaller things
+
+- Counting overtime by the week is shown as "Mon to Sat is 39.00 h, past 40 h" when the week is
+  under 40 hours (8 of 14 debriefs). Its $0.00 is right.
+- On a tablet, a double tap on Σ loses the case's mark and leaves no working open.
+- At 360 × 560, the repair of an early line happens above the top of the screen.
+- A formula that is copied from a working, such as `5.50 h × $18.40 × 2` or `5% of 538.20`, jams the
+  adding machine.
