@@ -84,6 +84,18 @@ test "an older save goes on with its marks, follow-ups, hints and mix-ups, and i
   ]
 }
 
+test "a typo that an older save holds twice is one slip" {
+  typo = `{"correction":["sunday",220.40]}`
+  tab = open_tab("/")
+  tab.store(:local, "drill", older_save.replace(typo, "{typo},{typo}"))
+  tab.reload()
+  expect tab.is_visible(css(".slip"))
+
+  correct(tab, :sunday, "202.40")
+  tab.click("Hangar")
+  expect tab.texts(css(".skills small"))[0] == "One case to go"
+}
+
 test "an older save's shifts are still on the ground or aloft" {
   tab = open_tab("/")
   tab.store(:local, "drill", older_save.replace(`30,"is_aloft":false`, `30,"is_aloft":true`))

@@ -1,6 +1,6 @@
 // Steps that the page tests share.
 import json
-import test_tabs { BrowserTab, css, open_tab }
+import test_tabs { BrowserTab, css, open_blank_tab, open_tab, wait }
 import ./rules/drill { Drill }
 import ./rules/samples { busy_case, sample_case, solve }
 import ./rules/syllabus { Line, Mixup }
@@ -15,6 +15,39 @@ pub fn open_drill(drill: Drill) -> BrowserTab {
 // Opens the page on a week in rules/samples.tests.
 pub fn open_case(hinge: Mixup, is_faulty: Bool = true) -> BrowserTab {
   open_drill(Drill(sample_case(hinge, is_faulty: is_faulty)))
+}
+
+// Opens the opening case in a window of this size.
+pub fn open_screen(width: Int, height: Int, has_touch: Bool = false) -> BrowserTab {
+  tab = open_blank_tab()
+  if has_touch { tab.add_touch_screen() }
+  tab.resize(width, height)
+  tab.visit("/")
+  tab
+}
+
+pub fn is_in_view(tab: BrowserTab, target: Str, width: Int, height: Int) -> Bool {
+  box = tab.bounding_box(target)
+  box.x >= 0.0
+    and box.y >= 0.0
+    and box.x + box.width <= F64(width)
+    and box.y + box.height <= F64(height)
+}
+
+pub type DoublePress = enter | click | tap
+
+// Presses a button twice in quick succession, and then lets the page settle.
+pub fn press_twice(tab: BrowserTab, button: Str, press: DoublePress) {
+  match press {
+    :enter => {
+      tab.press_in(button, "enter")
+      tab.press("enter")
+    }
+    :click => tab.double_click(button)
+    :tap => for _ in 0..2 { tab.tap(button) }
+  }
+
+  wait(1s)
 }
 
 pub fn correct(tab: BrowserTab, line: Line, amount: Str) {
