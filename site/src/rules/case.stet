@@ -172,3 +172,13 @@ pub spec fn is_only_a_slip(attempts: [Attempt]) -> Bool {
 spec fn unexplained_count(attempts: [Attempt]) -> Int {
   attempts.count(attempt => attempt.verdict == :wrong_amount(:unknown))
 }
+
+// A case holds against her which answers she sent, and never how often she sent them.
+pub proof fn sending_again_costs_nothing(case: Case, once: [Answer], again: [Answer]) {
+  require every answer: Answer { once.has(answer) == again.has(answer) }
+
+  claim every mixup: Mixup {
+    case.mistakes_among(case.judge_all(again)).has(mixup)
+      == case.mistakes_among(case.judge_all(once)).has(mixup)
+  }
+}

@@ -127,6 +127,30 @@ test "a hint, a knock-on, a slip of the pen or two of those cost none of the mar
   expect drill.progress == short_sunday_with_marks().progress
 }
 
+test "sending answers again changes neither her warning, her progress nor her logbook" (
+  picks: [u8; 6],
+  is_faulty: Bool,
+) {
+  answers: List<Answer> = [
+    :no_fault, :correction(:sunday, 189.00), :correction(:sunday, 1.23),
+    :correction(:sunday, 99.00), :correction(:sunday, 198.01), :correction(:basic, 189.00),
+    :correction(:basic, 654.50), :correction(:pension, 1.23),
+  ]
+  var once = short_sunday_with_marks(), sent = Set<Answer>()
+  once.case.plan.is_faulty = is_faulty
+  var again = copy once
+  for pick in picks {
+    answer = answers[Int(pick) % answers.size]
+    if sent.add(answer) { _ = once.answer(answer) }
+    for _ in 0..2 { _ = again.answer(answer) }
+    expect again.has_slipped_once() == once.has_slipped_once()
+  }
+
+  solve(edit once)
+  solve(edit again)
+  expect again.progress == once.progress and again.log == once.log
+}
+
 test "a mix-up costs its own skill's marks, and not the case's, once the case closes" {
   var drill = short_sunday_with_marks()
   _ = drill.answer(:correction(:sunday, 220.00))
