@@ -93,17 +93,18 @@ pub fn Case.mistakes_among(self, attempts: [Attempt]) -> List<Mixup> {
   claim if is_only_a_slip(attempts) { result.is_empty() }
   claim if attempts.all(attempt => attempt.verdict == :knock_on) { result.is_empty() }
 
-  var mistakes = List<Mixup>(), has_slipped = false
+  var mistakes = List<Mixup>(), slip: Answer? = none
   for at, attempt in attempts {
-    invariant has_slipped == (unexplained_count(attempts[..at]) > 0)
+    invariant slip
+      == attempts[..at].first_where(it => it.verdict == :wrong_amount(:unknown))?.answer
     invariant every mixup: Mixup {
       mistakes.has(mixup) == @is_mistake_among(attempts[..at], mixup)
     }
 
     var shown = @mistakes_in(attempt.answer, attempt.verdict)
     if attempt.verdict == :wrong_amount(:unknown) {
-      if has_slipped { shown.push(@plan.hinge) }
-      has_slipped = true
+      if slip is none { slip = attempt.answer }
+      if slip != attempt.answer { shown.push(@plan.hinge) }
     }
 
     mistakes.extend(shown.filter(mixup => not mistakes.has(mixup)))
@@ -145,9 +146,10 @@ pub spec fn Case.is_fresh_after(self, earlier: Week) -> Bool {
   Payslip(@week, none).amount(@plan.hinge.line) != Payslip(earlier, none).amount(@plan.hinge.line)
 }
 
-// Her first unexplained amount on the faulty line is a slip, and a second is the case's mix-up.
+// Her first unexplained amount on the faulty line is a slip, and a different one is the case's
+// mix-up.
 pub spec fn Case.is_mistake_among(self, attempts: [Attempt], mixup: Mixup) -> Bool {
-  (mixup == @plan.hinge and unexplained_count(attempts) >= 2)
+  (mixup == @plan.hinge and has_two_unexplained_amounts(attempts))
     or attempts.any(attempt => @is_mistake_in(attempt.answer, attempt.verdict, mixup))
 }
 
@@ -163,14 +165,21 @@ pub spec fn Case.is_mistake_in(self, answer: Answer, verdict: Verdict, mixup: Mi
   mixup == @plan.hinge and (verdict == :missed_fault or (is_unexplained and is_on_its_line))
 }
 
-// One of these is an unexplained amount on the faulty line, and the rest are knock-ons.
+// These have one unexplained amount on the faulty line, however often, and the rest are knock-ons.
 pub spec fn is_only_a_slip(attempts: [Attempt]) -> Bool {
-  unexplained_count(attempts) == 1
+  attempts.any(attempt => attempt.verdict == :wrong_amount(:unknown))
+    and not has_two_unexplained_amounts(attempts)
     and attempts.all(attempt => attempt.verdict is :wrong_amount(:unknown) | :knock_on)
 }
 
-spec fn unexplained_count(attempts: [Attempt]) -> Int {
-  attempts.count(attempt => attempt.verdict == :wrong_amount(:unknown))
+spec fn has_two_unexplained_amounts(attempts: [Attempt]) -> Bool {
+  any first in attempts {
+    any second in attempts {
+      first.verdict == :wrong_amount(:unknown)
+        and second.verdict == :wrong_amount(:unknown)
+        and first.answer != second.answer
+    }
+  }
 }
 
 // A case holds against her which answers she sent, and never how often she sent them.
@@ -180,5 +189,11 @@ pub proof fn sending_again_costs_nothing(case: Case, once: [Answer], again: [Ans
   claim every mixup: Mixup {
     case.mistakes_among(case.judge_all(again)).has(mixup)
       == case.mistakes_among(case.judge_all(once)).has(mixup)
+  }
+
+  if case.judge_all(once) returns few and case.judge_all(again) returns many {
+    prove every at in 0..once.size { again.has(once[at]) and many.has(few[at]) }
+    prove every at in 0..again.size { once.has(again[at]) and few.has(many[at]) }
+    prove has_two_unexplained_amounts(few) == has_two_unexplained_amounts(many)
   }
 }

@@ -93,9 +93,10 @@ pub fn Drill.owes_repair(self) -> Bool {
   @work.is_closed and @work.is_unaided() and @progress.follow_ups.has(@case.plan.hinge)
 }
 
-// She has had this case's one slip, and hasn't yet typed a second unexplained amount.
+// She has had this case's one slip, and hasn't yet sent a different unexplained amount.
 pub fn Drill.has_slipped_once(self) -> Bool {
-  @attempts().count(attempt => attempt.verdict == :wrong_amount(:unknown)) == 1
+  unexplained = @attempts().filter(attempt => attempt.verdict == :wrong_amount(:unknown))
+  Set.of(unexplained.map(attempt => attempt.answer)).size == 1
 }
 
 pub fn Drill.take_hint(edit self) {

@@ -161,10 +161,10 @@ test "a mix-up costs its own skill's marks, and not the case's, once the case cl
   expect drill.progress.follow_ups == [:allowance_once, :breaks_paid]
 }
 
-test "passing a faulty payslip, or a second odd amount on its faulty line, is followed up" {
+test "passing a faulty payslip, or a different odd amount on its faulty line, is followed up" {
   var drill = short_sunday()
   (odd, other) = (Answer.correction(:sunday, 1.23), Answer.correction(:sunday, 4.56))
-  tries: List<List<Answer>> = [[:no_fault], [odd, :no_fault], [odd, other], [odd, odd]]
+  tries: List<List<Answer>> = [[:no_fault], [odd, :no_fault], [odd, other], [odd, odd, other]]
   for answer in each(tries) { _ = drill.answer(answer) }
   solve(edit drill)
   expect drill.progress.follow_ups == [:sunday_as_overtime] and drill.ending() == :retried

@@ -55,7 +55,7 @@ view Feedback(audit: Audit, answer: Answer) {
 view SlipWarning(line: Line) {
   <p class="slip">
     <strong>"One slip is forgiven. "</strong>
-    "A second unexplained amount for {line.title} will count as a mix-up."
+    "A different unexplained amount for {line.title} will count as a mix-up."
   </p>
 }
 

@@ -84,11 +84,17 @@ test "an amount that no mix-up explains isn't given a made-up method" {
   }
 }
 
-test "she is warned from her slip until her second unexplained amount, and at no other time" {
+test "she is warned from her slip until a different unexplained amount, and at no other time" {
   tab = open_case(:sunday_as_overtime)
   for (line, amount, is_warned) in [
-    (Line.basic, "1.23", false), (Line.sunday, "198.01", false), (Line.sunday, "99", false),
-    (Line.sunday, "189", true), (Line.tax, "1.23", true), (Line.sunday, "189", false),
+    (Line.basic, "1.23", false),
+    (Line.sunday, "198.01", false),
+    (Line.sunday, "99", false),
+    (Line.sunday, "189", true),
+    (Line.tax, "1.23", true),
+    (Line.sunday, "189", true),
+    (Line.sunday, "190", false),
+    (Line.sunday, "189", false),
   ] {
     correct(tab, line, amount)
     expect (amount, tab.is_visible(css(".slip"))) == (amount, is_warned)
