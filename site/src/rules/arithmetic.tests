@@ -30,3 +30,25 @@ test "no text causes a panic" (text: Text, keys: List<u8>) {
   keypad = "0199.,+-*/()%$ "
   _ = evaluate_money(keys.map(key => keypad[key % keypad.size]).utf8_lossy())
 }
+
+test "a percentage that is added or taken away by itself is a share of the sum so far" {
+  expect evaluate("588.80 - 5%") == 559.36
+  expect evaluate("386.40 + 202.40 - 5%") == 559.36
+  expect evaluate("100 + 10%") == 110
+  expect evaluate("100 + 10% + 10%") == 121
+  expect evaluate("2 x (100 - 10%)") == 180
+  expect evaluate("50 + (100 - 10%)") == 140
+  expect evaluate("400 x 10% + 5%") == 42
+  expect evaluate("100 + -10%") == 90
+  expect evaluate("100 - (4 + 1)%") == 95
+}
+
+test "any other percentage is so many hundredths" {
+  expect evaluate("588.80 - 5% x 588.80") == 559.36
+  expect evaluate("588.80 x (1 - 5%)") == 559.36
+  expect evaluate("400 x 10% + 30% x 9.36") == 42.808
+  expect evaluate("(30% - 10%) x 50") == 10
+  expect evaluate("5%") == 0.05
+  expect evaluate("(10% + 20%) + 5%") == 0.35
+  expect evaluate("100 + (10%)") == 100.1
+}

@@ -16,6 +16,13 @@ test "the tape keeps each sum, and an operator carries on from the last" {
   expect tab.value("Sum to work out") == ""
 }
 
+test "a percentage is taken off the sum so far, or off the last result" {
+  tab = open_tab("/")
+  for sum in ["588.80 - 5%", "588.80", "- 5%"] { work_out(tab, sum) }
+  expect tab.texts(css(".tape p"))
+    == ["588.80 - 5% = 559.36", "588.80 = 588.8", "588.8 - 5% = 559.36"]
+}
+
 test "a sum that can't be read stays in the field to be mended" {
   tab = open_tab("/")
   work_out(tab, "16:15 - 8")

@@ -78,6 +78,14 @@ test "an amount that is blank, unreadable, negative or unchanged costs nothing" 
   expect tab.has_text(css(".credit"), "Unaided!")
 }
 
+test "the answer box takes off a percentage, so a line that she agrees with costs nothing" {
+  tab = open_tab("/")
+  correct(tab, :taxable, "538.20 - 5%")
+  expect shown(tab, "output") == "$511.29" and tab.has_text(css(".problem"), "says already")
+  correct(tab, :sunday, "202.40")
+  expect shown(tab, ".credit") == "Unaided! Sunday work: 1 mark of 2."
+}
+
 test "the next case starts on a clean desk, and survives a reload" {
   tab = open_case(:sunday_as_overtime)
   tab.type("Sum to work out", "1 + 1")
