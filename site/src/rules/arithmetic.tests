@@ -52,3 +52,56 @@ test "any other percentage is so many hundredths" {
   expect evaluate("(10% + 20%) + 5%") == 0.35
   expect evaluate("100 + (10%)") == 100.1
 }
+
+// A sum as she would type it, and as it is meant, which is spelled out with no % sign.
+type Spelling { typed: Text, meant: Text, is_only_percentages: Bool }
+
+type Sign = plus | minus
+type Figure = Int where 1 <= it <= 30
+type Factor = number(Figure) | percentage(Figure) | bracket(Sum)
+type Term { first: Factor, times: Factor? }
+type Sum = term(Term) | longer(Sum, Sign, Term)
+
+fn spell_factor(factor: Factor) -> Spelling {
+  match factor {
+    :number(n) => Spelling { typed: "{n}", meant: "{n}", is_only_percentages: false }
+    :percentage(n) => Spelling { typed: "{n}%", meant: "({n} / 100)", is_only_percentages: true }
+    :bracket(sum) => {
+      inner = spell(sum)
+      Spelling { ..inner, typed: "({inner.typed})", meant: "({inner.meant})" }
+    }
+  }
+}
+
+fn spell_term(term: Term) -> Spelling {
+  first = spell_factor(term.first)
+  if term.times is some(second) { join(first, "x", spell_factor(second)) } else { first }
+}
+
+fn spell(sum: Sum) -> Spelling {
+  match sum {
+    :term(term) => spell_term(term)
+    :longer(start, sign, term) => {
+      so_far = spell(start)
+      var last = spell_term(term)
+      if term.first is :percentage(_) and term.times is none and not so_far.is_only_percentages {
+        last.meant = "({so_far.meant}) x {last.meant}"
+      }
+
+      join(so_far, if sign == :plus { "+" } else { "-" }, last)
+    }
+  }
+}
+
+fn join(left: Spelling, operator: Str, right: Spelling) -> Spelling {
+  Spelling {
+    typed: "{left.typed} {operator} {right.typed}",
+    meant: "{left.meant} {operator} {right.meant}",
+    is_only_percentages: left.is_only_percentages and right.is_only_percentages,
+  }
+}
+
+test "any sum with percentages comes to what it does when they are spelled out" (sum: Sum) {
+  spelling = spell(sum)
+  expect (spelling.typed, evaluate(spelling.typed)) == (spelling.typed, evaluate(spelling.meant))
+}
