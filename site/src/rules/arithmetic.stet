@@ -15,54 +15,86 @@ type Unreadable {}
 pub fn evaluate(text: Str) -> Number? {
   plain = text.replace("×", "*").replace("÷", "/").replace("−", "-")
   var reader = Reader { text: plain }
-  value = reader.sum() catch _ { return none }
+  sum = reader.sum() catch _ { return none }
   if not reader.is_at_end() { return none }
-  value.round(trusted_places, :half_up)
+  sum.value.round(trusted_places, :half_up)
 }
 
 pub fn evaluate_money(text: Str) -> Money? { Money.from_decimal(try evaluate(text), :half_up) }
 
 type Reader { text: Str, at: Size = 0 }
 
-fn Reader.sum(edit self) -> Number fails Unreadable | TooDeep {
+// What a part of a sum comes to, and how it was written. 5% is a lone percentage, while 5% x 10%
+// and (5% + 10%) are only percentages.
+type Part { value: Number, is_only_percentages: Bool = false, is_lone_percentage: Bool = false }
+
+// `value` is what the two parts come to together, and is none if that can't be worked out.
+fn combine(left: Part, right: Part, value: Number?) -> Part {
+  Part {
+    value: value else fail Unreadable {},
+    is_only_percentages: left.is_only_percentages and right.is_only_percentages,
+  }
+}
+
+// How much a term adds or takes away. As on a desk calculator, the 10% in 200 + 10% is 20.
+fn worth(term: Part, so_far: Part) -> Number {
+  if not term.is_lone_percentage or so_far.is_only_percentages { return term.value }
+  so_far.value.mul(term.value, :half_up) else fail Unreadable {}
+}
+
+fn Reader.sum(edit self) -> Part fails Unreadable | TooDeep {
   max_depth 50
 
-  var value = @product()
+  var so_far = @product()
   loop {
     if @accept("+") {
-      value = value.checked_add(@product()) else fail Unreadable {}
+      term = @product()
+      so_far = combine(so_far, term, so_far.value.checked_add(worth(term, so_far)))
     } else if @accept("-") {
-      value = value.checked_sub(@product()) else fail Unreadable {}
+      term = @product()
+      so_far = combine(so_far, term, so_far.value.checked_sub(worth(term, so_far)))
     } else {
-      return value
+      return so_far
     }
   }
 }
 
-fn Reader.product(edit self) -> Number {
-  var value = @operand()
+fn Reader.product(edit self) -> Part {
+  var so_far = @operand()
   loop {
     if @accept("*xX") {
-      value = value.mul(@operand(), :half_up) else fail Unreadable {}
+      factor = @operand()
+      so_far = combine(so_far, factor, so_far.value.mul(factor.value, :half_up))
     } else if @accept("/") {
-      value = Number.from_ratio(value.units, @operand().units, :half_up) else fail Unreadable {}
+      divisor = @operand()
+      quotient = Number.from_ratio(so_far.value.units, divisor.value.units, :half_up)
+      so_far = combine(so_far, divisor, quotient)
     } else {
-      return value
+      return so_far
     }
   }
 }
 
-fn Reader.operand(edit self) -> Number {
+fn Reader.operand(edit self) -> Part {
   is_negative = @accept("-")
-  var value = if @accept("(") { @rest_of_bracket() } else { @number() }
-  if @accept("%") { value = value.div(100, :half_up) }
-  if is_negative { Number.units(0).checked_sub(value) else fail Unreadable {} } else { value }
+  var part = if @accept("(") { @rest_of_bracket() } else { Part { value: @number() } }
+  if @accept("%") {
+    value = part.value.div(100, :half_up)
+    part = Part { value, is_only_percentages: true, is_lone_percentage: true }
+  }
+
+  if is_negative {
+    part.value = Number.units(0).checked_sub(part.value) else fail Unreadable {}
+  }
+
+  part
 }
 
-fn Reader.rest_of_bracket(edit self) -> Number {
-  value = @sum()
+// A percentage is never a share of anything outside its brackets.
+fn Reader.rest_of_bracket(edit self) -> Part {
+  inside = @sum()
   if not @accept(")") { fail Unreadable {} }
-  value
+  Part { ..inside, is_lone_percentage: false }
 }
 
 fn Reader.number(edit self) -> Number {
