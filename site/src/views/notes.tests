@@ -1,8 +1,11 @@
+import json
 import test_tabs { BrowserTab, css, open_tab, wait }
 import ../helpers {
   DoublePress, correct, is_in_view, open_case, open_drill, open_screen, press_twice, shown,
 }
 import ../rules/samples { busy_case, shift }
+import ../rules/syllabus { Mixup }
+import ../rules/week { Day, Week }
 
 with test_tabs
 
@@ -165,6 +168,45 @@ test "a shift that she leaves out is named, marked and followed up" {
   expect tab.is_visible("Follow-up: Paid hours")
   for _ in 0..2 { tab.press_in(css(".hint"), "enter") }
   expect tab.has_text(css("#hints"), "tick off each row")
+}
+
+test "the allowance on the ground is recognized in a week with no shift aloft" {
+  tab = open_tab("/")
+  correct(tab, :allowance, "14.50")
+  expect shown(tab, ".diagnosis").starts_with("No common mix-up gives $14.50.")
+
+  correct(tab, :allowance, "4 x 14.50")
+  expect shown(tab, ".diagnosis")
+    == "It looks as if you paid the aloft allowance for shifts on the ground. That gives exactly $58.00."
+  expect tab.texts(css(".wrong li"))
+    == ["Mon", "Wed", "Fri", "Sun"].map(day => "{day}, on the ground $14.50")
+  expect shown(tab, ".total") == "Aloft allowance $58.00 | Aloft allowance $0.00"
+
+  correct(tab, :sunday, "202.40")
+  tab.click("Next case")
+  expect tab.is_visible("Follow-up: Work aloft") and saved_hinge(tab) == :allowance_every_shift
+}
+
+test "the top rate on all the taxed pay is recognized in a week with no overflow" {
+  var case = busy_case(:breaks_paid, is_faulty: false)
+  shifts = Day.all[..3].map(day => shift(day, 800, 1630, 30))
+  case.week = Week { ..case.week, shifts, raise: none, receipts: 0 }
+  tab = open_drill(Drill(case))
+  expect shown(tab, ".line-taxable .amount, .line-tax .amount") == "$456.00 | $30.60"
+
+  correct(tab, :tax, "91.80")
+  expect shown(tab, ".diagnosis")
+    == "It looks as if you charged the top rate on all the taxed pay. That gives exactly $91.80."
+  expect tab.texts(css(".wrong .differs"))
+    == ["Low tank 10% of $0.00 = $0.00", "Overflow 30% of $306.00 = $91.80"]
+
+  tab.click("This payslip is correct")
+  tab.click("Next case")
+  expect tab.is_visible("Follow-up: Tax bands") and saved_hinge(tab) == :top_rate_throughout
+}
+
+fn saved_hinge(tab: BrowserTab) -> Mixup {
+  json.decode<Drill>(tab.stored(:local, "drill") else panic("not saved")).case.plan.hinge
 }
 
 test "if several shifts pay the same, each of their days is named" {
