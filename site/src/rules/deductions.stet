@@ -64,7 +64,7 @@ pub fn tax(week: Week, above: [Money], method: [Misstep]) -> List<Step> {
   tax_free: Money = if makes(method, :nothing_tax_free) { 0 } else { code.tax_free }
   taxed: Line = if makes(method, :tax_on_gross) { :gross } else { :taxable }
   var bands = fill_bands(amount_on(above, taxed), tax_free)
-  if makes(method, :top_rate_throughout) and bands.top > 0 {
+  if makes(method, :top_rate_throughout) {
     bands = Bands { ..bands, low: 0, top: bands.low + bands.top }
   } else if makes(method, :low_rate_throughout) {
     bands = Bands { ..bands, low: bands.low + bands.top, top: 0 }

@@ -55,8 +55,7 @@ pub fn allowance(week: Week, method: [Misstep]) -> List<Step> {
   claim if method.is_empty() { total_cents(result) == rulebook.allowance(week) }
 
   aloft = week.shifts.filter(shift => shift.place == :aloft)
-  if aloft.is_empty() { return [] }
-  if makes(method, :allowance_once) {
+  if makes(method, :allowance_once) and not aloft.is_empty() {
     return [Step { label: "Once for the week", sum: :plus(aloft_allowance) }]
   }
 

@@ -46,7 +46,7 @@ test "a short week stays in the free tank or the low one" {
 
   day = Week { ..busy_week(), shifts: [shift(:monday, 800, 1600, 0)] }
   expect Payslip(day, none).amount(:tax) == 0.20
-  expect Payslip(day, Misstep(:top_rate_throughout)).amount(:tax) == 0.20
+  expect Payslip(day, Misstep(:top_rate_throughout)).amount(:tax) == 0.60
 }
 
 test "a week with no shifts still refunds its receipts" {
