@@ -1,5 +1,8 @@
 import test_tabs { BrowserTab, css, open_tab, wait }
-import ../helpers { after_solving, correct, open_case, open_drill, shown, start_over }
+import ../helpers {
+  after_solving, correct, is_in_view, open_case, open_drill, open_screen, press_twice, shown,
+  start_over,
+}
 import ../rules/drill { Drill }
 import ../rules/samples { sample_case, shift, solve }
 import ../rules/week { Day }
@@ -242,6 +245,61 @@ test "any line's working is help on an open case, even after a reload or in anot
 
   correct(tab, :sunday, "202.40")
   expect shown(tab, ".credit") == "Solved with help, so it earns no mark and costs none."
+}
+
+const unaided_credit = "Unaided! Sunday work: 1 mark of 2."
+
+test "on a phone, Σ says its cost in view, and backing out keeps her draft, her tape and the mark" {
+  tab = open_screen(390, 740, has_touch: true)
+  tab.type("Sum to work out", "5.5 x 18.40")
+  tab.press("enter")
+  tab.tap(css(".line-sunday"))
+  tab.type("Sunday pay should be", "202.4")
+  tab.tap("Working for Sunday pay")
+  wait(1s)
+  expect read_working(tab).is_empty()
+  expect tab.texts(css(".question p")) == [
+    "Show the working for Sunday pay?",
+    "It counts as a hint, so this case will earn no mark and clear no follow-up.",
+  ]
+  expect is_in_view(tab, css(".question"), 390, 740)
+
+  tab.tap("Not now")
+  wait(1s)
+  expect tab.count(css(".question, .working")) == 0
+  expect tab.value("Sunday pay should be") == "202.4" and shown(tab, ".tape b") == "101.2"
+  tab.tap("Fix it")
+  expect shown(tab, ".credit") == unaided_credit
+
+  wait(1s)
+  tab.tap("Working for Sunday pay")
+  expect shown(tab, ".question, .working .total") == "Sunday pay $202.40"
+}
+
+test "once she agrees, Σ is a hint and opens at once, until the next case" {
+  tab = open_tab("/")
+  tab.click("Working for Pension")
+  expect read_working(tab).is_empty()
+  tab.click("Show it")
+  expect read_working(tab)
+    == ["Gross pay less aloft allowance and sick pay 5% of $538.20 = $26.91", "Pension $26.91"]
+  tab.click("Working for Tax")
+  expect shown(tab, ".question, .working .total") == "Tax $36.13"
+
+  tab.reload()
+  correct(tab, :sunday, "202.40")
+  expect shown(tab, ".credit") == "Solved with help, so it earns no mark and costs none."
+  tab.click("Next case")
+  wait(1s)
+  tab.click("Working for Tax")
+  expect tab.is_visible("Show the working for Tax?") and read_working(tab).is_empty()
+}
+
+test "a double click leaves a working open, where Σ has nothing to ask" {
+  tab = open_tab("/")
+  correct(tab, :sunday, "202.40")
+  press_twice(tab, "Working for Pension", :click)
+  expect shown(tab, ".working .total") == "Pension $29.44"
 }
 
 test "a new case closes the working, whichever tab begins it" {
