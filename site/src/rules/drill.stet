@@ -107,9 +107,16 @@ pub fn Drill.take_hint(edit self) {
 }
 
 // On an open case, any line's working tells her whether that line is right. So looking is help, as
-// a hint is, though it uses up none of the hints.
-pub fn Drill.look_at_working(edit self) {
-  claim @work.is_closed or @work.has_seen_working
+// a hint is, though it uses up none of the hints. `agreed_on` is the case on which she has said that
+// she will pay that price, which another tab may have left since.
+pub fn Drill.look_at_working(edit self, agreed_on: Case? = none) {
+  // She never loses a case's mark this way without agreeing, and otherwise she gets her look.
+  claim if not old @work.is_closed and old @work.is_unaided() and agreed_on != @case {
+    identical(self, old self)
+  } else {
+    @work.is_closed or @work.has_seen_working
+  }
+
   claim if old @work.is_closed { identical(self, old self) }
 
   // Amounts come from the case and mix-ups from her wrong answers, and looking changes neither.

@@ -42,7 +42,7 @@ test "an open case only gives a working as help, which earns nothing and clears 
   before = copy drill.progress
   expect drill.working(:sunday) is none
 
-  drill.look_at_working()
+  drill.look_at_working(agreed_on: copy drill.case)
   expect drill.working(:sunday).map(steps => total(steps)) == 198.00
   solve(edit drill)
   expect drill.progress == before and drill.ending() == :helped and not drill.owes_repair()
@@ -70,7 +70,7 @@ test "workings disagree with an open payslip only at its fault, and never with a
   var expected = copy drill.case.audit().printed.amounts
   expected[Int(fault.line)] = right[Int(fault.line)]
 
-  drill.look_at_working()
+  drill.look_at_working(agreed_on: copy drill.case)
   expect working_totals(drill) == expected
   solve(edit drill)
   expect working_totals(drill) == right
@@ -107,7 +107,7 @@ type Stumble =
 fn stumble(edit drill: Drill, kind: Stumble) {
   match kind {
     :hint => drill.take_hint()
-    :working => drill.look_at_working()
+    :working => drill.look_at_working(agreed_on: copy drill.case)
     :knock_on => expect drill.answer(:correction(:pension, 1.23)) == :knock_on
     :mixed_up_knock_on => expect drill.answer(:correction(:pension, 31.15)) == :knock_on
     :rounding => _ = drill.answer(:correction(:sunday, 198.01))
@@ -342,7 +342,7 @@ test "whatever she has done, she has no more marks than unaided cases, and can s
   for move in moves {
     match move {
       :hint => drill.take_hint()
-      :working => drill.look_at_working()
+      :working => drill.look_at_working(agreed_on: copy drill.case)
       :pass => _ = drill.answer(:no_fault)
       :guess(line, misstep) => {
         amount = drill.case.audit().printed.rework(drill.case.week, line, [misstep])

@@ -1,7 +1,7 @@
 import test_tabs { BrowserTab, css, open_tab, wait }
 import ../helpers {
-  after_solving, correct, is_in_view, open_case, open_drill, open_screen, press_twice, shown,
-  start_over,
+  DoublePress, after_solving, correct, is_in_view, open_case, open_drill, open_screen, press_twice,
+  shown, start_over,
 }
 import ../rules/drill { Drill }
 import ../rules/samples { sample_case, shift, solve }
@@ -274,6 +274,24 @@ test "on a phone, Σ says its cost in view, and backing out keeps her draft, her
   wait(1s)
   tab.tap("Working for Sunday pay")
   expect shown(tab, ".question, .working .total") == "Sunday pay $202.40"
+}
+
+test "no double press on any line's Σ shows a working or loses the mark" {
+  set_time_limit(120s)
+  (press, width, height) = each(
+    (DoublePress.enter, 1366, 768),
+    (DoublePress.click, 1920, 1080),
+    (DoublePress.tap, 390, 740),
+  )
+  tab = open_screen(width, height, has_touch: press == :tap)
+  for line in Line.all {
+    press_twice(tab, "Working for {line.title}", press)
+    expect read_working(tab).is_empty()
+    tab.press("escape")
+  }
+
+  correct(tab, :sunday, "202.40")
+  expect shown(tab, ".credit") == unaided_credit
 }
 
 test "once she agrees, Σ is a hint and opens at once, until the next case" {
