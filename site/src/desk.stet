@@ -26,12 +26,22 @@ pub var problem = ""
 // The line whose working is open.
 pub var explained: Line? = none
 
+// The line whose Σ is asking whether she wants its working.
+pub var asking: Line? = none
+
 // A draft and an open working last as long as their case, whichever tab moves on.
 task clear_desk {
   restart on @drill.case
 
   clear_draft()
   @explained = none
+}
+
+// A question lasts only until the next move, whichever tab makes it.
+task clear_question {
+  restart on @drill
+
+  drop_question()
 }
 
 pub fn pick(line: Line) {
@@ -69,10 +79,22 @@ pub fn take_hint() {
 }
 
 pub fn open_working(line: Line) {
-  @saved.change(it => it.look_at_working())
-  @explained = line
-  Window.scroll_into_view("row-{line.name}")
+  if @drill.has_mark_at_stake() { @asking = line } else { look_at(line, none) }
 }
+
+pub fn agree() {
+  line = @asking else return
+  back_out()
+  look_at(line, @drill.case)
+}
+
+// Ends the question, and gives the focus back to its Σ.
+pub fn back_out() {
+  if @asking is some(line) { Window.focus("explain-{line.name}") }
+  drop_question()
+}
+
+pub fn drop_question() { @asking = none }
 
 pub fn close_working() { @explained = none }
 
@@ -94,6 +116,12 @@ fn fresh_seed() -> Int { Random.below(1 << 30) }
 fn begin_case() {
   Window.focus("message")
   Window.scroll("html", 0, 0)
+}
+
+fn look_at(line: Line, agreed_on: Case?) {
+  @saved.change(it => it.look_at_working(agreed_on: agreed_on))
+  @explained = line
+  Window.scroll_into_view("row-{line.name}")
 }
 
 fn send(answer: Answer) {

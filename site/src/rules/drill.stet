@@ -93,6 +93,9 @@ pub fn Drill.owes_repair(self) -> Bool {
   @work.is_closed and @work.is_unaided() and @progress.follow_ups.has(@case.plan.hinge)
 }
 
+// The case is open, and she has had no help with it and sent no wrong answer.
+pub fn Drill.has_mark_at_stake(self) -> Bool { not @work.is_closed and @work.is_unaided() }
+
 // She has had this case's one slip, and hasn't yet sent a different unexplained amount.
 pub fn Drill.has_slipped_once(self) -> Bool {
   unexplained = @attempts().filter(attempt => attempt.verdict == :wrong_amount(:unknown))
@@ -107,8 +110,8 @@ pub fn Drill.take_hint(edit self) {
 }
 
 // On an open case, any line's working tells her whether that line is right. So looking is help, as
-// a hint is, though it uses up none of the hints. `agreed_on` is the case on which she has said that
-// she will pay that price, which another tab may have left since.
+// a hint is, though it uses up none of the hints. `agreed_on` is the case on which she has said
+// that she will pay that price, which another tab may have left since.
 pub fn Drill.look_at_working(edit self, agreed_on: Case? = none) {
   // She never loses a case's mark this way without agreeing, and otherwise she gets her look.
   claim if not old @work.is_closed and old @work.is_unaided() and agreed_on != @case {
@@ -125,6 +128,7 @@ pub fn Drill.look_at_working(edit self, agreed_on: Case? = none) {
     and identical(@log, old @log)
     and @work == Work { ..old @work, has_seen_working: @work.has_seen_working }
 
+  if @has_mark_at_stake() and agreed_on != @case { return }
   if not @work.is_closed { @work.has_seen_working = true }
 }
 

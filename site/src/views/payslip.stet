@@ -2,6 +2,7 @@
 import icons { Icon }
 import ./answer_form { AnswerForm }
 import ./outcome { Outcome }
+import ./working_question { WorkingQuestion }
 import ./workings { ProperWorking }
 import ../desk
 import ../rules/audit { Audit }
@@ -31,7 +32,7 @@ pub view WorkingKey() {
   </p>
 }
 
-// A line, the button for its working, and that working if it is open.
+// A line, the button for its working, and that button's question or working if one is open.
 view Row(line: Line) {
   live working = if desk.explained == line { desk.drill.working(line) } else { none }
   live is_open = @working is not none
@@ -44,13 +45,19 @@ view Row(line: Line) {
     }
     <button
       class="plain explain"
+      id="explain-{line.name}"
       aria-expanded={@is_open}
       aria-describedby="working-key"
-      on.click={if @is_open { desk.close_working() } else { desk.open_working(line) }}
+      on.click={
+        // The second half of a double click would undo the first.
+        if event.click_count > 1 { return }
+        if @is_open { desk.close_working() } else { desk.open_working(line) }
+      }
     >
       <Icon name={if @is_open { icons.x } else { icons.sigma }}/>
       <span class="sr-only">"Working for {line.title}"</span>
     </button>
+    if desk.asking == line { <WorkingQuestion line={line}/> }
     if @working is some(steps) {
       <div class="working"><ProperWorking line={line} steps={steps}/></div>
     }

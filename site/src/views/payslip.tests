@@ -1,3 +1,4 @@
+import json
 import test_tabs { BrowserTab, css, open_tab, wait }
 import ../helpers {
   DoublePress, after_solving, correct, is_in_view, open_case, open_drill, open_screen, press_twice,
@@ -240,6 +241,7 @@ test "any line's working is help on an open case, even after a reload or in anot
   expect tab.has_text(css(".working-key"), "counts as a hint and earns no mark")
   looker = if each(true, false) { tab } else { open_tab("/") }
   looker.click(each("Working for Sunday pay", "Working for Expenses"))
+  looker.click("Show it")
   looker.reload()
   expect tab.is_visible("Hint (3 left)") and tab.count(css("#hints")) == 0
 
@@ -286,7 +288,11 @@ test "no double press on any line's Σ shows a working or loses the mark" {
   tab = open_screen(width, height, has_touch: press == :tap)
   for line in Line.all {
     press_twice(tab, "Working for {line.title}", press)
-    expect read_working(tab).is_empty()
+    expect read_working(tab).is_empty() and is_in_view(tab, css(".question"), width, height)
+
+    // Nor could a slower second press land on her yes, however the page had scrolled.
+    yes = tab.bounding_box("Show it")
+    expect yes.x + yes.width < tab.bounding_box("Working for {line.title}").x
     tab.press("escape")
   }
 
@@ -313,6 +319,59 @@ test "once she agrees, Σ is a hint and opens at once, until the next case" {
   expect tab.is_visible("Show the working for Tax?") and read_working(tab).is_empty()
 }
 
+type Distraction = escape | not_now | tab_away | pick | add_up | hangar | reload | other_tab
+
+test "the question goes if she backs out or does something else, and has cost her nothing" {
+  set_time_limit(120s)
+  tab = open_tab("/")
+  for distraction in Distraction.all {
+    tab.click("Working for Sunday pay")
+    expect tab.is_visible("Show the working for Sunday pay?")
+    match distraction {
+      :escape => tab.press("escape")
+      :not_now => for key in ["tab", "enter"] { tab.press(key) }
+      :tab_away => for _ in 0..3 { tab.press("tab") }
+      :pick => tab.click(css(".line-basic"))
+      :add_up => tab.type("Sum to work out", "1")
+      :hangar => for room in ["Hangar", "Desk"] { tab.click(room) }
+      :reload => tab.reload()
+      :other_tab => tab.store(:local, "drill", json.encode(Drill(sample_case(:sunday_as_overtime))))
+    }
+
+    wait(1s)
+    expect (distraction, tab.count(css(".question, .working"))) == (distraction, 0)
+    expect tab.is_focused("Working for Sunday pay") == (distraction is :escape | :not_now)
+    expect tab.is_visible("Hint (no credit)")
+    expect distraction == :other_tab or tab.stored(:local, "drill") is none
+  }
+}
+
+test "another Σ takes over the question, and her yes opens that line" {
+  tab = open_tab("/")
+  for line in [Line.tax, :basic] { tab.click("Working for {line.title}") }
+  expect shown(tab, ".question strong") == "Show the working for Basic pay?"
+  tab.click("Show it")
+  expect shown(tab, ".question, .working .total") == "Basic pay $386.40"
+}
+
+test "after a hint or a wrong answer, Σ opens at once" {
+  tab = open_tab("/")
+  tab.click(each("Hint (no credit)", "This payslip is correct"))
+  tab.click("Working for Tax")
+  expect shown(tab, ".question, .working .total") == "Tax $36.13"
+}
+
+test "Σ in a tab that has fallen behind can't lose the mark of a case that she hasn't seen" {
+  tab = open_case(:sunday_as_overtime)
+  has_hint = each(true, false)
+  tab.click(if has_hint { "Hint (no credit)" } else { "Working for Tax" })
+  tab.store(:local, "drill", json.encode(after_solving(1)), is_heard: false)
+  tab.click(if has_hint { "Working for Tax" } else { "Show it" })
+  expect read_working(tab).is_empty()
+  tab.reload()
+  expect shown(tab, ".case-number, .hint") == "Case 2 | Hint (no credit)"
+}
+
 test "a double click leaves a working open, where Σ has nothing to ask" {
   tab = open_tab("/")
   correct(tab, :sunday, "202.40")
@@ -324,20 +383,23 @@ test "a new case closes the working, whichever tab begins it" {
   tab = open_drill(after_solving(1))
   mover = if each(true, false) { tab } else { open_tab("/") }
   tab.click("Working for Tax")
+  tab.click("Show it")
   expect tab.count(css(".working")) == 1
 
   start_over(mover)
   expect tab.count(css(".working")) == 0 and tab.is_visible("Hint (no credit)")
 
   // Nor does it come back once the new case's workings may be shown.
-  open_tab("/").click("Working for Pension")
+  other = open_tab("/")
+  other.click("Working for Pension")
+  other.click("Show it")
   expect tab.count(css(".working")) == 0
 }
 
 test "the keyboard opens and closes a working, and keeps its place" {
   tab = open_tab("/")
   tab.press_in(css(".line-sunday"), "tab")
-  tab.press("enter")
+  for key in ["enter", "tab", "tab", "enter"] { tab.press(key) }
   expect shown(tab, ".working .total") == "Sunday pay $202.40"
   expect tab.attribute("Working for Sunday pay", "aria-expanded") == "true"
 
@@ -382,7 +444,9 @@ fn longest_drill() -> Drill {
 test "the longest workings come into view on a small phone and a laptop" {
   set_time_limit(120s)
   (width, height, bottom) = each((360, 640, 596.0), (1366, 768, 768.0))
-  tab = open_drill(longest_drill())
+  var drill = longest_drill()
+  drill.look_at_working(agreed_on: copy drill.case)
+  tab = open_drill(drill)
   tab.resize(width, height)
   for line in [Line.overtime, :sunday, :tax, :take_home] {
     expect_comes_into_view(tab, line, bottom)
