@@ -35,12 +35,28 @@ READ_PIXELS = """async (png, boxes) => {
   });
 }"""
 
+# This runs in the page too. It finds each row of text that is on screen and isn't covered.
+FIND_TEXT = """() => {
+  const found = [], nodes = document.createTreeWalker(document.body, NodeFilter.SHOW_TEXT);
+  while (nodes.nextNode()) {
+    const text = nodes.currentNode.data.trim(), parent = nodes.currentNode.parentElement;
+    if (!/\\w/.test(text) || parent.closest(".sr-only, :disabled")) continue;
+    const range = new Range();
+    range.selectNode(nodes.currentNode);
+    for (const box of range.getClientRects()) {
+      const is_on_top = x => parent.contains(document.elementFromPoint(x, box.y + box.height / 2));
+      if (box.width > 2 && is_on_top(box.left + 1) && is_on_top(box.right - 1)) found.push({ text, ...box.toJSON() });
+    }
+  }
+  return found;
+}"""
+
 
 class Tab:
     """One page in Chromium, driven over its debugging pipe."""
 
     def __init__(self, browser):
-        self.browser, self.session, self.count = browser, None, 0
+        self.browser, self.session, self.count, self.unread = browser, None, 0, b""
         target = self.send("Target.createTarget", url="about:blank")["targetId"]
         self.session = self.send("Target.attachToTarget", targetId=target, flatten=True)["sessionId"]
 
@@ -52,13 +68,13 @@ class Tab:
         self.browser.stdin.write(json.dumps(message).encode() + b"\0")
         self.browser.stdin.flush()
         while True:
-            reply = json.loads(b"".join(iter(self.next_byte, b"\0")))
+            while b"\0" not in self.unread:
+                self.unread += self.browser.stdout.read1(1 << 20) or sys.exit("Chromium stopped.")
+            text, self.unread = self.unread.split(b"\0", 1)
+            reply = json.loads(text)
             if reply.get("id") == self.count:
                 assert "result" in reply, reply
                 return reply["result"]
-
-    def next_byte(self):
-        return self.browser.stdout.read(1) or sys.exit("Chromium stopped.")
 
     def call(self, function, *arguments):
         expression = f"({function})(...{json.dumps(arguments)})"
@@ -119,6 +135,27 @@ def check_picked_line(tab):
         yield "the picked line doesn't stand out from the other eleven"
 
 
+def check_every_text(tab):
+    """Plays the opening case through each thing that the page can show, and reads all of it."""
+    for selector, typed in [
+        (".line-take_home", ""), ("#explain-tax", ""), (".question button + button", ""), (".hint", ""),
+        ('[aria-label="Sum to work out"]', "5.5 x 18.40"), (".line-sunday", "101.20"), (".line-basic", "-1"),
+        (".line-sunday", "202.40"), ('[role="tab"]:last-of-type', ""), (".logbook header button", ""),
+    ]:
+        tab.click(selector)
+        if typed:
+            tab.send("Input.insertText", text=typed)
+            tab.send("Input.dispatchKeyEvent", type="keyDown", key="Enter", text="\r", windowsVirtualKeyCode=13)
+            tab.send("Input.dispatchKeyEvent", type="keyUp", key="Enter", windowsVirtualKeyCode=13)
+            time.sleep(0.6)
+
+        boxes = tab.call(FIND_TEXT)
+        assert boxes, f"nothing shows after {selector}"
+        for box, seen in zip(boxes, tab.read_pixels(boxes)):
+            if seen["contrast"] < LEAST_CONTRAST:
+                yield f"“{box['text']}” has a contrast of {seen['contrast']:.1f}, after {selector}"
+
+
 class QuietHandler(http.server.SimpleHTTPRequestHandler):
     def log_message(self, *_):
         pass
@@ -140,7 +177,8 @@ def main():
     faults = []
     for theme in ["light", "dark"]:
         with open_drill(chromium, f"http://127.0.0.1:{server.server_port}/", theme) as tab:
-            faults += [f"{theme}: {fault}" for fault in check_picked_line(tab)]
+            for check in [check_picked_line, check_every_text]:
+                faults += [f"{theme}: {fault}" for fault in check(tab)]
     sys.exit("\n".join(faults) or None)
 
 
