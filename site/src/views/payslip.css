@@ -112,6 +112,19 @@ button.line[aria-pressed="true"] {
   color: var(--success);
 }
 
+/* The picked line swaps the two colors that the others have, and its Σ keeps them as they are. */
+@media (forced-colors: active) {
+  button.line[aria-pressed="true"] {
+    forced-color-adjust: none;
+    background: ButtonText;
+    color: ButtonFace;
+  }
+
+  .explain {
+    background: ButtonFace;
+  }
+}
+
 .working {
   position: relative;
   padding: 0.2rem var(--margin) 0.6rem calc(var(--margin) + 2.1rem);
