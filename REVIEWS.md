@@ -1,5 +1,10 @@
 # Reviews
 
+Each review describes the commit that it names. Since then, these have been mended: bugs 1, 2 and 4,
+the top rate in a week with no overflow, `588.80 - 5%`, and a stray or double tap on Σ. These are now
+limits in README.md: bug 3, two mix-ups named as a third, a hint that can't be saved, minutes as
+hundredths, and a look ending the notice about a save. The other findings stand.
+
 ## 2027-01-08, of bd35555
 
 I played the built page in Chromium for 260 cases, which covered all 34 mix-ups, against a payroll
