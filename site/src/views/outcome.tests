@@ -42,7 +42,7 @@ test "a typo earns no mark, sets no follow-up and puts no mix-up in the logbook"
   correct(tab, :sunday, "220.40")
   if each(false, true) { tab.click(css(".hint")) }
   expect shown(tab, ".slip")
-    == "One slip is forgiven. A second unexplained amount for Sunday pay will count as a mix-up."
+    == "One slip is forgiven. A different unexplained amount for Sunday pay will count as a mix-up."
   correct(tab, :sunday, "202.40")
   expect shown(tab, ".credit") == "Solved after a wrong answer, so it earns no mark."
 
