@@ -6,21 +6,33 @@ pub type Number = Decimal(9)
 // Rounding off the last few places lets 10 / 3 * 3 come to 10.
 const trusted_places = 6
 
+const hundred: Number = 100
+
 const number_bytes = ascii_set("0123456789.,")
 const spaces = ascii_set(" ")
 
 type Unreadable {}
 
 // Returns none if the text isn't a sum, divides by zero or comes to billions.
-pub fn evaluate(text: Str) -> Number? {
+pub fn evaluate(text: Str) -> Number? { (try read_sum(text)).value }
+
+pub fn evaluate_money(text: Str) -> Money? { Money.from_decimal(try evaluate(text), :half_up) }
+
+// Writes what a sum comes to as a percentage, if it has nothing else in it.
+pub fn as_percentage(text: Str) -> Text? {
+  sum = try read_sum(text)
+  if not sum.is_only_percentages { return none }
+  percent = try sum.value.mul(hundred, :half_up)
+  "{percent.text().without_trailing_zeros()}%"
+}
+
+fn read_sum(text: Str) -> Part? {
   plain = text.replace("×", "*").replace("÷", "/").replace("−", "-")
   var reader = Reader { text: plain }
   sum = reader.sum() catch _ { return none }
   if not reader.is_at_end() { return none }
-  sum.value.round(trusted_places, :half_up)
+  Part { ..sum, value: try sum.value.round(trusted_places, :half_up) }
 }
-
-pub fn evaluate_money(text: Str) -> Money? { Money.from_decimal(try evaluate(text), :half_up) }
 
 type Reader { text: Str, at: Size = 0 }
 

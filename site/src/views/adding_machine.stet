@@ -1,5 +1,5 @@
 // A calculator with a paper tape. It knows nothing about the case, so using it isn't a hint.
-import ../rules/arithmetic { evaluate }
+import ../rules/arithmetic { as_percentage, evaluate }
 
 data TapeLine { sum: Text, result: Text }
 
@@ -47,9 +47,12 @@ pub view AddingMachine() {
   </section>
 }
 
-// A sum that begins with an operator goes on from the last result.
+// A sum that begins with an operator goes on from the last result. If that was only percentages,
+// it stays one, so that the next adds to it as it would on one line.
 fn carry_on(sum: Str, tape: [TapeLine]) -> Text {
   begins_with_operator =
     ["+", "-", "*", "x", "X", "/", "×", "÷", "−"].any(sign => sum.starts_with(sign))
-  if begins_with_operator and tape.last() is some(last) { "{last.result} {sum}" } else { sum }
+  if not begins_with_operator { return sum }
+  last = tape.last() else return sum
+  "{as_percentage(last.sum) else last.result} {sum}"
 }

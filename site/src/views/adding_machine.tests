@@ -23,6 +23,13 @@ test "a percentage is taken off the sum so far, or off the last result" {
     == ["588.80 - 5% = 559.36", "588.80 = 588.8", "588.8 - 5% = 559.36"]
 }
 
+test "percentages still add when she enters them one at a time" {
+  tab = open_tab("/")
+  for sum in ["30%", "- 10%", "+ 2.5%", "x 40", "+ 10%"] { work_out(tab, sum) }
+  expect tab.texts(css(".tape p"))
+    == ["30% = 0.3", "30% - 10% = 0.2", "20% + 2.5% = 0.225", "22.5% x 40 = 9", "9 + 10% = 9.9"]
+}
+
 test "a sum that can't be read stays in the field to be mended" {
   tab = open_tab("/")
   work_out(tab, "16:15 - 8")
