@@ -56,6 +56,14 @@ pub fn correct(tab: BrowserTab, line: Line, amount: Str) {
   tab.click("Fix it")
 }
 
+pub fn solve_open_case(tab: BrowserTab) {
+  audit = json.decode<Drill>(tab.stored(:local, "drill") else panic("not saved")).case.audit()
+  match audit.faulty_line {
+    some(line) => correct(tab, line, audit.correct.amount(line).text())
+    none => tab.click("This payslip is correct")
+  }
+}
+
 pub fn start_over(tab: BrowserTab) {
   tab.click("Hangar")
   tab.click("Start over")

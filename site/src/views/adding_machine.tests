@@ -46,3 +46,23 @@ test "starting over after the first case clears the tape" {
   start_over(tab)
   expect tab.texts(css(".tape b")).is_empty()
 }
+
+test "on an empty tape there is nothing to carry on from, so only a minus sign can begin a sum" {
+  tab = open_tab("/")
+  work_out(tab, "x 2")
+  expect tab.has_text(role(:alert), "Jammed") and tab.texts(css(".tape b")).is_empty()
+  work_out(tab, "- 5")
+  expect tab.texts(css(".tape p")) == ["- 5 = -5"]
+}
+
+test "every way of writing an operator carries on" {
+  tab = open_tab("/")
+  for sum in ["18.40", "× 2", "÷ 4", "− 1.2", "X 3", "* 2", "/ 8"] { work_out(tab, sum) }
+  expect tab.texts(css(".tape b")) == ["18.4", "36.8", "9.2", "8", "24", "48", "6"]
+}
+
+test "percentages in brackets are carried on as a percentage" {
+  tab = open_tab("/")
+  for sum in ["(5% + 10%)", "+ 5%"] { work_out(tab, sum) }
+  expect tab.texts(css(".tape p")) == ["(5% + 10%) = 0.15", "15% + 5% = 0.2"]
+}

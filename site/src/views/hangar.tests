@@ -1,7 +1,5 @@
-import json
-import test_tabs { BrowserTab, css, open_tab, wait }
-import ../helpers { after_solving, correct, open_case, open_drill, shown }
-import ../rules/drill { Drill }
+import test_tabs { css, open_tab, wait }
+import ../helpers { after_solving, correct, open_case, open_drill, shown, solve_open_case }
 
 with test_tabs
 
@@ -33,14 +31,6 @@ test "a visit to the hangar leaves the desk as it was" {
   expect not tab.is_visible("Fix it")
   tab.click("Desk")
   expect tab.value("Sum to work out") == "4.5 x" and tab.value("Sunday pay should be") == "19"
-}
-
-fn solve_open_case(tab: BrowserTab) {
-  audit = json.decode<Drill>(tab.stored(:local, "drill") else panic("not saved")).case.audit()
-  match audit.faulty_line {
-    some(line) => correct(tab, line, audit.correct.amount(line).text())
-    none => tab.click("This payslip is correct")
-  }
 }
 
 test "the airship flies once the last skill is mastered" {

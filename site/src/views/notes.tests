@@ -3,7 +3,7 @@ import test_tabs { BrowserTab, css, open_tab, wait }
 import ../helpers {
   DoublePress, correct, is_in_view, open_case, open_drill, open_screen, press_twice, shown,
 }
-import ../rules/samples { busy_case, shift }
+import ../rules/samples { busy_case, sample_case, shift }
 import ../rules/syllabus { Mixup }
 import ../rules/week { Day, Week }
 
@@ -117,6 +117,19 @@ fn expect_only_a_slip(tab: BrowserTab) {
   expect tab.texts(css(".logbook td"))[3..] == ["After a wrong answer", ""]
 }
 
+test "wrong rounding, the correction's size, other lines and a repeat all leave a slip a slip" {
+  tab = open_tab("/")
+  for (line, amount) in [
+    (Line.sunday, "220.40"), (Line.sunday, "202.41"), (Line.sunday, "50.60"), (Line.basic, "1.23"),
+    (Line.tax, "1.23"), (Line.sunday, "220.40"),
+  ] {
+    correct(tab, line, amount)
+    expect (line, amount, shown(tab, ".slip")) == (line, amount, slip_warning)
+  }
+
+  expect_only_a_slip(tab)
+}
+
 test "a typo that is sent by a double press is one slip, and its warning is in view" {
   set_time_limit(120s)
   (press, width, height) = each(
@@ -228,4 +241,43 @@ test "her wrong tax code is named, and so is the payslip's" {
   expect tab.texts(css(".wrong .differs"))[0] == "Free tank, code Albatross 0% of $220.00 = $0.00"
   correct(tab, :tax, "139.92")
   expect shown(tab, ".diagnosis") == "The payslip used the tax code Wren."
+}
+
+test "her method for the pension says what she took it from" {
+  tab = open_case(:waiting_day_paid, is_faulty: false)
+  for (amount, row, lessons) in [
+    ("8.00", "Basic pay alone 5% of $160.00 = $8.00", 1),
+    ("27.03", "Gross pay less sick pay 5% of $540.50 = $27.03", 1),
+    ("34.41", "Gross pay less aloft allowance 5% of $688.25 = $34.41", 1),
+    ("35.14", "All of gross pay 5% of $702.75 = $35.14", 2),
+  ] {
+    correct(tab, :pension, amount)
+    expect (shown(tab, ".wrong li"), tab.count(css(".lesson"))) == (row, lessons)
+  }
+}
+
+test "her method shows a holiday that she left unpaid, and the tax that she took from a refund" {
+  tab = open_case(:waiting_day_paid, is_faulty: false)
+  correct(tab, :holiday, "0")
+  expect shown(tab, ".wrong li") == "Tue, not worked $0.00"
+  correct(tab, :expenses, "11.25")
+  expect shown(tab, ".wrong li") == "Receipts $12.50 | Tax at 10% −$1.25"
+}
+
+test "if she counts overtime by the week, her basic pay stops at 40 hours" {
+  var case = sample_case(:waiting_day_paid, is_faulty: false)
+  case.week.shifts = Day.all[..5].map(day => shift(day, 800, 1730, 30))
+  tab = open_drill(Drill(case))
+  expect shown(tab, ".line-basic .amount") == "$832.00"
+
+  correct(tab, :basic, "826")
+  expect shown(tab, ".diagnosis")
+    == "It looks as if you counted overtime only past 40 hours in the week. That gives exactly $826.00."
+  expect tab.texts(css(".wrong li")) == [
+    "Mon 08:00–17:30 less 30 min 9.00 h × $20.00 = $180.00",
+    "Tue 08:00–17:30 less 30 min 9.00 h × $20.00 = $180.00",
+    "Wed 08:00–17:30 less 30 min 9.00 h × $20.00 = $180.00",
+    "Thu 08:00–17:30 less 30 min 9.00 h × $22.00 = $198.00",
+    "Fri 08:00–17:30 less 30 min, up to 40 h in the week 4.00 h × $22.00 = $88.00",
+  ]
 }
