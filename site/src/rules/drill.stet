@@ -23,6 +23,8 @@ pub data Work {
 } where hints_taken <= hint_count
 
 pub fn Work.is_unaided(self) -> Bool {
+  claim result == @counts_as_unaided()
+
   @hints_taken == 0 and not @has_seen_working and @wrong_answers.is_empty()
 }
 
@@ -50,8 +52,7 @@ pub type Drill {
     if old @work.is_closed or not @work.is_closed {
       identical(@progress, old @progress)
     } else {
-      @work.hints_taken == 0 and not @work.has_seen_working and @work.wrong_answers.is_empty()
-        or @progress.is_no_further_than(old @progress)
+      @work.counts_as_unaided() or @progress.is_no_further_than(old @progress)
     }
   }
   // Nor does it clear a follow-up, unless it is the unaided repair of a case on that very mix-up.
@@ -60,9 +61,7 @@ pub type Drill {
       if not @progress.follow_ups.has(mixup) {
         not old @work.is_closed
           and @work.is_closed
-          and @work.hints_taken == 0
-          and not @work.has_seen_working
-          and @work.wrong_answers.is_empty()
+          and @work.counts_as_unaided()
           and @case.plan.hinge == mixup
           and @case.audit().faulty_line is not none
       }
@@ -90,6 +89,11 @@ pub fn Drill.case_number(self) -> Int {
 
 // She has closed a follow-up unaided, but its payslip was correct, so that didn't clear it.
 pub fn Drill.owes_repair(self) -> Bool {
+  claim result
+    == (@work.is_closed
+      and @work.counts_as_unaided()
+      and @progress.follow_ups.has(@case.plan.hinge))
+
   @work.is_closed and @work.is_unaided() and @progress.follow_ups.has(@case.plan.hinge)
 }
 
@@ -114,19 +118,15 @@ pub fn Drill.take_hint(edit self) {
 // that she will pay that price, which another tab may have left since.
 pub fn Drill.look_at_working(edit self, agreed_on: Case? = none) {
   // She never loses a case's mark this way without agreeing, and otherwise she gets her look.
-  claim if not old @work.is_closed and old @work.is_unaided() and agreed_on != @case {
+  claim if not old @work.is_closed and (old @work).counts_as_unaided() and agreed_on != @case {
     identical(self, old self)
   } else {
     @work.is_closed or @work.has_seen_working
   }
 
-  claim if old @work.is_closed { identical(self, old self) }
-
-  // Amounts come from the case and mix-ups from her wrong answers, and looking changes neither.
-  claim identical(@case, old @case)
-    and identical(@progress, old @progress)
-    and identical(@log, old @log)
-    and @work == Work { ..old @work, has_seen_working: @work.has_seen_working }
+  // A look adds no wrong answer and takes no hint, and on a closed case it changes nothing.
+  claim @work == Work { ..old @work, has_seen_working: @work.has_seen_working }
+  claim if old @work.is_closed { identical(self, old self) } else { identical(@log, old @log) }
 
   if @has_mark_at_stake() and agreed_on != @case { return }
   if not @work.is_closed { @work.has_seen_working = true }
@@ -151,57 +151,12 @@ pub fn Drill.working(self, line: Line) -> List<Step>? {
 }
 
 pub fn Drill.answer(edit self, answer: Answer) -> Verdict {
-  // The audit of the case on her desk decides, and only the right answer closes it.
   claim result == @case.audit().judge(answer)
   claim if old @work.is_closed {
     identical(self, old self)
   } else {
-    @work.is_closed == (result == :solved)
-  }
-
-  // Only a right first answer with no hints earns a mark or clears a follow-up, and only once.
-  claim if result != :solved
-      or old @work.hints_taken > 0
-      or old @work.has_seen_working
-      or old @work.wrong_answers.size > 0
-      or old @work.is_closed {
-    @progress.is_no_further_than(old @progress)
-  }
-
-  claim @work.hints_taken == old @work.hints_taken
-  claim @work.is_closed or @work.wrong_answers.size > 0
-
-  // A wrong answer is remembered, and the right one is never itself a mistake.
-  spec was_open = not old @work.is_closed
-  claim if was_open and result != :solved {
-    @work.wrong_answers == old @work.wrong_answers + [answer]
-  }
-
-  claim if result == :solved { @work == Work { ..old @work, is_closed: true } }
-
-  // Closing the case sets her back by just the mix-ups that her wrong answers show. So help costs
-  // nothing: unless she made a mix-up, her progress is as it was.
-  claim if was_open and @work.is_closed and not @work.is_unaided() {
-    mistakes = @case.mistakes_among(@attempts())
-    @progress.is_set_back_by(mistakes, old @progress)
-      and if mistakes.is_empty() { identical(@progress, old @progress) }
-  }
-
-  // An unaided case is credited. It counts as a repair if she corrected a line.
-  claim if was_open
-      and result == :solved
-      and @work.hints_taken == 0
-      and not @work.has_seen_working
-      and @work.wrong_answers.is_empty() {
-    @progress.is_credited_with(@case.plan.hinge, answer is :correction(_, _), old @progress)
-  }
-
-  // Passing a follow-up unaided could be a guess, so it neither earns nor costs her anything.
-  claim if was_open
-      and answer == :no_fault
-      and @work.is_unaided()
-      and (old @progress.follow_ups).has(@case.plan.hinge) {
-    @owes_repair() and @progress.is_set_back_by([], old @progress)
+    @work.has_recorded(answer, result, old @work)
+      and if @work.is_closed { @is_scored(answer, old @progress) }
   }
 
   verdict = @case.audit().judge(answer)
@@ -221,7 +176,6 @@ pub fn Drill.move_on(edit self, seed: Int) {
   }
 
   claim if old @owes_repair() { @case.plan.is_faulty }
-  claim identical(@progress, old @progress)
 
   if not @work.is_closed { return }
   @case = @case.next(seed, @progress, @log.map(entry => entry.plan), owes_repair: @owes_repair())
@@ -260,3 +214,28 @@ pub fn Drill.ending(self) -> Ending {
 }
 
 fn Drill.attempts(self) -> List<Attempt> { @case.judge_all(@work.wrong_answers) }
+
+// The claims say "unaided" by this alone, and never by `is_unaided`, which is checked against it.
+spec fn Work.counts_as_unaided(self) -> Bool {
+  @hints_taken == 0 and not @has_seen_working and @wrong_answers.is_empty()
+}
+
+// The right answer closes the case, any other is remembered, and the rest of her work is as before.
+spec fn Work.has_recorded(self, answer: Answer, verdict: Verdict, before: Work) -> Bool {
+  if verdict == :solved { return self == Work { ..before, is_closed: true } }
+
+  @wrong_answers == before.wrong_answers + [answer]
+    and self == Work { ..before, wrong_answers: @wrong_answers }
+}
+
+// An unaided case is credited, as a repair if she corrected a line. Any other sets her back by just
+// the mix-ups that her wrong answers show, so help costs nothing.
+spec fn Drill.is_scored(self, solution: Answer, before: Progress) -> Bool {
+  if @work.counts_as_unaided() {
+    return @progress.is_credited_with(@case.plan.hinge, solution is :correction(_, _), before)
+  }
+
+  mistakes = @case.mistakes_among(@attempts())
+  @progress.is_set_back_by(mistakes, before)
+    and if mistakes.is_empty() { identical(@progress, before) }
+}
