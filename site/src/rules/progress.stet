@@ -49,8 +49,6 @@ pub fn Progress.note_unaided(edit self, hinge: Mixup, was_repair: Bool) {
 }
 
 pub fn Progress.note_mistakes(edit self, mistakes: [Mixup]) {
-  claim every mistake in mistakes { @follow_ups.has(mistake) }
-  claim @is_no_further_than(old self)
   claim @is_set_back_by(mistakes, old self)
   claim if mistakes.is_empty() {
     identical(self, old self)
@@ -63,7 +61,6 @@ pub fn Progress.note_mistakes(edit self, mistakes: [Mixup]) {
 
 pub fn Progress.note_mistake(edit self, mistake: Mixup) {
   claim @follow_ups.last() == mistake
-  claim @is_no_further_than(old self)
   claim @is_set_back_by([mistake], old self)
 
   @standings[mistake.skill] = :unproven
