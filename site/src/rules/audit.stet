@@ -18,6 +18,8 @@ pub type Verdict =
   | sound_line(Reasoning)
   | wrong_amount(Reasoning)
 
+pub data Attempt { answer: Answer, verdict: Verdict }
+
 pub type Audit {
   pub readonly week: Week,
   pub readonly printed: Payslip,

@@ -1,13 +1,14 @@
 // One complaint to settle.
 import json { Json }
 import random
-import ./audit { Answer, Audit, Verdict, hinges_on }
+import ./audit { Answer, Attempt, Audit, Verdict, hinges_on }
 import ./dealer { can_show, deal_week, is_clear, pick_misstep }
 import ./misstep { Detail, Misstep, takes_detail }
 import ./pacing { Plan, opening_plan, plan_next }
 import ./payslip { Payslip }
 import ./progress { Progress }
 import ./rulebook { is_in_day_order }
+import ./slip { find_slip, has_two_unexplained_amounts, is_one_slip_too_many, is_only_a_slip }
 import ./staff { Employee }
 import ./syllabus { Mixup, Skill }
 import ./week { Week }
@@ -16,8 +17,6 @@ pub data Case { plan: Plan, employee: Employee, week: Week, detail: Detail? = no
   where takes_detail(plan.hinge, detail)
 
 Case is Json
-
-pub data Attempt { answer: Answer, verdict: Verdict }
 
 pub fn Case.opening(seed: Int, seen: [Week] = []) -> Case {
   claim result.is_as_planned()
@@ -93,20 +92,15 @@ pub fn Case.mistakes_among(self, attempts: [Attempt]) -> List<Mixup> {
   claim if is_only_a_slip(attempts) { result.is_empty() }
   claim if attempts.all(attempt => attempt.verdict == :knock_on) { result.is_empty() }
 
-  var mistakes = List<Mixup>(), slip: Answer? = none
+  slip = find_slip(attempts)
+  var mistakes = List<Mixup>()
   for at, attempt in attempts {
-    invariant slip
-      == attempts[..at].first_where(it => it.verdict == :wrong_amount(:unknown))?.answer
     invariant every mixup: Mixup {
       mistakes.has(mixup) == @is_mistake_among(attempts[..at], mixup)
     }
 
     var shown = @mistakes_in(attempt.answer, attempt.verdict)
-    if attempt.verdict == :wrong_amount(:unknown) {
-      if slip is none { slip = attempt.answer }
-      if slip != attempt.answer { shown.push(@plan.hinge) }
-    }
-
+    if is_one_slip_too_many(attempt, slip) { shown.push(@plan.hinge) }
     mistakes.extend(shown.filter(mixup => not mistakes.has(mixup)))
   }
 
@@ -117,15 +111,12 @@ fn Case.mistakes_in(self, answer: Answer, verdict: Verdict) -> List<Mixup> {
   claim if verdict is :solved | :knock_on { result.is_empty() }
   claim every mixup: Mixup { result.has(mixup) == @is_mistake_in(answer, verdict, mixup) }
 
+  is_on_its_line = answer is :correction(line, _) and line == @plan.hinge.line
   match verdict {
-    :solved | :knock_on => []
+    :sound_line(:mixed_up(mixups)) | :wrong_amount(:mixed_up(mixups)) => mixups
+    :sound_line(:unknown) if is_on_its_line => [@plan.hinge]
     :missed_fault => [@plan.hinge]
-    :wrong_amount(:unknown) => []
-    :sound_line(reasoning) | :wrong_amount(reasoning) => match reasoning {
-      :mixed_up(method) => method
-      :unknown if answer is :correction(line, _) and line == @plan.hinge.line => [@plan.hinge]
-      :unknown | :typed_the_difference | :rounded_wrongly => []
-    }
+    :solved | :knock_on | :sound_line(_) | :wrong_amount(_) => []
   }
 }
 
@@ -156,30 +147,13 @@ pub spec fn Case.is_mistake_among(self, attempts: [Attempt], mixup: Mixup) -> Bo
 // One answer shows a mix-up if that explains her amount. It shows the case's own if she passes its
 // fault, or types an unexplained amount on its line when that is right as printed.
 pub spec fn Case.is_mistake_in(self, answer: Answer, verdict: Verdict, mixup: Mixup) -> Bool {
-  if verdict is :wrong_amount(:mixed_up(method)) | :sound_line(:mixed_up(method)) {
-    return method.has(mixup)
+  if verdict is :wrong_amount(:mixed_up(mixups)) | :sound_line(:mixed_up(mixups)) {
+    return mixups.has(mixup)
   }
 
   is_unexplained = verdict == :sound_line(:unknown)
   is_on_its_line = answer is :correction(line, _) and line == mixup.line
   mixup == @plan.hinge and (verdict == :missed_fault or (is_unexplained and is_on_its_line))
-}
-
-// These have one unexplained amount on the faulty line, however often, and the rest are knock-ons.
-pub spec fn is_only_a_slip(attempts: [Attempt]) -> Bool {
-  attempts.any(attempt => attempt.verdict == :wrong_amount(:unknown))
-    and not has_two_unexplained_amounts(attempts)
-    and attempts.all(attempt => attempt.verdict is :wrong_amount(:unknown) | :knock_on)
-}
-
-spec fn has_two_unexplained_amounts(attempts: [Attempt]) -> Bool {
-  any first in attempts {
-    any second in attempts {
-      first.verdict == :wrong_amount(:unknown)
-        and second.verdict == :wrong_amount(:unknown)
-        and first.answer != second.answer
-    }
-  }
 }
 
 // A case holds against her which answers she sent, and never how often she sent them.

@@ -1,9 +1,10 @@
 // The whole course: the case on the desk, the work done on it so far, and the record of the others.
 import json { Json }
-import ./audit { Answer, Verdict }
-import ./case { Attempt, Case, is_only_a_slip }
+import ./audit { Answer, Attempt, Verdict }
+import ./case { Case }
 import ./pacing { Plan }
 import ./progress { Progress }
+import ./slip { is_only_a_slip }
 import ./staff { Employee }
 import ./syllabus { Line, Mixup }
 import ./working { Step, total_cents }
@@ -100,11 +101,7 @@ pub fn Drill.owes_repair(self) -> Bool {
 // The case is open, and she has had no help with it and sent no wrong answer.
 pub fn Drill.has_mark_at_stake(self) -> Bool { not @work.is_closed and @work.is_unaided() }
 
-// She has had this case's one slip, and hasn't yet sent a different unexplained amount.
-pub fn Drill.has_slipped_once(self) -> Bool {
-  unexplained = @attempts().filter(attempt => attempt.verdict == :wrong_amount(:unknown))
-  Set.of(unexplained.map(attempt => attempt.answer)).size == 1
-}
+pub fn Drill.has_slipped_once(self) -> Bool { slip.has_slipped_once(@attempts()) }
 
 pub fn Drill.take_hint(edit self) {
   claim @work.is_closed or @work.hints_taken > 0

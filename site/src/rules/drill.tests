@@ -101,7 +101,7 @@ type Stumble =
   | mixed_up_knock_on
   | rounding
   | difference
-  | typo
+  | slip
   | another_line
 
 fn stumble(edit drill: Drill, kind: Stumble) {
@@ -112,12 +112,12 @@ fn stumble(edit drill: Drill, kind: Stumble) {
     :mixed_up_knock_on => expect drill.answer(:correction(:pension, 31.15)) == :knock_on
     :rounding => _ = drill.answer(:correction(:sunday, 198.01))
     :difference => _ = drill.answer(:correction(:sunday, 49.50))
-    :typo => _ = drill.answer(:correction(:sunday, 189.00))
+    :slip => _ = drill.answer(:correction(:sunday, 189.00))
     :another_line => _ = drill.answer(:correction(:basic, 1.23))
   }
 }
 
-test "a hint, a knock-on, a slip of the pen or two of those cost none of the marks that she has" {
+test "no help, no wrong answer that shows no mix-up, and no two of those cost a mark that she has" {
   var drill = short_sunday_with_marks()
   (first, second) = (each(Stumble.all), each(Stumble.all))
   stumble(edit drill, first)
@@ -161,16 +161,21 @@ test "a mix-up costs its own skill's marks, and not the case's, once the case cl
   expect drill.progress.follow_ups == [:allowance_once, :breaks_paid]
 }
 
-test "passing a faulty payslip, or a different odd amount on its faulty line, is followed up" {
+test "passing a faulty payslip, or a second unexplained amount on its line, is followed up" {
   var drill = short_sunday()
-  (odd, other) = (Answer.correction(:sunday, 1.23), Answer.correction(:sunday, 4.56))
-  tries: List<List<Answer>> = [[:no_fault], [odd, :no_fault], [odd, other], [odd, odd, other]]
+  (first, other) = (Answer.correction(:sunday, 1.23), Answer.correction(:sunday, 4.56))
+  tries: List<List<Answer>> = [
+    [:no_fault],
+    [first, :no_fault],
+    [first, other],
+    [first, first, other],
+  ]
   for answer in each(tries) { _ = drill.answer(answer) }
   solve(edit drill)
   expect drill.progress.follow_ups == [:sunday_as_overtime] and drill.ending() == :retried
 }
 
-test "on a correct payslip, one odd amount on the case's line is followed up" {
+test "on a correct payslip, one unexplained amount on the case's line is followed up" {
   var drill = Drill(busy_case(:sunday_as_overtime, is_faulty: false))
   _ = drill.answer(:correction(:sunday, 189.00))
   solve(edit drill)

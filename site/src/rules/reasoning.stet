@@ -80,7 +80,7 @@ spec fn is_way_to_make(method: [Misstep], mixups: [Mixup]) -> Bool {
 }
 
 // Whether each mix-up that changes this line changes it to an amount of its own, which can't be
-// taken for another mix-up, for a slip in rounding or for the size of the correction.
+// taken for another mix-up, for wrong rounding or for the size of the correction.
 pub fn is_unambiguous(week: Week, printed: Payslip, line: Line) -> Bool {
   claim if result { tells_mixups_apart(week, printed, line) }
 

@@ -47,7 +47,7 @@ test "two readings of the same rule aren't paired" {
   expect reasoning(:tax, 250.81) == :unknown
 }
 
-test "slips of the pen are told apart from mix-ups" {
+test "wrong rounding and the size of the correction are told apart from mix-ups" {
   expect reasoning(:sunday, 49.50) == :typed_the_difference
   expect reasoning(:sunday, 198.02) == :rounded_wrongly
   expect reasoning(:sunday, 198.03) == :unknown
@@ -69,7 +69,7 @@ test "a week isn't ambiguous just because two shifts pay the same" {
   expect is_unambiguous(week, Payslip(week, none), :basic)
 }
 
-test "a week is ambiguous if a mix-up could be taken for a slip in rounding" {
+test "a week is ambiguous if a mix-up could be taken for wrong rounding" {
   (cents, is_clear) = each((20, false), (30, true))
   week = Week { ..busy_week(), receipts: Money.units(cents) }
   expect is_unambiguous(week, Payslip(week, none), :expenses) == is_clear
