@@ -122,7 +122,7 @@ def open_drill(chromium, address, theme):
 
 def check_picked_line(tab):
     tab.click(".line-sunday")
-    parts = [".line-sunday .title", ".line-sunday .amount", "#explain-sunday svg"]
+    parts = [".line-sunday .title", ".line-sunday .amount", "#sigma-sunday svg"]
     for pointer in ["on the line", "elsewhere"]:
         for part, seen in zip(parts, tab.read_pixels([tab.box(part) for part in parts])):
             if seen["contrast"] < LEAST_CONTRAST:
@@ -138,7 +138,7 @@ def check_picked_line(tab):
 def check_every_text(tab):
     """Plays the opening case through each thing that the page can show, and reads all of it."""
     for selector, typed in [
-        (".line-take_home", ""), ("#explain-tax", ""), (".question button + button", ""), (".hint", ""),
+        (".line-take_home", ""), ("#sigma-tax", ""), (".question button + button", ""), (".hint", ""),
         ('[aria-label="Sum to work out"]', "5.5 x 18.40"), (".line-sunday", "101.20"), (".line-basic", "-1"),
         (".line-sunday", "202.40"), ('[role="tab"]:last-of-type', ""), (".logbook header button", ""),
     ]:

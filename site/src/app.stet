@@ -6,8 +6,9 @@ import ./views/airship { Airship }
 import ./views/hangar { Hangar }
 import ./views/message { Message }
 import ./views/notes { Notes }
-import ./views/payslip { PayslipPaper, WorkingKey }
+import ./views/payslip { PayslipPaper }
 import ./views/shelf { Shelf }
+import ./views/sigma { SigmaKey }
 import ./views/timesheet { Timesheet }
 
 type Room = desk | hangar
@@ -82,7 +83,7 @@ view Workbench() {
       <div class="pile">
         <Timesheet week={desk.drill.case.week}/>
         <AddingMachine/>
-        <WorkingKey/>
+        <SigmaKey/>
       </div>
       <PayslipPaper/>
     </div>

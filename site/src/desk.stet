@@ -23,25 +23,11 @@ pub var picked: Line? = none
 pub var typed = ""
 pub var problem = ""
 
-// The line whose working is open.
-pub var explained: Line? = none
-
-// The line whose Σ is asking whether she wants its working.
-pub var asking: Line? = none
-
-// A draft and an open working last as long as their case, whichever tab moves on.
+// A draft lasts as long as its case, whichever tab moves on.
 task clear_desk {
   restart on @drill.case
 
   clear_draft()
-  @explained = none
-}
-
-// A question lasts only until the next move, whichever tab makes it.
-task clear_question {
-  restart on @drill
-
-  drop_question()
 }
 
 pub fn pick(line: Line) {
@@ -78,25 +64,9 @@ pub fn take_hint() {
   Window.scroll_into_view("hints")
 }
 
-pub fn open_working(line: Line) {
-  if @drill.has_mark_at_stake() { @asking = line } else { look_at(line, none) }
+pub fn look_at_working(agreed_on: Case?) {
+  @saved.change(it => it.look_at_working(agreed_on: agreed_on))
 }
-
-pub fn agree() {
-  line = @asking else return
-  back_out()
-  look_at(line, @drill.case)
-}
-
-// Ends the question, and gives the focus back to its Σ.
-pub fn back_out() {
-  if @asking is some(line) { Window.focus("explain-{line.name}") }
-  drop_question()
-}
-
-pub fn drop_question() { @asking = none }
-
-pub fn close_working() { @explained = none }
 
 pub fn next_case() {
   seed = fresh_seed()
@@ -116,12 +86,6 @@ fn fresh_seed() -> Int { Random.below(1 << 30) }
 fn begin_case() {
   Window.focus("message")
   Window.scroll("html", 0, 0)
-}
-
-fn look_at(line: Line, agreed_on: Case?) {
-  @saved.change(it => it.look_at_working(agreed_on: agreed_on))
-  @explained = line
-  Window.scroll_into_view("row-{line.name}")
 }
 
 fn send(answer: Answer) {

@@ -1,7 +1,7 @@
 .payslip {
   --margin: 1rem;
   --pipe: calc(var(--margin) + 0.75rem - 2px);
-  --explain-width: 2.5rem;
+  --sigma-width: 2.5rem;
 
   scroll-margin: 1rem;
 }
@@ -17,7 +17,7 @@
   gap: 0.6rem;
   align-items: center;
   min-height: 2.2rem;
-  padding: 0 var(--explain-width) 0 var(--margin);
+  padding: 0 var(--sigma-width) 0 var(--margin);
   font-weight: 400;
 }
 
@@ -40,7 +40,8 @@
 }
 
 /* The line numbers are valves on one pipe, down which a correction flows. */
-:is(.line, .working)::before {
+.line::before,
+.payslip-row > :global(.working)::before {
   content: "";
   position: absolute;
   inset: 0 auto 0 var(--pipe);
@@ -89,64 +90,23 @@ button.line[aria-pressed="true"] {
   color: #111;
 }
 
-/* This lies over the end of its line, so it adds nothing to the payslip's height. */
-.explain {
-  position: absolute;
-  inset: 0 0 auto auto;
-  display: grid;
-  place-items: center;
-  width: var(--explain-width);
-  height: 2.2rem;
-  min-height: 0;
-  padding: 0;
-  border-radius: 0;
-  color: var(--muted-foreground);
-  cursor: pointer;
-}
-
-.line-take_home + .explain {
-  height: 2.6rem;
-}
-
-.explain:is(:hover, [aria-expanded="true"]) {
-  color: var(--success);
-}
-
-/* The picked line swaps the two colors that the others have, and its Σ keeps them as they are. */
+/* The picked line swaps the two colors that the others have. */
 @media (forced-colors: active) {
   button.line[aria-pressed="true"] {
     forced-color-adjust: none;
     background: ButtonText;
     color: ButtonFace;
   }
-
-  .explain {
-    background: ButtonFace;
-  }
 }
 
-.working {
-  position: relative;
-  padding: 0.2rem var(--margin) 0.6rem calc(var(--margin) + 2.1rem);
-}
-
-.line-take_home ~ .working::before {
+.line-take_home ~ :global(.working)::before {
   content: none;
 }
 
-.downstream ~ .working::before {
+.downstream ~ :global(.working)::before {
   z-index: 1;
   bottom: -1.1rem;
   background: var(--flow);
-}
-
-.working-key {
-  display: flex;
-  gap: 0.6rem;
-  align-items: center;
-  padding-inline: 0.9rem;
-  font-size: 0.82rem;
-  line-height: 1.35;
 }
 
 /* Each rule below gives a line's final look, and its animation starts once the flow has reached it. */
@@ -227,7 +187,7 @@ del {
 @media (width < 28rem) {
   .payslip {
     --margin: 0.25rem;
-    --explain-width: 1.75rem;
+    --sigma-width: 1.75rem;
   }
 
   .changed {
@@ -236,17 +196,6 @@ del {
 
   .changed .title {
     padding-inline-start: 0.25rem;
-  }
-
-  /* The longest sums need the whole width, so the working covers the pipe. */
-  .working {
-    padding-inline-start: var(--margin);
-  }
-
-  .working > :global(section) {
-    position: relative;
-    z-index: 2;
-    background: var(--paper);
   }
 }
 

@@ -1,9 +1,7 @@
 // The payslip: first as lines to pick from, and then with the correction flowing down it.
-import icons { Icon }
 import ./answer_form { AnswerForm }
 import ./outcome { Outcome }
-import ./working_question { WorkingQuestion }
-import ./workings { ProperWorking }
+import ./sigma { Sigma }
 import ../desk
 import ../rules/audit { Audit }
 import ../rules/money { dollars, signed_dollars }
@@ -24,43 +22,15 @@ pub view PayslipPaper() {
   </section>
 }
 
-// This warns her of what a working costs. It is off the payslip, which has no room for it.
-pub view WorkingKey() {
-  <p class="working-key" id="working-key">
-    <Icon name={icons.sigma}/>
-    "Opens a payslip line’s working. Until the case is closed, that counts as a hint and earns no mark."
-  </p>
-}
-
-// A line, the button for its working, and that button's question or working if one is open.
+// Σ scrolls to this by its id, so that a line and its working come into view together.
 view Row(line: Line) {
-  live working = if desk.explained == line { desk.drill.working(line) } else { none }
-  live is_open = @working is not none
-
   <div class="payslip-row" id="row-{line.name}">
     if desk.drill.work.is_closed {
       <SettledLine audit={desk.audit} line={line}/>
     } else {
       <OpenLine line={line}/>
     }
-    <button
-      class="plain explain"
-      id="explain-{line.name}"
-      aria-expanded={@is_open}
-      aria-describedby="working-key"
-      on.click={
-        // The second half of a double click would undo the first.
-        if event.click_count > 1 { return }
-        if @is_open { desk.close_working() } else { desk.open_working(line) }
-      }
-    >
-      <Icon name={if @is_open { icons.x } else { icons.sigma }}/>
-      <span class="sr-only">"Working for {line.title}"</span>
-    </button>
-    if desk.asking == line { <WorkingQuestion line={line}/> }
-    if @working is some(steps) {
-      <div class="working"><ProperWorking line={line} steps={steps}/></div>
-    }
+    <Sigma line={line}/>
   </div>
 }
 

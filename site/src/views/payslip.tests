@@ -238,7 +238,7 @@ test "a payslip that she has passed has workings for its days away" {
 
 test "any line's working is help on an open case, even after a reload or in another tab" {
   tab = open_tab("/")
-  expect tab.has_text(css(".working-key"), "counts as a hint and earns no mark")
+  expect tab.has_text(css(".sigma-key"), "counts as a hint and earns no mark")
   looker = if each(true, false) { tab } else { open_tab("/") }
   looker.click(each("Working for Sunday pay", "Working for Expenses"))
   looker.click("Show it")
