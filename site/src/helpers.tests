@@ -2,7 +2,7 @@
 import json
 import test_tabs { BrowserTab, css, open_blank_tab, open_tab, wait }
 import ./rules/drill { Drill }
-import ./rules/samples { busy_case, sample_case, solve }
+import ./rules/samples { right_answer, sample_case, solve }
 import ./rules/syllabus { Line, Mixup }
 
 pub fn open_drill(drill: Drill) -> BrowserTab {
@@ -57,10 +57,10 @@ pub fn correct(tab: BrowserTab, line: Line, amount: Str) {
 }
 
 pub fn solve_open_case(tab: BrowserTab) {
-  audit = json.decode<Drill>(tab.stored(:local, "drill") else panic("not saved")).case.audit()
-  match audit.faulty_line {
-    some(line) => correct(tab, line, audit.correct.amount(line).text())
-    none => tab.click("This payslip is correct")
+  drill = json.decode<Drill>(tab.stored(:local, "drill") else panic("not saved"))
+  match right_answer(drill.case) {
+    :correction(line, amount) => correct(tab, line, amount.text())
+    :no_fault => tab.click("This payslip is correct")
   }
 }
 
@@ -75,7 +75,7 @@ pub fn shown(tab: BrowserTab, selector: Str) -> Text { tab.texts(css(selector)).
 
 // Returns the drill of a trainee who has solved `count` cases unaided, and has the next one open.
 pub fn after_solving(count: Int) -> Drill {
-  var drill = Drill(busy_case(:sunday_as_overtime))
+  var drill = Drill(sample_case(:sunday_as_overtime))
   for seed in 0..count {
     solve(edit drill)
     drill.move_on(seed)

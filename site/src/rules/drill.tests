@@ -1,12 +1,12 @@
 import ./misstep { Detail, Misstep }
 import ./money { Money }
 import ./pencil { by_pencil }
-import ./samples { busy_case, busy_week, sample_case, solve }
+import ./samples { busy_week, sample_case, solve }
 import ./syllabus { Skill }
 import ./week { Shift, Week }
 import ./working { total }
 
-fn short_sunday() -> Drill { Drill(busy_case(:sunday_as_overtime)) }
+fn short_sunday() -> Drill { Drill(sample_case(:sunday_as_overtime)) }
 
 test "an unaided answer earns one mark, however often it is sent" {
   var drill = short_sunday()
@@ -17,14 +17,14 @@ test "an unaided answer earns one mark, however often it is sent" {
 }
 
 test "passing a correct payslip earns a mark, but not one for a repair" {
-  var drill = Drill(busy_case(:sunday_as_overtime, is_faulty: false))
+  var drill = Drill(sample_case(:sunday_as_overtime, is_faulty: false))
   solve(edit drill)
   expect drill.progress.standing(:sundays) == :passed_one
 }
 
 test "a saved case that was planned as faulty, but has no fault, isn't counted as a repair" {
   var drill =
-    Drill(Case { ..busy_case(:raise_all_week), week: Week { ..busy_week(), raise: none } })
+    Drill(Case { ..sample_case(:raise_all_week), week: Week { ..busy_week(), raise: none } })
   expect drill.answer(:no_fault) == :solved
   expect drill.progress.standing(:raises) == :passed_one and not drill.log[0].plan.is_faulty
 }
@@ -37,7 +37,7 @@ test "an answer after a hint earns nothing" {
 }
 
 test "an open case only gives a working as help, which earns nothing and clears no follow-up" {
-  var drill = Drill(busy_case(:sunday_as_overtime, is_faulty: each(true, false)))
+  var drill = Drill(sample_case(:sunday_as_overtime, is_faulty: each(true, false)))
   if each(true, false) { drill.progress.note_mistake(:sunday_as_overtime) }
   before = copy drill.progress
   expect drill.working(:sunday) is none
@@ -176,7 +176,7 @@ test "passing a faulty payslip, or a second unexplained amount on its line, is f
 }
 
 test "on a correct payslip, one unexplained amount on the case's line is followed up" {
-  var drill = Drill(busy_case(:sunday_as_overtime, is_faulty: false))
+  var drill = Drill(sample_case(:sunday_as_overtime, is_faulty: false))
   _ = drill.answer(:correction(:sunday, 189.00))
   solve(edit drill)
   expect drill.progress.follow_ups == [:sunday_as_overtime]
@@ -203,7 +203,7 @@ test "each case allows a slip of its own, which doesn't clear a follow-up" {
 }
 
 test "a clerk who expects overtime only after 40 hours stops at basic pay, and is followed up" {
-  var drill = Drill(busy_case(:overtime_by_week, is_faulty: each(true, false)))
+  var drill = Drill(sample_case(:overtime_by_week, is_faulty: each(true, false)))
 
   // Monday to Friday is under 40 hours, so to her it is all basic pay: 17.25 x 20 + 15 x 22.
   expect drill.answer(:correction(:basic, 675.00)) == :sound_line(:mixed_up([:overtime_by_week]))
@@ -238,7 +238,7 @@ test "her own mix-up comes back on fresh weeks until she repairs it unaided" {
 test "the shift or code that is planted varies, and a repair of any one clears the follow-up" {
   set_time_limit(120s)
   (mixup, ways) = each((Mixup.shift_left_out, 6), (Mixup.wrong_tax_code, 3))
-  var before = Drill(busy_case(mixup)), planted = Set<Detail?>()
+  var before = Drill(sample_case(mixup)), planted = Set<Detail?>()
   _ = before.answer(:no_fault)
   solve(edit before)
   for seed in 0..30 {
@@ -269,7 +269,7 @@ test "of two mix-ups in one case, the later is followed up first, and each only 
 }
 
 test "a follow-up that she passes unaided is always followed by its fault, but not one with a hint" {
-  var drill = Drill(busy_case(:breaks_paid, is_faulty: false))
+  var drill = Drill(sample_case(:breaks_paid, is_faulty: false))
   drill.progress.note_mistakes([:raise_ignored, :breaks_paid])
   has_hint = each(true, false)
   if has_hint { drill.take_hint() }
@@ -315,7 +315,7 @@ test "follow-ups on one mix-up have fresh shifts, and not just another rate" {
 }
 
 test "the allowance that a hint has just given her doesn't solve the follow-up" {
-  var drill = Drill(busy_case(:allowance_once))
+  var drill = Drill(sample_case(:allowance_once))
   _ = drill.answer(:no_fault)
   for _ in 0..hint_count { drill.take_hint() }
   expect drill.answer(:correction(:allowance, 29.00)) == :solved

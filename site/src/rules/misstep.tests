@@ -1,33 +1,16 @@
 // What each mix-up comes to on paper, written from its description in words/lessons.stet. Like
 // pencil.tests, this shares no code with the payroll that it checks, and has to stay that way.
-import ./money { Money }
 import ./payslip { Payslip }
 import ./pencil { by_pencil }
-import ./samples { busy_week, shift }
+import ./samples { DrawnTerms, drawn_week, shift }
 import ./syllabus { Line }
-import ./week { Percent, Place, Raise, Shift, Week, starts_sick }
+import ./week { Place, Raise, Shift, Week }
 
 test "in any week, each mix-up comes to what its description says" (
   rows: List<Shift>,
-  scale: [u8; 2],
-  raised_from: Day?,
-  pension_percent: Percent,
-  tax_code: TaxCode,
-  receipts: u16,
-  was_sick: Bool,
+  terms: DrawnTerms,
 ) {
-  shifts = Day.all.filter_map(day => rows.first_where(row => row.day == day))
-  rates = scale.map(step => Money.units(40 * (Int(step) + 1)))
-  week = Week {
-    shifts,
-    rate: rates[0],
-    raise: raised_from.map(from => Raise { from, rate: rates[1] }),
-    pension_percent,
-    tax_code,
-    receipts: Money.units(receipts),
-    is_sick_since_last_week: was_sick and starts_sick(shifts),
-  }
-
+  week = drawn_week(Day.all.filter_map(day => rows.first_where(row => row.day == day)), terms)
   correct = Payslip(week, none)
   for misstep in all_missteps() {
     amount = correct.rework(week, misstep.mixup.line, [misstep])

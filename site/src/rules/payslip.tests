@@ -1,7 +1,7 @@
 import ./pencil { by_pencil }
-import ./samples { away_week, busy_week, shift }
+import ./samples { DrawnTerms, away_week, busy_week, drawn_week, shift }
 import ./syllabus { Mixup }
-import ./week { Day, Percent, Raise, Shift, TaxCode, starts_sick }
+import ./week { Shift }
 
 fn faulty_line(fault: Mixup) -> Money { Payslip(busy_week(), Misstep(fault)).amount(fault.line) }
 
@@ -56,23 +56,8 @@ test "a week with no shifts still refunds its receipts" {
 // The dealer never makes most of these, such as a long Sunday aloft or a raise from Monday.
 test "any week is paid as a clerk with a pencil would pay it" (
   shifts: List<Shift>,
-  scale: [u8; 2],
-  raised_from: Day?,
-  pension_percent: Percent,
-  tax_code: TaxCode,
-  receipts: u16,
-  was_sick: Bool,
+  terms: DrawnTerms,
 ) {
-  rates = scale.map(step => Money.units(40 * (Int(step) + 1)))
-  week = Week {
-    shifts,
-    rate: rates[0],
-    raise: raised_from.map(from => Raise { from, rate: rates[1] }),
-    pension_percent,
-    tax_code,
-    receipts: Money.units(receipts),
-    is_sick_since_last_week: was_sick and starts_sick(shifts),
-  }
-
+  week = drawn_week(shifts, terms)
   expect Payslip(week, none).amounts == by_pencil(week)
 }

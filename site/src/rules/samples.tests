@@ -3,9 +3,10 @@ import ./audit { Answer }
 import ./case { Case }
 import ./drill { Drill }
 import ./misstep { ways_to_make }
+import ./money { Money }
 import ./pacing { Plan }
 import ./syllabus { Mixup }
-import ./week { Day, Place, Raise, Shift, Week }
+import ./week { Day, Percent, Place, Raise, Shift, TaxCode, Week, starts_sick }
 
 // Times are written as on a 24-hour clock, so 1615 is a quarter past four.
 pub fn shift(day: Day, start: Int, end: Int, meal_break: Int, place: Place = :ground) -> Shift {
@@ -50,26 +51,41 @@ pub fn away_week() -> Week {
 
 // A case on whichever of the two weeks this mix-up makes a difference to.
 pub fn sample_case(hinge: Mixup, is_faulty: Bool = true) -> Case {
-  week = if hinge.skill is :holidays | :sick_days { away_week() } else { busy_week() }
-  Case { ..busy_case(hinge, is_faulty: is_faulty), week }
-}
-
-pub fn busy_case(hinge: Mixup, is_faulty: Bool = true) -> Case {
   Case {
     plan: Plan { hinge, purpose: :introduction, is_faulty },
     employee: :odile,
-    week: busy_week(),
+    week: if hinge.skill is :holidays | :sick_days { away_week() } else { busy_week() },
     detail: ways_to_make(hinge)[0].detail,  // If it has one, that is Monday or Wren.
   }
 }
 
-pub fn solve(edit drill: Drill) {
-  audit = drill.case.audit()
-  answer: Answer = if audit.faulty_line is some(line) {
-    :correction(line, audit.correct.amount(line))
-  } else {
-    :no_fault
-  }
-
-  expect drill.answer(answer) == :solved
+// A test takes this as a parameter, to draw everything about a week but its shifts.
+pub type DrawnTerms {
+  scale: [u8; 2],
+  raised_from: Day?,
+  pension_percent: Percent,
+  tax_code: TaxCode,
+  receipts: u16,
+  was_sick: Bool,
 }
+
+pub fn drawn_week(shifts: [Shift], terms: DrawnTerms) -> Week {
+  rates = terms.scale.map(step => Money.units(40 * (Int(step) + 1)))
+  Week {
+    shifts,
+    rate: rates[0],
+    raise: terms.raised_from.map(from => Raise { from, rate: rates[1] }),
+    pension_percent: terms.pension_percent,
+    tax_code: terms.tax_code,
+    receipts: Money.units(terms.receipts),
+    is_sick_since_last_week: terms.was_sick and starts_sick(shifts),
+  }
+}
+
+pub fn right_answer(case: Case) -> Answer {
+  audit = case.audit()
+  line = audit.faulty_line else return :no_fault
+  :correction(line, audit.correct.amount(line))
+}
+
+pub fn solve(edit drill: Drill) { expect drill.answer(right_answer(drill.case)) == :solved }

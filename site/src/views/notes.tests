@@ -3,7 +3,7 @@ import test_tabs { BrowserTab, css, open_tab, wait }
 import ../helpers {
   DoublePress, correct, is_in_view, open_case, open_drill, open_screen, press_twice, shown,
 }
-import ../rules/samples { busy_case, sample_case, shift }
+import ../rules/samples { sample_case, shift }
 import ../rules/syllabus { Mixup }
 import ../rules/week { Day, Week }
 
@@ -201,7 +201,7 @@ test "the allowance on the ground is recognized in a week with no shift aloft" {
 }
 
 test "the top rate on all the taxed pay is recognized in a week with no overflow" {
-  var case = busy_case(:breaks_paid, is_faulty: false)
+  var case = sample_case(:breaks_paid, is_faulty: false)
   shifts = Day.all[..3].map(day => shift(day, 800, 1630, 30))
   case.week = Week { ..case.week, shifts, raise: none, receipts: 0 }
   tab = open_drill(Drill(case))
@@ -223,7 +223,7 @@ fn saved_hinge(tab: BrowserTab) -> Mixup {
 }
 
 test "if several shifts pay the same, each of their days is named" {
-  var case = busy_case(:shift_left_out, is_faulty: false)
+  var case = sample_case(:shift_left_out, is_faulty: false)
   case.week.raise = none
   case.week.shifts[0] = shift(:monday, 800, 1630, 30)
   tab = open_drill(Drill(case))

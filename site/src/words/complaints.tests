@@ -1,5 +1,5 @@
 import ../rules/pacing { Purpose }
-import ../rules/samples { busy_case, sample_case, shift }
+import ../rules/samples { sample_case, shift }
 import ../rules/staff { Employee }
 import ../rules/syllabus { Mixup }
 import ../rules/week { Day }
@@ -9,12 +9,12 @@ test "a complaint is the same whether or not the payslip is faulty" (hinge: Mixu
 }
 
 test "a complaint leans the way that the mix-up would move the money" {
-  expect complaint(busy_case(:raise_ignored)).contains("expecting more")
-  expect complaint(busy_case(:raise_all_week)).contains("this much already")
+  expect complaint(sample_case(:raise_ignored)).contains("expecting more")
+  expect complaint(sample_case(:raise_all_week)).contains("this much already")
 }
 
 test "a spot check's complaint doesn't say which rule is in question" {
-  var raise = busy_case(:raise_ignored), tax = busy_case(:nothing_tax_free)
+  var raise = sample_case(:raise_ignored), tax = sample_case(:nothing_tax_free)
   expect complaint(raise) != complaint(tax)
   raise.plan.purpose = :spot_check
   tax.plan.purpose = :spot_check
@@ -154,12 +154,12 @@ test "whoever writes, about whichever mix-up, the complaint is one that fits it"
 }
 
 test "counting overtime by the week overpays when it moves those hours to after a raise" {
-  var case = busy_case(:overtime_by_week)
+  var case = sample_case(:overtime_by_week)
   case.week.shifts = Day.all[..5].map(day => shift(day, 800, 1700, 0))
   expect fitting_complaints(:overtime_doubled).has(complaint(case))
 }
 
 test "a wrong tax code overpays when its free tank is the bigger" {
-  case = Case { ..busy_case(:wrong_tax_code), detail: :code(:albatross) }
+  case = Case { ..sample_case(:wrong_tax_code), detail: :code(:albatross) }
   expect fitting_complaints(:low_rate_throughout).has(complaint(case))
 }
