@@ -1,6 +1,9 @@
 import json
 import test_tabs { css, open_tab, wait }
-import ./helpers { after_solving, correct, open_case, open_drill, shown }
+import ./helpers {
+  after_solving, correct, open_case, open_drill, open_save, saved_text, shown, store_drill,
+  store_save, work_out,
+}
 import ./rules/drill { Drill }
 import ./rules/samples { sample_case }
 
@@ -34,7 +37,7 @@ test "the timesheet shows the days away, and says if the spell began last week" 
 
   case.week.shifts.remove_range(0, 2)
   case.week.is_sick_since_last_week = true
-  tab.store(:local, "drill", json.encode(Drill(case)))
+  store_drill(tab, Drill(case))
   expect tab.texts(css(".memo"))[1] == "Off sick since last week"
   expect shown(tab, ".line-sick .amount") == "$237.25"
 }
@@ -68,9 +71,7 @@ const older_save = `{"case":{"plan":{"hinge":"sunday_as_overtime","purpose":"int
   + `"employee":"odile","ending":"unaided","mistakes":[]}]}`
 
 test "an older save goes on with its marks, follow-ups, hints and mix-ups, and its typo is a slip" {
-  tab = open_tab("/")
-  tab.store(:local, "drill", older_save)
-  tab.reload()
+  tab = open_save(older_save)
   expect shown(tab, ".case-number, .hint") == "Case 2 | Hint (2 left)"
 
   correct(tab, :sunday, "202.40")
@@ -86,9 +87,7 @@ test "an older save goes on with its marks, follow-ups, hints and mix-ups, and i
 
 test "a typo that an older save holds twice is one slip" {
   typo = `{"correction":["sunday",220.40]}`
-  tab = open_tab("/")
-  tab.store(:local, "drill", older_save.replace(typo, "{typo},{typo}"))
-  tab.reload()
+  tab = open_save(older_save.replace(typo, "{typo},{typo}"))
   expect tab.is_visible(css(".slip"))
 
   correct(tab, :sunday, "202.40")
@@ -97,13 +96,12 @@ test "a typo that an older save holds twice is one slip" {
 }
 
 test "an older save's shifts are still on the ground or aloft" {
-  tab = open_tab("/")
-  tab.store(:local, "drill", older_save.replace(`30,"is_aloft":false`, `30,"is_aloft":true`))
+  tab = open_save(older_save.replace(`30,"is_aloft":false`, `30,"is_aloft":true`))
   for _ in 0..2 {
-    tab.reload()
     expect shown(tab, ".place") == "Aloft | Ground | Ground | Ground"
     expect shown(tab, ".line-allowance .amount") == "$14.50"
     tab.click(css(".hint"))  // This saves it in today's form.
+    tab.reload()
   }
 }
 
@@ -112,17 +110,13 @@ test "a case that was saved before she could open a working can still earn its m
     json.encode(Drill(sample_case(:sunday_as_overtime))).replace(`"has_seen_working":false,`, "")
   expect not save.contains("working")
 
-  tab = open_tab("/")
-  tab.store(:local, "drill", save)
-  tab.reload()
+  tab = open_save(save)
   correct(tab, :sunday, "198")
   expect shown(tab, ".credit") == "Unaided! Sunday work: 1 mark of 2."
 }
 
 test "a save that can't be read gives a fresh start" {
-  tab = open_tab("/")
-  tab.store(:local, "drill", `{"case": 7}`)
-  tab.reload()
+  tab = open_save(`{"case": 7}`)
   correct(tab, :sunday, "5.5 x 18.40 x 2")
   expect shown(tab, ".settlement") == "Odile is owed $41.39."
 }
@@ -133,8 +127,8 @@ test "she is told that her save was lost, until her second case, and its text is
   tab = open_tab("/")
   expect not tab.is_visible(lost_notice)
   correct(tab, :sunday, "202.40")
-  cut: Text = (tab.stored(:local, "drill") else panic("not saved")).first_bytes(100)
-  tab.store(:local, "drill", cut)
+  cut: Text = (saved_text(tab) else panic("not saved")).first_bytes(100)
+  store_save(tab, cut)
   tab.reload()
   expect shown(tab, ".case-number") == "Case 1" and tab.is_visible(lost_notice)
 
@@ -158,7 +152,7 @@ test "however a save is spoiled, she is told just when a new drill has begun" {
   for spoiled in spoiled_saves {
     // A tab that is already open keeps its drill, so nothing is lost until it is reloaded.
     tab.click("Hint (no credit)")
-    tab.store(:local, "drill", spoiled)
+    store_save(tab, spoiled)
     expect tab.is_visible("Hint (2 left)") and not tab.is_visible(lost_notice)
     tab.reload()
     expect tab.is_visible(lost_notice)
@@ -183,8 +177,7 @@ type Move = hint | wrong_answer | solve | next_case | start_over
 test "whatever another tab does, her draft and her tape go if the case does, and only then" {
   set_time_limit(120s)
   tab = open_case(:sunday_as_overtime)
-  tab.type("Sum to work out", "4.5 x 22")
-  tab.press("enter")
+  work_out(tab, "4.5 x 22")
   tab.click(css(".line-sunday"))
   tab.type("Sunday pay should be", "99 x 2")
 
@@ -211,7 +204,7 @@ test "whichever of the desk's buttons she presses, something in view has the foc
   drill = after_solving(22)
   tab = open_drill(drill)
   for label in tab.texts(css("main button")) {
-    tab.store(:local, "drill", json.encode(drill))
+    store_drill(tab, drill)
     tab.reload()
     tab.press_in(css("main button", text: label), "enter")
     expect tab.is_visible(css("main :focus"))

@@ -8,7 +8,7 @@ import ./rules/drill { Drill }
 import ./rules/syllabus { Line }
 
 // Everyone starts with the same case.
-const opening_seed = 3
+pub const opening_seed = 3
 
 live saved = storage.slot("drill", Drill(Case.opening(opening_seed)))
 

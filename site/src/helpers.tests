@@ -5,12 +5,31 @@ import ./rules/drill { Drill }
 import ./rules/samples { right_answer, sample_case, solve }
 import ./rules/syllabus { Line, Mixup }
 
-pub fn open_drill(drill: Drill) -> BrowserTab {
+const save_key = "drill"
+
+pub fn saved_text(tab: BrowserTab) -> Text? { tab.stored(:local, save_key) }
+
+pub fn saved_drill(tab: BrowserTab) -> Drill {
+  json.decode<Drill>(saved_text(tab) else panic("not saved"))
+}
+
+// Saves as another tab would. If that isn't heard, this tab falls behind.
+pub fn store_save(tab: BrowserTab, save: Str, is_heard: Bool = true) {
+  tab.store(:local, save_key, save, is_heard: is_heard)
+}
+
+pub fn store_drill(tab: BrowserTab, drill: Drill, is_heard: Bool = true) {
+  store_save(tab, json.encode(drill), is_heard: is_heard)
+}
+
+pub fn open_save(save: Str) -> BrowserTab {
   tab = open_tab("/")
-  tab.store(:local, "drill", json.encode(drill))
+  store_save(tab, save)
   tab.reload()
   tab
 }
+
+pub fn open_drill(drill: Drill) -> BrowserTab { open_save(json.encode(drill)) }
 
 // Opens the page on a week in rules/samples.tests.
 pub fn open_case(hinge: Mixup, is_faulty: Bool = true) -> BrowserTab {
@@ -57,11 +76,15 @@ pub fn correct(tab: BrowserTab, line: Line, amount: Str) {
 }
 
 pub fn solve_open_case(tab: BrowserTab) {
-  drill = json.decode<Drill>(tab.stored(:local, "drill") else panic("not saved"))
-  match right_answer(drill.case) {
+  match right_answer(saved_drill(tab).case) {
     :correction(line, amount) => correct(tab, line, amount.text())
     :no_fault => tab.click("This payslip is correct")
   }
+}
+
+pub fn work_out(tab: BrowserTab, sum: Str) {
+  tab.type("Sum to work out", sum)
+  tab.press("enter")
 }
 
 pub fn start_over(tab: BrowserTab) {

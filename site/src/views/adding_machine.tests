@@ -1,12 +1,7 @@
-import test_tabs { BrowserTab, css, open_tab, role }
-import ../helpers { correct, start_over }
+import test_tabs { css, open_tab, role }
+import ../helpers { correct, start_over, work_out }
 
 with test_tabs
-
-fn work_out(tab: BrowserTab, sum: Str) {
-  tab.type("Sum to work out", sum)
-  tab.press("enter")
-}
 
 test "the tape keeps each sum, and an operator carries on from the last" {
   tab = open_tab("/")

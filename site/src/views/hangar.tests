@@ -1,5 +1,7 @@
-import test_tabs { css, open_tab, wait }
-import ../helpers { after_solving, correct, open_case, open_drill, shown, solve_open_case }
+import test_tabs { css, wait }
+import ../helpers {
+  after_solving, correct, open_case, open_drill, open_save, shown, solve_open_case,
+}
 
 with test_tabs
 
@@ -77,9 +79,7 @@ const nine_skills = `{"case":{"plan":{"hinge":"expenses_taxed","purpose":"spot_c
 
 test "a drill that was finished with nine skills goes on to the other two, and then flies" {
   set_time_limit(120s)
-  tab = open_tab("/")
-  tab.store(:local, "drill", nine_skills)
-  tab.reload()
+  tab = open_save(nine_skills)
   expect shown(tab, ".tally p, .settlement") == "9 of 11 mastered | Emil is owed $2.88."
   tab.click("Hangar")
   expect shown(tab, ".logbook td:nth-child(3)") == "Expenses | None | Gross pay | Tax"

@@ -1,10 +1,9 @@
-import json
 import test_tabs { BrowserTab, css, open_tab, wait }
 import ../helpers {
-  DoublePress, correct, is_in_view, open_case, open_drill, open_screen, press_twice, shown,
+  DoublePress, correct, is_in_view, open_case, open_drill, open_screen, press_twice, saved_drill,
+  shown,
 }
 import ../rules/samples { sample_case, shift }
-import ../rules/syllabus { Mixup }
 import ../rules/week { Day, Week }
 
 with test_tabs
@@ -197,7 +196,8 @@ test "the allowance on the ground is recognized in a week with no shift aloft" {
 
   correct(tab, :sunday, "202.40")
   tab.click("Next case")
-  expect tab.is_visible("Follow-up: Work aloft") and saved_hinge(tab) == :allowance_every_shift
+  expect tab.is_visible("Follow-up: Work aloft")
+  expect saved_drill(tab).case.plan.hinge == :allowance_every_shift
 }
 
 test "the top rate on all the taxed pay is recognized in a week with no overflow" {
@@ -215,11 +215,8 @@ test "the top rate on all the taxed pay is recognized in a week with no overflow
 
   tab.click("This payslip is correct")
   tab.click("Next case")
-  expect tab.is_visible("Follow-up: Tax bands") and saved_hinge(tab) == :top_rate_throughout
-}
-
-fn saved_hinge(tab: BrowserTab) -> Mixup {
-  json.decode<Drill>(tab.stored(:local, "drill") else panic("not saved")).case.plan.hinge
+  expect tab.is_visible("Follow-up: Tax bands")
+  expect saved_drill(tab).case.plan.hinge == :top_rate_throughout
 }
 
 test "if several shifts pay the same, each of their days is named" {

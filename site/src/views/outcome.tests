@@ -1,5 +1,5 @@
-import json
 import test_tabs { BrowserTab, css, open_tab, wait }
+import ../desk { opening_seed }
 import ../helpers { correct, open_case, open_drill, shown, solve_open_case }
 import ../rules/case { Case }
 import ../rules/samples { solve }
@@ -8,7 +8,7 @@ with test_tabs
 
 // She paid the opening case's Sunday like any other day, and her follow-up is a correct payslip.
 fn correct_follow_up() -> Drill {
-  var drill = Drill(Case.opening(3))
+  var drill = Drill(Case.opening(opening_seed))
   _ = drill.answer(:correction(:sunday, 101.20))
   solve(edit drill)
   drill.move_on(2)
@@ -30,8 +30,7 @@ test "passing a correct payslip leaves her follow-up open, and the repair after 
   if each(true, false) { tab.reload() } else { tab.click("Desk") }
   tab.click("Next case")
   expect tab.is_visible("Follow-up: Sunday work")
-  next = json.decode<Drill>(tab.stored(:local, "drill") else panic("not saved")).case
-  correct(tab, :sunday, next.audit().correct.amount(:sunday).text())
+  solve_open_case(tab)
   expect shown(tab, ".diagnosis") == "The payslip paid Sunday like any other day."
   expect shown(tab, ".credit") == "Unaided! Sunday work: 1 mark of 2."
 }

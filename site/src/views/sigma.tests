@@ -1,8 +1,7 @@
-import json
 import test_tabs { BrowserTab, css, open_tab, wait }
 import ../helpers {
   DoublePress, after_solving, correct, is_in_view, open_case, open_drill, open_screen, press_twice,
-  shown, start_over,
+  saved_text, shown, start_over, store_drill, work_out,
 }
 import ../rules/drill { Drill }
 import ../rules/samples { sample_case, shift, solve }
@@ -44,8 +43,7 @@ test "a repaired payslip's workings open one at a time, until the next case" {
 
 test "a working keeps her draft and her tape, and changes with the repair" {
   tab = open_tab("/")
-  tab.type("Sum to work out", "5.5 x 18.40")
-  tab.press("enter")
+  work_out(tab, "5.5 x 18.40")
   correct(tab, :sunday, "220.40")
   tab.type("Sunday pay should be", "202.4")
   amounts = shown(tab, ".payslip .amount")
@@ -123,8 +121,7 @@ const unaided_credit = "Unaided! Sunday work: 1 mark of 2."
 
 test "on a phone, Σ says its cost in view, and backing out keeps her draft, her tape and the mark" {
   tab = open_screen(390, 740, has_touch: true)
-  tab.type("Sum to work out", "5.5 x 18.40")
-  tab.press("enter")
+  work_out(tab, "5.5 x 18.40")
   tab.tap(css(".line-sunday"))
   tab.type("Sunday pay should be", "202.4")
   tab.tap("Working for Sunday pay")
@@ -205,14 +202,14 @@ test "the question goes if she backs out or does something else, and has cost he
       :add_up => tab.type("Sum to work out", "1")
       :hangar => for room in ["Hangar", "Desk"] { tab.click(room) }
       :reload => tab.reload()
-      :other_tab => tab.store(:local, "drill", json.encode(Drill(sample_case(:sunday_as_overtime))))
+      :other_tab => store_drill(tab, Drill(sample_case(:sunday_as_overtime)))
     }
 
     wait(1s)
     expect (distraction, tab.count(css(".question, .working"))) == (distraction, 0)
     expect tab.is_focused("Working for Sunday pay") == (distraction is :escape | :not_now)
     expect tab.is_visible("Hint (no credit)")
-    expect distraction == :other_tab or tab.stored(:local, "drill") is none
+    expect distraction == :other_tab or saved_text(tab) is none
   }
 }
 
@@ -235,7 +232,7 @@ test "Σ in a tab that has fallen behind can't lose the mark of a case that she 
   tab = open_case(:sunday_as_overtime)
   has_hint = each(true, false)
   tab.click(if has_hint { "Hint (no credit)" } else { "Working for Tax" })
-  tab.store(:local, "drill", json.encode(after_solving(1)), is_heard: false)
+  store_drill(tab, after_solving(1), is_heard: false)
   tab.click(if has_hint { "Working for Tax" } else { "Show it" })
   expect read_working(tab).is_empty()
   tab.reload()

@@ -1,6 +1,5 @@
-import json
 import test_tabs { BrowserTab, css, open_tab }
-import ../helpers { correct, shown }
+import ../helpers { correct, shown, store_drill }
 import ../rules/drill { Drill }
 import ../rules/samples { sample_case, solve }
 import ../rules/syllabus { Mixup }
@@ -39,7 +38,7 @@ test "for every mix-up, a row is marked just if its figures differ or the other 
     case.week.receipts = 29.00
     var drill = Drill(case)
     solve(edit drill)
-    tab.store(:local, "drill", json.encode(drill))
+    store_drill(tab, drill)
     expect shown(tab, ".lesson") == lesson(mixup) and tab.count(css(".differs")) > 0
 
     (wrong, proper) = (read_rows(tab, ".wrong"), read_rows(tab, ".proper"))
