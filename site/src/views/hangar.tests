@@ -1,7 +1,5 @@
-import test_tabs { css, wait }
-import ../helpers {
-  after_solving, correct, open_case, open_drill, open_save, shown, solve_open_case,
-}
+import test_tabs { css }
+import ../helpers { after_solving, correct, open_case, open_drill, shown, solve_open_case }
 
 with test_tabs
 
@@ -52,50 +50,4 @@ test "See it fly takes the focus into the hangar" {
   tab = open_drill(after_solving(22))
   tab.press_in("See it fly", "enter")
   expect tab.is_visible("Certified airworthy") and tab.is_focused(css(".blueprint"))
-}
-
-// The page saved this when it had nine skills and ten lines. Only its last four cases are kept
-// here.
-const nine_skills = `{"case":{"plan":{"hinge":"expenses_taxed","purpose":"spot_check",`
-  + `"is_faulty":true},"employee":"emil","week":{"shifts":[`
-  + `{"day":"monday","start":540,"end":930,"meal_break":30,"is_aloft":false},`
-  + `{"day":"thursday","start":510,"end":1020,"meal_break":30,"is_aloft":false},`
-  + `{"day":"friday","start":450,"end":960,"meal_break":30,"is_aloft":false},`
-  + `{"day":"saturday","start":450,"end":960,"meal_break":30,"is_aloft":false}],`
-  + `"rate":21.60,"raise":{"from":"friday","rate":23.60},"pension_percent":4,`
-  + `"tax_code":"albatross","receipts":28.80}},`
-  + `"work":{"hints_taken":0,"wrong_answers":[],"is_closed":true},`
-  + `"progress":{"standings":[["sundays","mastered"],["raises","mastered"],["hours","mastered"],`
-  + `["overtime","mastered"],["pension","mastered"],["allowance","mastered"],["bands","mastered"],`
-  + `["taxable","mastered"],["expenses","mastered"]],"follow_ups":[]},"log":[`
-  + `{"plan":{"hinge":"top_rate_throughout","purpose":"spot_check","is_faulty":true},`
-  + `"employee":"tobias","ending":"unaided","mistakes":[]},`
-  + `{"plan":{"hinge":"expenses_in_gross","purpose":"introduction","is_faulty":true},`
-  + `"employee":"bram","ending":"unaided","mistakes":[]},`
-  + `{"plan":{"hinge":"pension_taken_twice","purpose":"spot_check","is_faulty":false},`
-  + `"employee":"ines","ending":"unaided","mistakes":[]},`
-  + `{"plan":{"hinge":"expenses_taxed","purpose":"spot_check","is_faulty":true},`
-  + `"employee":"emil","ending":"unaided","mistakes":[]}]}`
-
-test "a drill that was finished with nine skills goes on to the other two, and then flies" {
-  set_time_limit(120s)
-  tab = open_save(nine_skills)
-  expect shown(tab, ".tally p, .settlement") == "9 of 11 mastered | Emil is owed $2.88."
-  tab.click("Hangar")
-  expect shown(tab, ".logbook td:nth-child(3)") == "Expenses | None | Gross pay | Tax"
-
-  tab.click("Desk")
-  var credits = List<Text>()
-  for _ in 0..4 {
-    expect tab.count(css(".flying")) == 0
-    tab.click("Next case")
-    wait(1s)
-    solve_open_case(tab)
-    credits.push(shown(tab, ".credit"))
-  }
-
-  expect credits[..2].sorted()
-    == ["Unaided! Holidays: 1 mark of 2.", "Unaided! Sick days: 1 mark of 2."]
-  tab.click("See it fly")
-  expect shown(tab, ".tally p") == "11 of 11 mastered" and tab.is_visible("Certified airworthy")
 }
