@@ -127,6 +127,23 @@ test "no help, no wrong answer that shows no mix-up, and no two of those cost a 
   expect drill.progress == short_sunday_with_marks().progress
 }
 
+test "a mix-up costs its own skill's marks, and not the case's, once the case closes" {
+  var drill = short_sunday_with_marks()
+  _ = drill.answer(:correction(:sunday, 220.00))
+  expect drill.progress == short_sunday_with_marks().progress
+
+  solve(edit drill)
+  expect Skill.all[..3].map(skill => drill.progress.standing(skill).marks) == [1, 0, 1]
+  expect drill.progress.follow_ups == [:allowance_once, :breaks_paid]
+}
+
+test "on a correct payslip, one unexplained amount on the case's line is followed up" {
+  var drill = Drill(sample_case(:sunday_as_overtime, is_faulty: false))
+  _ = drill.answer(:correction(:sunday, 189.00))
+  solve(edit drill)
+  expect drill.progress.follow_ups == [:sunday_as_overtime]
+}
+
 test "sending answers again changes neither her warning, her progress nor her logbook" (
   picks: [u8; 6],
   is_faulty: Bool,
@@ -151,16 +168,6 @@ test "sending answers again changes neither her warning, her progress nor her lo
   expect again.progress == once.progress and again.log == once.log
 }
 
-test "a mix-up costs its own skill's marks, and not the case's, once the case closes" {
-  var drill = short_sunday_with_marks()
-  _ = drill.answer(:correction(:sunday, 220.00))
-  expect drill.progress == short_sunday_with_marks().progress
-
-  solve(edit drill)
-  expect Skill.all[..3].map(skill => drill.progress.standing(skill).marks) == [1, 0, 1]
-  expect drill.progress.follow_ups == [:allowance_once, :breaks_paid]
-}
-
 test "passing a faulty payslip, or a second unexplained amount on its line, is followed up" {
   var drill = short_sunday()
   (first, other) = (Answer.correction(:sunday, 1.23), Answer.correction(:sunday, 4.56))
@@ -173,13 +180,6 @@ test "passing a faulty payslip, or a second unexplained amount on its line, is f
   for answer in each(tries) { _ = drill.answer(answer) }
   solve(edit drill)
   expect drill.progress.follow_ups == [:sunday_as_overtime] and drill.ending() == :retried
-}
-
-test "on a correct payslip, one unexplained amount on the case's line is followed up" {
-  var drill = Drill(sample_case(:sunday_as_overtime, is_faulty: false))
-  _ = drill.answer(:correction(:sunday, 189.00))
-  solve(edit drill)
-  expect drill.progress.follow_ups == [:sunday_as_overtime]
 }
 
 test "a slip neither hides a mix-up nor adds to it, whichever comes first" {

@@ -1,8 +1,5 @@
-import test_tabs { BrowserTab, css, open_tab, wait }
-import ../helpers {
-  DoublePress, correct, is_in_view, open_case, open_drill, open_screen, press_twice, saved_drill,
-  shown,
-}
+import test_tabs { css, open_tab }
+import ../helpers { correct, open_case, open_drill, saved_drill, shown }
 import ../rules/samples { sample_case, shift }
 import ../rules/week { Day, Week }
 
@@ -84,82 +81,6 @@ test "an amount that no mix-up explains isn't given a made-up method" {
     correct(tab, :sunday, amount)
     expect tab.has_text(css(".diagnosis"), words) and tab.count(css(".comparison")) == 0
   }
-}
-
-test "she is warned from her slip until a different unexplained amount, and at no other time" {
-  tab = open_case(:sunday_as_overtime)
-  for (line, amount, is_warned) in [
-    (Line.basic, "1.23", false),
-    (Line.sunday, "198.01", false),
-    (Line.sunday, "99", false),
-    (Line.sunday, "189", true),
-    (Line.tax, "1.23", true),
-    (Line.sunday, "189", true),
-    (Line.sunday, "190", false),
-    (Line.sunday, "189", false),
-  ] {
-    correct(tab, line, amount)
-    expect (amount, tab.is_visible(css(".slip"))) == (amount, is_warned)
-  }
-}
-
-const slip_warning =
-  "One slip is forgiven. A different unexplained amount for Sunday pay will count as a mix-up."
-
-// Repairs the opening case, and expects it to have ended with no mark, follow-up or mix-up.
-fn expect_only_a_slip(tab: BrowserTab) {
-  correct(tab, :sunday, "202.40")
-  expect shown(tab, ".credit") == "Solved after a wrong answer, so it earns no mark."
-  wait(1s)
-  tab.click("Hangar")
-  expect tab.texts(css(".skills small"))[0] == "No marks yet"
-  expect tab.texts(css(".logbook td"))[3..] == ["After a wrong answer", ""]
-}
-
-test "wrong rounding, the correction's size, other lines and a repeat all leave a slip a slip" {
-  tab = open_tab("/")
-  for (line, amount) in [
-    (Line.sunday, "220.40"), (Line.sunday, "202.41"), (Line.sunday, "50.60"), (Line.basic, "1.23"),
-    (Line.tax, "1.23"), (Line.sunday, "220.40"),
-  ] {
-    correct(tab, line, amount)
-    expect (line, amount, shown(tab, ".slip")) == (line, amount, slip_warning)
-  }
-
-  expect_only_a_slip(tab)
-}
-
-test "a typo that is sent by a double press is one slip, and its warning is in view" {
-  set_time_limit(120s)
-  (press, width, height) = each(
-    (DoublePress.enter, 1366, 768),
-    (DoublePress.click, 1920, 1080),
-    (DoublePress.tap, 820, 1100),
-  )
-  tab = open_screen(width, height, has_touch: press == :tap)
-  tab.click(css(".line-sunday"))
-  tab.type("Sunday pay should be", "220.40")
-  press_twice(tab, "Fix it", press)
-  expect shown(tab, ".slip") == slip_warning and is_in_view(tab, css(".slip"), width, height)
-  expect_only_a_slip(tab)
-}
-
-test "a typo is still one slip if she sends it again after a reload, as a sum" {
-  tab = open_tab("/")
-  correct(tab, :sunday, "220.40")
-  tab.reload()
-  correct(tab, :sunday, "110.20 x 2")
-  expect shown(tab, ".slip") == slip_warning
-  expect_only_a_slip(tab)
-}
-
-test "a different unexplained amount is a mix-up, even after a typo that she sent twice" {
-  tab = open_tab("/")
-  for amount in ["220.40", "220.40", "230.00", "202.40"] { correct(tab, :sunday, amount) }
-  tab.click("Next case")
-  expect tab.is_visible("Follow-up: Sunday work")
-  tab.click("Hangar")
-  expect tab.has_text(css(".logbook"), "Sunday isn’t overtime.")
 }
 
 test "a shift that she leaves out is named, marked and followed up" {

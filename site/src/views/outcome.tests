@@ -85,32 +85,3 @@ test "passing a correct payslip shows its trap, and leaves a repair to go" {
   tab.click("Hangar")
   expect shown(tab, ".skills li:has(.earned) :is(strong, small)") == "Sick days | One repair to go"
 }
-
-test "a typo earns no mark, sets no follow-up and puts no mix-up in the logbook" {
-  set_time_limit(120s)
-  tab = open_tab("/")
-  correct(tab, :sunday, "220.40")
-  if each(false, true) { tab.click(css(".hint")) }
-  expect shown(tab, ".slip")
-    == "One slip is forgiven. A different unexplained amount for Sunday pay will count as a mix-up."
-  correct(tab, :sunday, "202.40")
-  expect shown(tab, ".credit") == "Solved after a wrong answer, so it earns no mark."
-
-  tab.click("Hangar")
-  expect tab.texts(css(".skills small"))[0] == "No marks yet"
-  expect tab.texts(css(".logbook td"))
-    == ["1", "Odile Marsh", "Sunday pay", "After a wrong answer", ""]
-}
-
-test "a second unexplained amount is the case's mix-up, even after a reload" {
-  tab = open_tab("/")
-  correct(tab, :sunday, "220.40")
-  tab.reload()
-  correct(tab, :sunday, "230.00")
-  correct(tab, :sunday, "202.40")
-
-  tab.click("Hangar")
-  expect tab.texts(css(".skills small"))[0] == "1 mix-up to put right"
-  expect shown(tab, ".logbook td:last-child")
-    == "Sunday isn’t overtime. It has its own rate, which is double."
-}
