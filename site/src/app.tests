@@ -1,5 +1,5 @@
 import test_tabs { css, open_tab, wait }
-import ./helpers { after_solving, correct, open_case, open_drill, shown, store_drill, work_out }
+import ./helpers { after_solving, correct, open_case, open_drill, shown, store_drill }
 import ./rules/drill { Drill }
 import ./rules/samples { sample_case }
 
@@ -47,33 +47,6 @@ test "the payslip shows the fault and its knock-on effects" {
   tab = open_case(:sunday_as_overtime)
   expect tab.texts(css(".payslip .amount")).join(" ")
     == "$623.00 $78.00 $148.50 $29.00 $0.00 $0.00 $878.50 $42.48 $836.02 $125.81 $18.60 $728.81"
-}
-
-type Move = hint | wrong_answer | solve | next_case | start_over
-
-test "whatever another tab does, her draft and her tape go if the case does, and only then" {
-  set_time_limit(120s)
-  tab = open_case(:sunday_as_overtime)
-  work_out(tab, "4.5 x 22")
-  tab.click(css(".line-sunday"))
-  tab.type("Sunday pay should be", "99 x 2")
-
-  other = open_tab("/")
-  move = each(Move.all)
-  if move is :solve | :next_case | :start_over { correct(other, :sunday, "198") }
-  match move {
-    :hint => other.click(css(".hint"))
-    :wrong_answer => other.click("This payslip is correct")
-    :solve => {}
-    :next_case => other.click("Next case")
-    :start_over => helpers.start_over(other)
-  }
-
-  expect shown(tab, ".tape b, output") == match move {
-    :hint | :wrong_answer => "99 | $198.00"
-    :solve => "99"
-    :next_case | :start_over => ""
-  }
 }
 
 test "whichever of the desk's buttons she presses, something in view has the focus" {

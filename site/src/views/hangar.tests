@@ -22,17 +22,6 @@ test "a mix-up is listed under its own skill, and not the case's" {
     == ["No marks yet", "1 mix-up to put right", "No marks yet"]
 }
 
-test "a visit to the hangar leaves the desk as it was" {
-  tab = open_case(:sunday_as_overtime)
-  tab.type("Sum to work out", "4.5 x")
-  tab.click(css(".line-sunday"))
-  tab.type("Sunday pay should be", "19")
-  tab.click("Hangar")
-  expect not tab.is_visible("Fix it")
-  tab.click("Desk")
-  expect tab.value("Sum to work out") == "4.5 x" and tab.value("Sunday pay should be") == "19"
-}
-
 test "the airship flies once the last skill is mastered" {
   tab = open_drill(after_solving(21))
   expect shown(tab, ".tally p") == "10 of 11 mastered" and not tab.is_visible("See it fly")

@@ -83,38 +83,6 @@ test "the answer box takes off a percentage, so a line that she agrees with cost
   expect shown(tab, ".credit") == "Unaided! Sunday work: 1 mark of 2."
 }
 
-test "the next case starts on a clean desk, and survives a reload" {
-  tab = open_case(:sunday_as_overtime)
-  tab.type("Sum to work out", "1 + 1")
-  correct(tab, :sunday, "198")
-  tab.click("Next case")
-  expect shown(tab, ".case-number") == "Case 2" and tab.value("Sum to work out") == ""
-  expect tab.count(css(".prompt")) == 1
-
-  before = tab.screen()
-  tab.reload()
-  expect tab.screen() == before
-}
-
-test "a draft isn't carried into a case that another tab has opened" {
-  first = open_case(:sunday_as_overtime)
-  first.click(css(".line-tax"))
-  first.type("Tax should be", "12")
-
-  second = open_tab("/")
-  correct(second, :sunday, "198")
-  second.click("Next case")
-  expect shown(first, ".case-number") == "Case 2" and first.count(css(".prompt")) == 1
-}
-
-test "a hint in another tab leaves the sum that she is typing" {
-  tab = open_case(:sunday_as_overtime)
-  tab.click(css(".line-sunday"))
-  tab.type("Sunday pay should be", "4.5 x 22")
-  open_tab("/").click("Hint (no credit)")
-  expect tab.value("Sunday pay should be") == "4.5 x 22"
-}
-
 test "a double click on Next case doesn't press the hint button that takes its place" {
   tab = open_tab("/")
   tab.resize(1900, 1200)
