@@ -1,6 +1,7 @@
 // Invents fresh cases. Weeks are drawn at random, and one is only dealt if it passes `is_fair`.
 import random { Rng }
 import ./audit { Audit, hinges_on }
+import ./chance { Spread, pick, pick_within }
 import ./misstep { Misstep, ways_to_make }
 import ./money { Money }
 import ./payslip { Payslip }
@@ -15,6 +16,20 @@ const side_issue_chance = 0.35
 
 const long_day_away_chance = 0.3
 const carried_spell_chance = 0.4
+
+// Many weeks with a raise during a spell are unfair, so they have to be drawn more often.
+const sick_week_raise_chance = 0.5
+
+const raise_cents = Spread { least: 80, most: 2_40, step: 40 }
+const receipt_cents = Spread { least: 8_50, most: 48_00, step: 5 }
+
+// These are in minutes. A shift starts so long after midnight, and its length is its paid time.
+const start_times = Spread { least: 6 * 60 + 30, most: 9 * 60, step: 30 }
+const long_day_lengths = Spread { least: 9 * 60, most: 11 * 60, step: 30 }
+const odd_day_lengths = Spread { least: 5 * 60 + 30, most: 7 * 60 + 45, step: 15 }
+const plain_day_lengths = [6 * 60, 7 * 60, 8 * 60, 8 * 60, 8 * 60]
+const sunday_lengths = Spread { least: 4 * 60, most: 6 * 60 + 30, step: 30 }
+const meal_breaks = [30, 60]
 
 // Chooses which shift or tax code a case is about, if its mix-up has that choice.
 pub fn pick_misstep(edit rng: Rng, employee: Employee, mixup: Mixup) -> Misstep {
@@ -96,8 +111,7 @@ fn choose_topics(edit rng: Rng, skill: Skill, met: [Skill]) -> List<Skill> {
   if skill is :pension | :taxable { topics.push(:allowance) }
   if skill == :pension { topics.push(pick(edit rng, [Skill.sundays, Skill.overtime])) }
 
-  // Many weeks with a raise during a spell are unfair, so they have to be drawn more often.
-  if skill == :sick_days and rng.chance(0.5) { topics.push(:raises) }
+  if skill == :sick_days and rng.chance(sick_week_raise_chance) { topics.push(:raises) }
 
   for other in met {
     if rng.chance(side_issue_chance) { topics.push(other) }
@@ -113,7 +127,7 @@ fn draw_week(edit rng: Rng, employee: Employee, topics: [Skill]) -> Week {
     // A case about the raise itself needs it to start on a day worked.
     in_spell = if topics.first() == :raises { none } else { rng.choice(days_into_spells(shifts)) }
     from = in_spell else shifts[rng.between(1, 2)].day
-    raise = Raise { from, rate: employee.rate + Money.units(40 * rng.between(2, 6)) }
+    raise = Raise { from, rate: employee.rate + Money.units(pick_within(edit rng, raise_cents)) }
   }
 
   Week {
@@ -122,7 +136,11 @@ fn draw_week(edit rng: Rng, employee: Employee, topics: [Skill]) -> Week {
     raise,
     pension_percent: employee.pension_percent,
     tax_code: employee.tax_code,
-    receipts: if topics.has(:expenses) { Money.units(5 * rng.between(170, 960)) } else { 0 },
+    receipts: if topics.has(:expenses) {
+      Money.units(pick_within(edit rng, receipt_cents))
+    } else {
+      0
+    },
     is_sick_since_last_week: can_carry_over(shifts) and rng.chance(carried_spell_chance),
   }
 }
@@ -173,7 +191,7 @@ fn draw_shifts(edit rng: Rng, topics: [Skill]) -> List<Shift> {
   }
 
   if topics.has(:sundays) {
-    minutes = 30 * rng.between(8, 13)
+    minutes = pick_within(edit rng, sunday_lengths)
     shifts.push(draw_shift(edit rng, :sunday, minutes, :ground))
   }
 
@@ -207,20 +225,15 @@ fn draw_weekday_count(edit rng: Rng, topics: [Skill]) -> Size {
 }
 
 fn draw_minutes(edit rng: Rng, is_long: Bool, topics: [Skill]) -> Int {
-  if is_long { return 30 * rng.between(18, 22) }
-  if topics.has(:hours) { 15 * rng.between(22, 31) } else { 60 * pick(edit rng, [6, 7, 8, 8, 8]) }
+  if is_long { return pick_within(edit rng, long_day_lengths) }
+  if topics.has(:hours) { return pick_within(edit rng, odd_day_lengths) }
+  pick(edit rng, plain_day_lengths)
 }
 
 fn draw_shift(edit rng: Rng, day: Day, paid_minutes: Int, place: Place) -> Shift {
-  start = 30 * rng.between(13, 18)
-  meal_break = pick(edit rng, [30, 60])
+  start = pick_within(edit rng, start_times)
+  meal_break = pick(edit rng, meal_breaks)
   Shift { day, start, end: start + paid_minutes + meal_break, meal_break, place }
-}
-
-pub fn pick<T: Copy>(edit rng: Rng, choices: [T]) -> T {
-  require not choices.is_empty()
-
-  choices[rng.below(choices.size)]
 }
 
 // Some way of making this mix-up would change the money on its line.

@@ -1,7 +1,7 @@
 // Chooses what the next case is about.
 import json { Json }
 import random { Rng }
-import ./dealer { pick }
+import ./chance { pick }
 import ./progress { Progress }
 import ./syllabus { Mixup, Skill }
 
