@@ -103,30 +103,33 @@ fn shows(week: Week, correct: Payslip, mixup: Mixup) -> Bool {
   false
 }
 
-// The case's own skill comes first.
-fn choose_topics(edit rng: Rng, skill: Skill, met: [Skill]) -> List<Skill> {
-  var topics: List<Skill> = [skill]
+// What a week has to call on: the case's `own` skill, and any `others` that turn up beside it.
+type Topics { own: Skill, others: List<Skill> }
+
+fn Topics.has(self, skill: Skill) -> Bool { skill == @own or @others.has(skill) }
+
+fn choose_topics(edit rng: Rng, own: Skill, met: [Skill]) -> Topics {
+  var others = List<Skill>()
 
   // These rules are about which earnings count, so the week needs several kinds.
-  if skill is :pension | :taxable { topics.push(:allowance) }
-  if skill == :pension { topics.push(pick(edit rng, [Skill.sundays, Skill.overtime])) }
+  if own is :pension | :taxable { others.push(:allowance) }
+  if own == :pension { others.push(pick(edit rng, [Skill.sundays, Skill.overtime])) }
 
-  if skill == :sick_days and rng.chance(sick_week_raise_chance) { topics.push(:raises) }
-
-  for other in met {
-    if rng.chance(side_issue_chance) { topics.push(other) }
+  if own == :sick_days and rng.chance(sick_week_raise_chance) { others.push(:raises) }
+  for skill in met {
+    if rng.chance(side_issue_chance) { others.push(skill) }
   }
 
-  topics
+  Topics { own, others }
 }
 
-fn draw_week(edit rng: Rng, employee: Employee, topics: [Skill]) -> Week {
+fn draw_week(edit rng: Rng, employee: Employee, topics: Topics) -> Week {
   shifts = draw_shifts(edit rng, topics)
   var raise: Raise? = none
   if topics.has(:raises) {
     // A case about the raise itself needs it to start on a day worked.
-    in_spell = if topics.first() == :raises { none } else { rng.choice(days_into_spells(shifts)) }
-    from = in_spell else shifts[rng.between(1, 2)].day
+    in_spell = if topics.own == :raises { none } else { rng.choice(days_into_spells(shifts)) }
+    from = in_spell else shifts[rng.between(1, 2)].day  // The second row or the third.
     raise = Raise { from, rate: employee.rate + Money.units(pick_within(edit rng, raise_cents)) }
   }
 
@@ -160,7 +163,7 @@ fn days_into_spells(shifts: [Shift]) -> List<Day> {
   })
 }
 
-fn draw_shifts(edit rng: Rng, topics: [Skill]) -> List<Shift> {
+fn draw_shifts(edit rng: Rng, topics: Topics) -> List<Shift> {
   claim is_in_day_order(result)
 
   weekdays = Day.all[..Int(Day.sunday)]
@@ -199,9 +202,10 @@ fn draw_shifts(edit rng: Rng, topics: [Skill]) -> List<Shift> {
 }
 
 // These only take days that are `free`, so they never crowd out the work that other topics need.
-fn draw_days_away(edit rng: Rng, free: [Day], topics: [Skill]) -> Map<Day, Place> {
+// The case's own skill has the first pick of them.
+fn draw_days_away(edit rng: Rng, free: [Day], topics: Topics) -> Map<Day, Place> {
   var away = Map<Day, Place>()
-  for topic in Set.of(topics) {
+  for topic in Set.of([topics.own] + topics.others) {
     (place, wanted) = match topic {
       :holidays => (Place.holiday, rng.between(1, 2))
       :sick_days => (Place.sick, rng.between(2, 3))
@@ -216,15 +220,18 @@ fn draw_days_away(edit rng: Rng, free: [Day], topics: [Skill]) -> Map<Day, Place
 }
 
 // A week is no longer than its topics need, since every shift is another sum to do.
-fn draw_weekday_count(edit rng: Rng, topics: [Skill]) -> Size {
+fn draw_weekday_count(edit rng: Rng, topics: Topics) -> Size {
   // Everyone has the same allowance, so only the number of shifts can give its cases fresh answers.
-  if topics.first() == :allowance { return rng.between(4, 6) }
-  if topics.first() == :sick_days { return 2 }
+  if topics.own == :allowance { return rng.between(4, 6) }
+
+  // This leaves four days free, so that even three sick days can have a day with no row among them.
+  if topics.own == :sick_days { return 2 }
+
   if topics.has(:overtime) or topics.has(:bands) { return 5 }
   if topics.has(:raises) or topics.has(:allowance) { 4 } else { 3 }
 }
 
-fn draw_minutes(edit rng: Rng, is_long: Bool, topics: [Skill]) -> Int {
+fn draw_minutes(edit rng: Rng, is_long: Bool, topics: Topics) -> Int {
   if is_long { return pick_within(edit rng, long_day_lengths) }
   if topics.has(:hours) { return pick_within(edit rng, odd_day_lengths) }
   pick(edit rng, plain_day_lengths)
