@@ -31,21 +31,26 @@ pub fn gross(week: Week, above: [Money], method: [Misstep]) -> List<Step> {
 pub fn pension(week: Week, above: [Money], method: [Misstep]) -> List<Step> {
   claim if method.is_empty() { total_cents(result) == rulebook.pension(week, above) }
 
-  (all, allowance, sick) =
-    (amount_on(above, :gross), amount_on(above, :allowance), amount_on(above, :sick))
-  (label, pay) = if makes(method, :pension_on_gross) and makes(method, :pension_on_sick_pay) {
-    ("All of gross pay", all)
-  } else if makes(method, :pension_on_sick_pay) {
-    ("Gross pay less aloft allowance", all - allowance)
-  } else if makes(method, :pension_on_gross) {
-    ("Gross pay less sick pay", all - sick)
-  } else if makes(method, :pension_on_basic) {
-    ("Basic pay alone", amount_on(above, :basic))
-  } else {
-    ("Gross pay less aloft allowance and sick pay", all - allowance - sick)
-  }
-
+  (label, pay) = pensionable_pay(above, method)
   [Step { label, sum: :share(week.pension_percent, pay) }]
+}
+
+fn pensionable_pay(above: [Money], method: [Misstep]) -> (Str, Money) {
+  if makes(method, :pension_on_basic) { return ("Basic pay alone", amount_on(above, :basic)) }
+
+  leaves_out_allowance = not makes(method, :pension_on_gross)
+  leaves_out_sick_pay = not makes(method, :pension_on_sick_pay)
+  var pay = amount_on(above, :gross)
+  if leaves_out_allowance { pay -= amount_on(above, :allowance) }
+  if leaves_out_sick_pay { pay -= amount_on(above, :sick) }
+  (describe_gross(leaves_out_allowance, leaves_out_sick_pay), pay)
+}
+
+table describe_gross(leaves_out_allowance: Bool, leaves_out_sick_pay: Bool) -> Str {
+  true  | true  => "Gross pay less aloft allowance and sick pay"
+  true  | false => "Gross pay less aloft allowance"
+  false | true  => "Gross pay less sick pay"
+  false | false => "All of gross pay"
 }
 
 pub fn taxable(above: [Money], method: [Misstep]) -> List<Step> {
