@@ -23,9 +23,11 @@ pub fn basic(week: Week, method: [Misstep]) -> List<Step> {
     }
   }
 
-  if makes(method, :overtime_by_week) { return basic_by_week(week, method) }
+  shifts = week.shifts.filter(shift => earns_basic(shift, method))
+  prove if method.is_empty() { shifts == week.shifts.filter(is_weekday_work) }
 
-  basic_shifts(week, method).map(shift => standard_day(week, shift, :plain, method))
+  if makes(method, :overtime_by_week) { return basic_by_week(week, shifts, method) }
+  shifts.map(shift => standard_day(week, shift, :plain, method))
 }
 
 pub fn overtime(week: Week, method: [Misstep]) -> List<Step> {
@@ -33,14 +35,19 @@ pub fn overtime(week: Week, method: [Misstep]) -> List<Step> {
 
   if makes(method, :overtime_by_week) { return overtime_by_week(week, method) }
 
-  long_shifts = weekday_shifts(week).filter(shift => paid_minutes(shift, method) > standard_minutes)
+  long_shifts = week.shifts
+    .filter(is_weekday_work)
+    .filter(shift => paid_minutes(shift, method) > standard_minutes)
+
+  // The proof needs to be told that these are the shifts that the manual pays overtime for.
+  prove if method.is_empty() {
+    rulebook.overtime(week)
+      == long_shifts.sum(shift => rulebook.pay(week, shift.day, shift.paid_minutes() - 480, 150))
+  }
+
   long_shifts.map(shift => {
     minutes = overtime_part(paid_minutes(shift, method))
-    Step {
-      label: "{describe(shift, method)}, past {standard_hours} h",
-      sum: pay(week, shift.day, minutes, overtime_multiple(method), method),
-      day: shift.day,
-    }
+    shift_step(week, shift, minutes, ", past {standard_hours} h", overtime_multiple(method), method)
   })
 }
 
@@ -59,7 +66,12 @@ pub fn allowance(week: Week, method: [Misstep]) -> List<Step> {
     return [Step { label: "Once for the week", sum: :plus(aloft_allowance) }]
   }
 
-  earning = if makes(method, :allowance_every_shift) { worked_shifts(week) } else { aloft }
+  earning = if makes(method, :allowance_every_shift) {
+    week.shifts.filter(shift => shift.place.is_worked)
+  } else {
+    aloft
+  }
+
   earning.map(shift => {
     place = if shift.place == :aloft { "aloft" } else { "on the ground" }
     Step { label: "{shift.day.short}, {place}", sum: :plus(aloft_allowance), day: shift.day }
@@ -114,17 +126,25 @@ fn begins_spell(week: Week, row: Int, method: [Misstep]) -> Bool {
 fn standard_day(week: Week, shift: Shift, multiple: Multiple, method: [Misstep]) -> Step {
   minutes = paid_minutes(shift, method)
   cap = if minutes > standard_minutes { ", first {standard_hours} h" } else { "" }
-  Step {
-    label: "{describe(shift, method)}{cap}",
-    sum: pay(week, shift.day, basic_part(minutes), multiple, method),
-    day: shift.day,
-  }
+  shift_step(week, shift, basic_part(minutes), cap, multiple, method)
 }
 
 fn whole_day(week: Week, shift: Shift, multiple: Multiple, method: [Misstep]) -> Step {
+  shift_step(week, shift, paid_minutes(shift, method), "", multiple, method)
+}
+
+// Pays some of a shift's minutes. If that isn't all of them, `which` says so after its times.
+fn shift_step(
+  week: Week,
+  shift: Shift,
+  minutes: Int,
+  which: Str,
+  multiple: Multiple,
+  method: [Misstep],
+) -> Step {
   Step {
-    label: describe(shift, method),
-    sum: pay(week, shift.day, paid_minutes(shift, method), multiple, method),
+    label: "{describe(shift, method)}{which}",
+    sum: pay(week, shift.day, minutes, multiple, method),
     day: shift.day,
   }
 }
@@ -146,25 +166,21 @@ fn basic_part(minutes: Int) -> Int { min(minutes, standard_minutes) }
 fn overtime_part(minutes: Int) -> Int { max(minutes - standard_minutes, 0) }
 
 // To a clerk who counts overtime by the week, a long day is all basic pay until the week is full.
-fn basic_by_week(week: Week, method: [Misstep]) -> List<Step> {
+fn basic_by_week(week: Week, shifts: [Shift], method: [Misstep]) -> List<Step> {
   var steps = List<Step>(), room = customary_week_minutes
-  for shift in basic_shifts(week, method) {
+  for shift in shifts {
     worked = paid_minutes(shift, method)
     minutes = min(worked, room)
     room -= minutes
     cap = if minutes < worked { ", up to {customary_week_minutes / 60} h in the week" } else { "" }
-    steps.push(Step {
-      label: "{describe(shift, method)}{cap}",
-      sum: pay(week, shift.day, minutes, :plain, method),
-      day: shift.day,
-    })
+    steps.push(shift_step(week, shift, minutes, cap, :plain, method))
   }
 
   steps
 }
 
 fn overtime_by_week(week: Week, method: [Misstep]) -> List<Step> {
-  minutes = weekday_shifts(week).sum(shift => paid_minutes(shift, method))
+  minutes = week.shifts.filter(is_weekday_work).sum(shift => paid_minutes(shift, method))
   extra = max(minutes - customary_week_minutes, 0)
   [
     Step {
@@ -174,19 +190,11 @@ fn overtime_by_week(week: Week, method: [Misstep]) -> List<Step> {
   ]
 }
 
-fn worked_shifts(week: Week) -> List<Shift> { week.shifts.filter(shift => shift.place.is_worked) }
+fn is_weekday_work(shift: Shift) -> Bool { shift.place.is_worked and shift.day != :sunday }
 
-fn weekday_shifts(week: Week) -> List<Shift> {
-  week.shifts.filter(shift => shift.place.is_worked and shift.day != :sunday)
-}
-
-fn basic_shifts(week: Week, method: [Misstep]) -> List<Shift> {
-  week.shifts.filter(shift => match shift.place {
-    :ground | :aloft =>
-      shift.day != :sunday and not method.has(Misstep(:shift_left_out, :day(shift.day)))
-    :holiday => makes(method, :holiday_in_basic)
-    :sick => false
-  })
+fn earns_basic(shift: Shift, method: [Misstep]) -> Bool {
+  if shift.place == :holiday { return makes(method, :holiday_in_basic) }
+  is_weekday_work(shift) and not method.has(Misstep(:shift_left_out, :day(shift.day)))
 }
 
 fn paid_minutes(shift: Shift, method: [Misstep]) -> Int {
