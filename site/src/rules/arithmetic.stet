@@ -11,6 +11,13 @@ const hundred: Number = 100
 const number_bytes = ascii_set("0123456789.,")
 const spaces = ascii_set(" ")
 
+// Each of these has the ways to write one operator, once `in_ascii` has been through the text.
+const plus_signs = "+"
+const minus_signs = "-"
+const times_signs = "*xX"
+const divide_signs = "/"
+const operators = plus_signs + minus_signs + times_signs + divide_signs
+
 type Unreadable {}
 
 // Returns none if the text isn't a sum, divides by zero or comes to billions.
@@ -21,13 +28,21 @@ pub fn evaluate_money(text: Str) -> Money? { Money.from_decimal(try evaluate(tex
 // Writes what a sum comes to as a percentage, if it has nothing else in it.
 pub fn as_percentage(text: Str) -> Text? {
   sum = try read_sum(text)
-  if not sum.is_only_percentages { return none }
+  if sum.kind == :amount { return none }
   percent = try sum.value.mul(hundred, :half_up)
   "{percent.text().without_trailing_zeros()}%"
 }
 
+pub fn begins_with_operator(text: Str) -> Bool {
+  plain = in_ascii(text)
+  var reader = Reader { text: plain }
+  reader.accept(operators)
+}
+
+fn in_ascii(text: Str) -> Text { text.replace("×", "*").replace("÷", "/").replace("−", "-") }
+
 fn read_sum(text: Str) -> Part? {
-  plain = text.replace("×", "*").replace("÷", "/").replace("−", "-")
+  plain = in_ascii(text)
   var reader = Reader { text: plain }
   sum = reader.sum() catch _ { return none }
   if not reader.is_at_end() { return none }
@@ -36,21 +51,29 @@ fn read_sum(text: Str) -> Part? {
 
 type Reader { text: Str, at: Size = 0 }
 
-// What a part of a sum comes to, and how it was written. 5% is a lone percentage, while 5% x 10%
-// and (5% + 10%) are only percentages.
-type Part { value: Number, is_only_percentages: Bool = false, is_lone_percentage: Bool = false }
+// What a part of a sum comes to, and how it was written.
+type Part { value: Number, kind: Kind }
+
+type Kind =
+  | lone_percentage   // Such as 5%.
+  | only_percentages  // Such as 5% x 10%, or (5%).
+  | amount            // Anything else.
 
 // `value` is what the two parts come to together, and is none if that can't be worked out.
 fn combine(left: Part, right: Part, value: Number?) -> Part {
-  Part {
-    value: value else fail Unreadable {},
-    is_only_percentages: left.is_only_percentages and right.is_only_percentages,
+  kind: Kind = if left.kind == :amount or right.kind == :amount {
+    :amount
+  } else {
+    :only_percentages
   }
+
+  Part { value: value else fail Unreadable {}, kind }
 }
 
 // How much a term adds or takes away. As on a desk calculator, the 10% in 200 + 10% is 20.
 fn worth(term: Part, so_far: Part) -> Number {
-  if not term.is_lone_percentage or so_far.is_only_percentages { return term.value }
+  is_share = term.kind == :lone_percentage and so_far.kind == :amount
+  if not is_share { return term.value }
   so_far.value.mul(term.value, :half_up) else fail Unreadable {}
 }
 
@@ -59,10 +82,10 @@ fn Reader.sum(edit self) -> Part fails Unreadable | TooDeep {
 
   var so_far = @product()
   loop {
-    if @accept("+") {
+    if @accept(plus_signs) {
       term = @product()
       so_far = combine(so_far, term, so_far.value.checked_add(worth(term, so_far)))
-    } else if @accept("-") {
+    } else if @accept(minus_signs) {
       term = @product()
       so_far = combine(so_far, term, so_far.value.checked_sub(worth(term, so_far)))
     } else {
@@ -74,10 +97,10 @@ fn Reader.sum(edit self) -> Part fails Unreadable | TooDeep {
 fn Reader.product(edit self) -> Part {
   var so_far = @operand()
   loop {
-    if @accept("*xX") {
+    if @accept(times_signs) {
       factor = @operand()
       so_far = combine(so_far, factor, so_far.value.mul(factor.value, :half_up))
-    } else if @accept("/") {
+    } else if @accept(divide_signs) {
       divisor = @operand()
       quotient = Number.from_ratio(so_far.value.units, divisor.value.units, :half_up)
       so_far = combine(so_far, divisor, quotient)
@@ -88,11 +111,15 @@ fn Reader.product(edit self) -> Part {
 }
 
 fn Reader.operand(edit self) -> Part {
-  is_negative = @accept("-")
-  var part = if @accept("(") { @rest_of_bracket() } else { Part { value: @number() } }
+  is_negative = @accept(minus_signs)
+  var part = if @accept("(") {
+    @rest_of_bracket()
+  } else {
+    Part { value: @number(), kind: :amount }
+  }
+
   if @accept("%") {
-    value = part.value.div(100, :half_up)
-    part = Part { value, is_only_percentages: true, is_lone_percentage: true }
+    part = Part { value: part.value.div(100, :half_up), kind: :lone_percentage }
   }
 
   if is_negative {
@@ -106,7 +133,7 @@ fn Reader.operand(edit self) -> Part {
 fn Reader.rest_of_bracket(edit self) -> Part {
   inside = @sum()
   if not @accept(")") { fail Unreadable {} }
-  Part { ..inside, is_lone_percentage: false }
+  if inside.kind == :lone_percentage { Part { ..inside, kind: :only_percentages } } else { inside }
 }
 
 fn Reader.number(edit self) -> Number {

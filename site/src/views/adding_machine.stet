@@ -1,5 +1,5 @@
 // A calculator with a paper tape. It knows nothing about the case, so using it isn't a hint.
-import ../rules/arithmetic { as_percentage, evaluate }
+import ../rules/arithmetic { as_percentage, begins_with_operator, evaluate }
 
 data TapeLine { sum: Text, result: Text }
 
@@ -50,9 +50,7 @@ pub view AddingMachine() {
 // A sum that begins with an operator goes on from the last result. If that was only percentages,
 // it stays one, so that the next adds to it as it would on one line.
 fn carry_on(sum: Str, tape: [TapeLine]) -> Text {
-  begins_with_operator =
-    ["+", "-", "*", "x", "X", "/", "×", "÷", "−"].any(sign => sum.starts_with(sign))
-  if not begins_with_operator { return sum }
+  if not begins_with_operator(sum) { return sum }
   last = tape.last() else return sum
   "{as_percentage(last.sum) else last.result} {sum}"
 }
