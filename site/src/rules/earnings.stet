@@ -12,6 +12,11 @@ pub const aloft_allowance: Money = 14.50
 
 const standard_minutes = standard_hours * 60
 
+// These end a long shift's label. A deal builds thousands of labels, which is why these are
+// constants and `shift_step` is inline.
+const first_standard_hours = ", first {standard_hours} h"
+const past_standard_hours = ", past {standard_hours} h"
+
 // Many employers pay overtime after a 40-hour week, and so trainees expect this one to.
 const customary_week_minutes = 40 * 60
 
@@ -47,7 +52,7 @@ pub fn overtime(week: Week, method: [Misstep]) -> List<Step> {
 
   long_shifts.map(shift => {
     minutes = overtime_part(paid_minutes(shift, method))
-    shift_step(week, shift, minutes, ", past {standard_hours} h", overtime_multiple(method), method)
+    shift_step(week, shift, minutes, past_standard_hours, overtime_multiple(method), method)
   })
 }
 
@@ -125,7 +130,7 @@ fn begins_spell(week: Week, row: Int, method: [Misstep]) -> Bool {
 // Pays a shift's first eight hours.
 fn standard_day(week: Week, shift: Shift, multiple: Multiple, method: [Misstep]) -> Step {
   minutes = paid_minutes(shift, method)
-  cap = if minutes > standard_minutes { ", first {standard_hours} h" } else { "" }
+  cap = if minutes > standard_minutes { first_standard_hours } else { "" }
   shift_step(week, shift, basic_part(minutes), cap, multiple, method)
 }
 
@@ -134,7 +139,7 @@ fn whole_day(week: Week, shift: Shift, multiple: Multiple, method: [Misstep]) ->
 }
 
 // Pays some of a shift's minutes. If that isn't all of them, `which` says so after its times.
-fn shift_step(
+inline fn shift_step(
   week: Week,
   shift: Shift,
   minutes: Int,
