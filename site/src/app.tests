@@ -43,6 +43,31 @@ test "the opening case has the amounts that it always had, and nothing for days 
     == "$386.40 $0.00 $151.80 $0.00 $0.00 $0.00 $538.20 $26.91 $511.29 $36.13 $0.00 $475.16"
 }
 
+test "the opening case goes as README.md says" {
+  tab = open_tab("/")
+  expect tab.texts(css(".terms dd"))[0] == "$18.40"
+  expect tab.texts(css(".timesheet td")).chunks(5).map(row => row[..4].join(" ")) == [
+    "Mon 07:30 16:00 30 min",
+    "Wed 08:30 16:30 60 min",
+    "Fri 09:00 16:00 60 min",
+    "Sun 08:30 15:00 60 min",
+  ]
+
+  correct(tab, :sunday, "5.5 x 18.40 x 2")
+  expect shown(tab, ".line-sunday .amount, .line-take_home .amount") == "$202.40 | $516.55"
+  expect shown(tab, ".settlement, .credit")
+    == "Odile is owed $41.39. | Unaided! Sunday work: 1 mark of 2."
+}
+
+test "README.md's wrong answer to the opening case is named, and followed up" {
+  tab = open_tab("/")
+  correct(tab, :sunday, "5.5 x 18.40")
+  expect shown(tab, ".diagnosis").starts_with("It looks as if you paid Sunday like any other day.")
+  correct(tab, :sunday, "202.40")
+  tab.click("Next case")
+  expect tab.is_visible("Follow-up: Sunday work")
+}
+
 test "the payslip shows the fault and its knock-on effects" {
   tab = open_case(:sunday_as_overtime)
   expect tab.texts(css(".payslip .amount")).join(" ")
